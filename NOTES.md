@@ -1,0 +1,21 @@
+# Notes
+
+## Open questions
+SPEC.md is a brief, so these were decided here. The owner may want them otherwise.
+
+- **How much is "the work that led to" a frame?** Each top-level task that the frame waited on through
+  links, from its start up to the post. The search stops at a task that was drawing another frame, or
+  every cut would hold the whole recording.
+- **Which frame is "slow"?** The slowest complete one, unless the user names another. There's no budget.
+- **Is a task that spans a loss one task?** Endings carry no id, so nobody can tell. It's shown as two
+  incomplete tasks.
+
+## Rules that must always hold
+1. I'm never shown a name or a time that was decoded with context from before a loss.
+2. A loss costs only its own thread's packets, and only up to that thread's next reset marker.
+3. A beginning is paired with its own ending, and never with one across a loss.
+4. A task with no beginning or no ending is marked incomplete, and adds nothing to any total.
+5. Every event in an extracted trace has the exact time that it had in the original.
+6. An extracted trace stands alone, holds the frame and the work that led to it, and never makes an
+   incomplete task look complete.
+7. My original trace is never overwritten.
