@@ -1,0 +1,36 @@
+# The trace format
+
+A trace is one recording: a series of packets, with no file header, since any part of it may be lost.
+Each packet belongs to one thread. Threads' packets may be mixed, but each thread's are in order.
+
+A *number* is an unsigned LEB128 varint of at most 2^63 - 1. A *text* is a number of bytes, and then that
+many bytes of UTF-8. Times are in nanoseconds, on a clock that all threads share.
+
+## Framing
+A packet is written as `C0`, its body, the body's CRC-32C (4 bytes, little-endian), and `C0`. Between the
+two `C0`s, each `C0` is written as `DB DC` and each `DB` as `DB DD`. So a reader can find the next packet
+after any damage. Bytes that don't make a valid packet are ignored.
+
+## A packet's body
+| Field | Type | Meaning |
+|-|-|-|
+| version | byte | 1 |
+| thread | number | The thread's id |
+| sequence | number | 0 for the thread's first packet, and one more for each after it |
+| marker | byte | 0 for none, 1 for a reset marker, 2 for a reset marker after events that the writer left out |
+| time | number | Only with a reset marker: the thread's clock |
+| thread name | text | Only with a reset marker |
+| records | | Any number of them, up to the end of the body |
+
+Each record begins with a byte for its kind.
+
+| Kind | Record | Fields | Meaning |
+|-|-|-|-|
+| 1 | name | name id, text | Defines a name, or replaces it |
+| 2 | begin | offset, name id | Begins a task, inside the thread's innermost open one |
+| 3 | frame | offset, name id, frame number | The same, for a task that draws a frame |
+| 4 | end | offset | Ends the innermost open task |
+| 5 | post | offset, link id | Hands work to another task. A link is posted once in a recording |
+| 6 | receive | offset, link id | Takes up that work, on any thread. A link may be received many times |
+
+An offset is added to the thread's clock, which then gives the event's time.
