@@ -34,3 +34,18 @@ Each record begins with a byte for its kind.
 | 6 | receive | offset, link id | Takes up that work, on any thread. A link may be received many times |
 
 An offset is added to the thread's clock, which then gives the event's time.
+
+## Context and loss
+A thread's *context* is its clock and its names. A reset marker sets the clock and forgets every name.
+Open tasks stay open through a reset marker, unless there was a loss.
+
+Each of these is a *loss*. The reader throws away the thread's context, and skips its packets until one
+has a reset marker, which may be the very packet that revealed the loss.
+
+- **Missing packets.** The sequence skips a number. A damaged packet shows up this way too.
+- **A packet out of order.** Its sequence isn't above every earlier one's. The packet is skipped.
+- **A malformed packet.** It uses a name that isn't defined, takes the clock past 2^63 - 1, or has a reset
+  marker that would turn a running clock back. The whole packet is skipped.
+- **A gap that the writer declares,** with marker 2.
+
+Nothing reveals the loss of a thread's last packets. The tasks that were open just have no ending.

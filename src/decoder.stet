@@ -1,0 +1,116 @@
+// Turns one thread's packets into events, and keeps the context that they depend on. See "Context
+// and loss" in FORMAT.md.
+import ./events { Action, Event, Name, Number, Time }
+import ./packets { NameId, Packet, Record }
+
+// Counts the packets that a loss cost. They're all 0 for a gap that the writer declared.
+pub data Loss {
+  missing: Number = 0,
+  out_of_order: Number = 0,
+  malformed: Number = 0,
+  without_context: Number = 0,
+}
+
+pub fn Loss.plus(self, other: Loss) -> Loss {
+  Loss {
+    missing: @missing + other.missing,
+    out_of_order: @out_of_order + other.out_of_order,
+    malformed: @malformed + other.malformed,
+    without_context: @without_context + other.without_context,
+  }
+}
+
+// What came of one packet. If there are both, the loss came before the events.
+pub data Decoded { loss: Loss? = none, events: List<Event> = [] }
+
+type Context { clock: Time, names: Map<NameId, Name> = Map() }
+type Malformed {}
+
+pub type Decoder { last_sequence: Int = -1, context: Context? = none } where last_sequence >= -1
+
+pub fn Decoder.new() -> Decoder { Decoder {} }
+
+pub fn Decoder.decode(edit self, packet: Packet) -> Decoded {
+  // A packet that isn't the very next one is reported as a loss.
+  claim if packet.sequence != old @last_sequence + 1 { result.loss is not none }
+
+  // From a loss until a reset marker, there's no context and nothing is decoded.
+  claim if packet.reset is none and (old @context is none or result.loss is not none) {
+    @context is none and result.events.is_empty() and result.loss is not none
+  }
+
+  // A packet that's skipped leaves no context behind, even if it has a reset marker.
+  claim if result.loss is some(loss) and loss.out_of_order + loss.malformed > 0 {
+    @context is none and result.events.is_empty()
+  }
+
+  if packet.sequence <= @last_sequence {
+    @context = none
+    return Decoded { loss: Loss { out_of_order: 1 } }
+  }
+
+  missing = packet.sequence - 1 - @last_sequence
+  @last_sequence = packet.sequence
+  follows_loss = missing > 0 or (packet.reset is some(marker) and marker.follows_gap)
+  if follows_loss { @context = none }
+
+  // The context is put back only once the whole packet has been decoded.
+  var context = @context.take()
+  if packet.reset is some(reset) {
+    if context is some(running) and reset.time < running.clock {
+      return Decoded { loss: Loss { missing, malformed: 1 } }
+    }
+
+    context = Context { clock: reset.time }
+  }
+
+  edit usable = context else return Decoded { loss: Loss { missing, without_context: 1 } }
+  events = usable.decode(packet.records) catch _ {
+    return Decoded { loss: Loss { missing, malformed: 1 } }
+  }
+
+  @context = context
+  Decoded { loss: if follows_loss { Loss { missing } } else { none }, events }
+}
+
+fn Context.decode(edit self, records: [Record]) -> List<Event> {
+  var events = List<Event>()
+  for record in records {
+    match record {
+      :name(id, text) => @names[id] = Frozen.of(text)
+      :event(offset, action) => {
+        @clock = @clock.checked_add(offset) else fail Malformed {}
+        events.push(Event { time: @clock, action: @resolve(action) })
+      }
+    }
+  }
+
+  events
+}
+
+fn Context.resolve(self, action: Action<NameId>) -> Action<Name> {
+  match action {
+    :begin(id, frame) => :begin(@names.get(id) else fail Malformed {}, frame)
+    :end => :end
+    :post(link) => :post(link)
+    :receive(link) => :receive(link)
+  }
+}
+
+// Whatever context two decoders had before a loss, they give the same events and have the same
+// context after it. So nothing from before a loss can reach a later name or time.
+pub fn forgets_at_a_loss(
+  take first: Decoder,
+  take second: Decoder,
+  packet: Packet,
+) -> ProofOnly<Bool> {
+  require first.last_sequence == second.last_sequence
+  require packet.sequence - 1 != first.last_sequence
+    or (packet.reset is some(reset) and reset.follows_gap)
+
+  claim result
+
+  from_first = first.decode(packet)
+  from_second = second.decode(packet)
+  proof_only(identical(from_first, from_second) and identical(first, second))
+}
