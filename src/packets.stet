@@ -20,7 +20,7 @@ pub data Reset {
 pub data Packet { thread: ThreadId, sequence: Number, reset: Reset? = none, records: List<Record> }
 
 // The cases of these two are in the order of their codes, which begin at 0 and at 1.
-type Marker = absent | reset | reset_after_gap
+pub type Marker = absent | reset | reset_after_gap
 type Kind = name | begin | frame | end | post | receive
 
 type Invalid {}

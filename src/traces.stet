@@ -1,0 +1,82 @@
+// A whole trace: what could be salvaged of each thread, and where the losses were.
+import ./decoder { Decoded, Decoder, Loss }
+import ./encoder { Encoder }
+import ./events { Event, ThreadId }
+import ./packets
+
+// Events of one thread with no loss among them. Their times never go back.
+pub data Stretch {
+  thread: ThreadId,
+  loss_before: Loss? = none,  // Only a thread's first stretch can have none.
+  events: List<Event> = [],
+}
+
+pub data Trace {
+  thread_names: Map<ThreadId, Text>,  // A thread has no name if all its reset markers were lost.
+  stretches: List<Stretch>,  // These are by thread, and then in the order they were written.
+}
+
+pub data Salvaged { trace: Trace, packet_count: Int, damaged_bytes: Int }
+
+type ThreadReader { decoder: Decoder = Decoder.new(), stretches: List<Stretch> = [] }
+
+pub fn salvage(file: [u8]) -> Salvaged {
+  var readers = Map<ThreadId, ThreadReader>(), thread_names = Map<ThreadId, Text>()
+  var packet_count = 0
+  damaged_bytes = packets.each_packet(file, packet => {
+    packet_count += 1
+    if packet.reset is some(reset) { thread_names[packet.thread] = reset.thread_name }
+    edit reader = readers.get_or_insert(packet.thread, ThreadReader {})
+    append(edit reader.stretches, packet.thread, reader.decoder.decode(packet))
+  })
+
+  var stretches = List<Stretch>()
+  for _, edit reader in readers { stretches.append(replace(edit reader.stretches, [])) }
+  stretches.sort_by(stretch => stretch.thread)
+  Salvaged { trace: Trace { thread_names, stretches }, packet_count, damaged_bytes }
+}
+
+// Losses that have no events between them count as one.
+fn append(edit stretches: List<Stretch>, thread: ThreadId, take decoded: Decoded) {
+  // Events that follow a loss never join a stretch with events from before it.
+  claim if old decoded.loss is not none {
+    stretches.last() is some(last)
+      and last.loss_before is not none
+      and last.events == old decoded.events
+  }
+
+  if stretches.is_empty()
+      or (decoded.loss is not none and not stretches[stretches.size - 1].events.is_empty()) {
+    stretches.push(Stretch { thread })
+  }
+
+  edit current = stretches[stretches.size - 1]
+  if decoded.loss is some(loss) {
+    current.loss_before = loss.plus(current.loss_before else Loss {})
+  }
+
+  current.events.append(take decoded.events)
+}
+
+const events_per_packet = 256
+
+// Returns the trace as a file. Every packet has a reset marker, so that it can be read alone, and
+// each loss becomes a declared gap. Stretches that have no events are left out.
+pub fn Trace.encode(self) -> List<u8> {
+  var file = List<u8>()
+  for stretches in @stretches.chunks_by(stretch => stretch.thread) {
+    thread = stretches[0].thread
+    var encoder = Encoder.new(thread, @thread_names.get(thread) else "")
+    for stretch in stretches {
+      var follows_gap = stretch.loss_before is not none
+      for events in stretch.events.chunks(events_per_packet) {
+        file.append(
+          encoder.encode(events, if follows_gap { :reset_after_gap } else { :reset }).encode()
+        )
+        follows_gap = false
+      }
+    }
+  }
+
+  file
+}
