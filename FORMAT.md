@@ -49,3 +49,13 @@ has a reset marker, which may be the very packet that revealed the loss.
 - **A gap that the writer declares,** with marker 2.
 
 Nothing reveals the loss of a thread's last packets. The tasks that were open just have no ending.
+
+## Scripts
+`salvage pack` makes a trace from a text script, such as examples/scroll.txt. Blank lines and lines that
+begin with `#` are ignored.
+
+| Line | Meaning |
+|-|-|
+| `thread ID NAME` | Declares a thread |
+| `packet ID` | Starts that thread's next packet. Add `reset` for a reset marker, and then `lost` to leave the packet out, as an overflow would |
+| `TIME begin NAME`, `TIME frame NUMBER NAME`, `TIME end`, `TIME post LINK`, `TIME receive LINK` | Adds an event to the packet. TIME is in milliseconds, with up to six decimals, and never goes back on a thread |
