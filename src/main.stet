@@ -2,17 +2,26 @@
 import cli
 import io
 import system
+import ./events { ThreadId }
+import ./outline
 import ./script
+import ./traces { Salvaged, Trace }
 
 // Rebuilds tasks from a browser trace that has lost packets, and cuts out a slow frame.
 type Command =
-  | pack(script: cli.File, Pack)  // make a trace from a text script
+  | tasks(trace: cli.File, Tasks)  // show each thread's nested tasks
+  | pack(script: cli.File, Pack)   // make a trace from a text script
+
+data Tasks {
+  thread: ThreadId?,  // show only this thread
+}
 
 data Pack {
   out: cli.File,  // where to write the trace
 }
 
 Command is cli.Cli
+Tasks is cli.Cli { thread as "--thread ID" }
 Pack is cli.Cli { out as "-o --out FILE" }
 
 // The input was read, but the command can't be done with it.
@@ -22,8 +31,31 @@ data OutputIsInput {}
 
 fn run(command: Command) {
   match command {
+    :tasks(file, options) => show_tasks(load(file.path()).trace, options.thread)
     :pack(source, options) => pack(source.path(), options.out.path())
   }
+}
+
+fn load(path: Path) -> Salvaged {
+  salvaged = traces.salvage(io.read(path))
+  if salvaged.packet_count == 0 { fail Refusal { message: "the file has no valid packets" } }
+
+  // Damage to a thread's last packets leaves no other sign.
+  if salvaged.damaged_bytes > 0 {
+    io.print_error(
+      "salvage: ignored {salvaged.damaged_bytes.with_noun("damaged byte", "damaged bytes")}"
+    )
+  }
+
+  salvaged
+}
+
+fn show_tasks(trace: Trace, only_thread: ThreadId?) {
+  if only_thread is some(id) and not trace.stretches.any(stretch => stretch.thread == id) {
+    fail Refusal { message: "the trace has no thread {id}" }
+  }
+
+  io.with_stdout(add => outline.write(trace, only_thread, add))
 }
 
 fn pack(source: Path, out: Path) {
