@@ -5,10 +5,12 @@ import system
 import ./events { ThreadId }
 import ./outline
 import ./script
-import ./traces { Salvaged, Trace }
+import ./summary
+import ./traces { Trace }
 
 // Rebuilds tasks from a browser trace that has lost packets, and cuts out a slow frame.
 type Command =
+  | summary(trace: cli.File)       // show each thread's losses, and the total time of each task
   | tasks(trace: cli.File, Tasks)  // show each thread's nested tasks
   | pack(script: cli.File, Pack)   // make a trace from a text script
 
@@ -31,12 +33,13 @@ data OutputIsInput {}
 
 fn run(command: Command) {
   match command {
-    :tasks(file, options) => show_tasks(load(file.path()).trace, options.thread)
+    :summary(file) => print(summary.text(load(file.path())))
+    :tasks(file, options) => show_tasks(load(file.path()), options.thread)
     :pack(source, options) => pack(source.path(), options.out.path())
   }
 }
 
-fn load(path: Path) -> Salvaged {
+fn load(path: Path) -> Trace {
   salvaged = traces.salvage(io.read(path))
   if salvaged.packet_count == 0 { fail Refusal { message: "the file has no valid packets" } }
 
@@ -47,8 +50,10 @@ fn load(path: Path) -> Salvaged {
     )
   }
 
-  salvaged
+  salvaged.trace
 }
+
+fn print(report: Str) { io.with_stdout(add => add(report)) }
 
 fn show_tasks(trace: Trace, only_thread: ThreadId?) {
   if only_thread is some(id) and not trace.stretches.any(stretch => stretch.thread == id) {

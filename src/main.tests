@@ -100,3 +100,31 @@ test "damage is reported, and a file with nothing else is refused" with scenario
     expect run_command("tasks scroll.txt") == failure(1, "the file has no valid packets")
   })
 }
+
+test "summary leaves incomplete tasks out of its totals" with scenarios {
+  with_example(() => {
+    expect run_command("summary scroll.trace") == CommandResult {
+      stdout: """
+        thread               events  losses
+        Browser (thread 1)       12       0
+        Renderer (thread 2)      34       1  1 packet missing, 1 packet skipped for lack of context
+        Network (thread 3)        6       0
+        Decoder (thread 4)        6       0
+
+        task            total (ms)  complete  incomplete
+        RunTask          48.600000         3           1
+        DrawFrame        48.000000         3           1
+        Layout           31.600125         1           0
+        FetchImage       19.100000         1           0
+        Paint            15.200000         3           0
+        DecodeImage      11.850000         1           0
+        Inflate          10.500000         1           0
+        WriteCache        3.500000         1           0
+        Vsync             0.800000         4           0
+        Commit            0.500000         1           0
+        (no beginning)           -         0           3
+
+        """,
+    }
+  })
+}
