@@ -3,6 +3,7 @@ import cli
 import io
 import system
 import ./events { ThreadId }
+import ./frames
 import ./outline
 import ./script
 import ./summary
@@ -12,6 +13,7 @@ import ./traces { Trace }
 type Command =
   | summary(trace: cli.File)       // show each thread's losses, and the total time of each task
   | tasks(trace: cli.File, Tasks)  // show each thread's nested tasks
+  | frames(trace: cli.File)        // list the frames, slowest first
   | pack(script: cli.File, Pack)   // make a trace from a text script
 
 data Tasks {
@@ -35,6 +37,7 @@ fn run(command: Command) {
   match command {
     :summary(file) => print(summary.text(load(file.path())))
     :tasks(file, options) => show_tasks(load(file.path()), options.thread)
+    :frames(file) => print(frames.text(load(file.path())))
     :pack(source, options) => pack(source.path(), options.out.path())
   }
 }

@@ -1,0 +1,23 @@
+import ./script
+
+fn frames_of(events: Str) -> List<Frame> {
+  find_all(traces.salvage(script.pack("thread 1 Main\npacket 1 reset\n{events}")).trace)
+}
+
+test "the earlier of two equally slow frames is the slowest" {
+  found = frames_of("0 frame 1 F\n1 end\n1 frame 9 F\n5 end\n5 frame 3 F\n9 end")
+  expect slowest(found)?.number == 9
+}
+
+test "an incomplete frame is never the slowest, but can be asked for" {
+  found = frames_of("0 frame 1 F\n0 end\n1 frame 2 F\n900 post 1")
+  expect slowest(found)?.number == 1
+  expect slowest(found[1..]) is none
+  expect with_number(found, 2) == found[1]
+  expect with_number(found, 3) is none
+}
+
+test "a number that several tasks have means the slowest complete one" {
+  found = frames_of("0 frame 1 F\n1 end\n1 frame 1 F\n5 end\n5 frame 1 F")
+  expect with_number(found, 1) == found[1]
+}
