@@ -1,0 +1,42 @@
+import ./script
+
+// Returns the links that frame 9 waited on, and the frames where the search stopped.
+fn search(events: Str) -> (List<LinkId>, List<FrameNumber>) {
+  trace =
+    traces.salvage(script.pack("thread 1 Main\npacket 1 reset\n{events.replace("; ", "\n")}")).trace
+  frame = frames.with_number(frames.find_all(trace), 9) else panic("the script has frame 9")
+  causes = find(trace, links.index(trace), frame)
+  (causes.hops.map(hop => hop.link), causes.stopped_at.keys())
+}
+
+const waits_on_link_1 = "8 frame 9 F; 8 receive 1; 9 end"
+
+test "links are followed back, but not those that came after the post" {
+  expect search("1 begin A; 1 receive 2; 2 post 1; 3 receive 3; 4 end; {waits_on_link_1}")
+    == ([2, 1], [])
+}
+
+test "the task around the frame counts up to the frame's end" {
+  expect search("1 begin A; 1 receive 1; 2 frame 9 F; 3 end; 3 receive 2; 4 end") == ([1], [])
+}
+
+test "the search stops at another frame" {
+  expect search("1 begin A; 1 receive 2; 2 frame 8 F; 3 end; 3 post 1; 4 end; {waits_on_link_1}")
+    == ([1], [8])
+}
+
+test "a frame that begins after the post, or has the same number, doesn't stop it" {
+  expect search("1 begin A; 1 receive 2; 2 post 1; 2 frame 8 F; 3 end; 4 end; {waits_on_link_1}")
+    == ([2, 1], [])
+  expect search("1 frame 9 F; 1 receive 2; 1 post 1; 1 end; {waits_on_link_1}") == ([2, 1], [])
+}
+
+test "a task with no beginning reaches back to the start of its stretch" {
+  expect search("1 receive 2; 2 post 1; 3 end; {waits_on_link_1}") == ([2, 1], [])
+  expect search("1 receive 2; 2 post 1; {waits_on_link_1}") == ([1], [])
+}
+
+test "a cycle of links ends" {
+  expect search("8 begin A; 8 receive 2; 8 post 1; 8 end; 8 frame 9 F; 8 receive 1; 8 post 2")
+    == ([1, 2], [])
+}
