@@ -1,0 +1,138 @@
+import random
+import ./events { Action, Name }
+import ./nesting
+
+// Makes three threads with many links and some losses. Times can tie, and each task's name is
+// unique.
+fn random_trace(seed: u64) -> Trace {
+  var rng = random.new(seed), time = 0, links_posted = 0
+  var threads = List.filled_by(3, thread => List.filled(1, Stretch { thread }))
+  for step in 0..120 {
+    time += rng.below(3)
+    thread = rng.below(3)
+    name = Frozen.of("task {step}")
+    action: Action<Name> = match rng.below(24) {
+      0..=3 => :begin(name, none)
+      4..=5 => :begin(name, rng.below(8))
+      6..=12 => :end
+      13..=16 => {
+        links_posted += 1
+        :post(links_posted)
+      }
+      17 => :post(rng.below(links_posted + 1))
+      18..=22 => :receive(rng.below(links_posted + 2))
+      else => {
+        threads[thread].push(Stretch { thread, loss_before: Loss { missing: 1 } })
+        continue
+      }
+    }
+
+    threads[thread][threads[thread].size - 1].events.push(Event { time, action })
+  }
+
+  Trace { thread_names: Map.of_pairs([(0, "A"), (1, "B"), (2, "C")]), stretches: threads.join([]) }
+}
+
+// Every task that's open at this event, as its first and last positions, with the outermost first.
+// A missing beginning is at -1, and a missing ending is just past the stretch.
+fn tasks_around(events: [Event], at: Int) -> List<(Int, Int)> {
+  nested = nesting.nest(events)
+  var spans = nested.lone_endings.reversed().map(ending => (-1, Int(ending.at)))
+  for task in nested.tasks {
+    spans.push((task.beginning.at, task.ending?.at else events.size))
+  }
+
+  spans.filter(((first, last)) => first <= at <= last)
+}
+
+fn places_of_posts(trace: Trace, link: Int) -> List<(Int, Int)> {
+  var places = List<(Int, Int)>()
+  for position, stretch in trace.stretches {
+    for at, event in stretch.events {
+      if event.action is :post(posted) and posted == link { places.push((position, at)) }
+    }
+  }
+
+  places
+}
+
+// A slow version of the rules in README.md. It returns each stretch's kept events.
+fn model_cut(trace: Trace, frame: Frame) -> List<List<Event>> {
+  frame_last = frame.task.ending?.at else (trace.stretches[frame.stretch].events.size - 1)
+  var targets: List<(Int, Int)> = [(frame.stretch, frame_last)], kept = Set<(Int, Int)>(), done = 0
+  while done < targets.size {
+    (position, at) = targets[done]
+    events = trace.stretches[position].events
+    around = tasks_around(events, at)
+    start = if around.is_empty() { at } else { max(around[0].0, 0) }
+    for earlier in start..=at { kept.add((position, earlier)) }
+    for (_, last) in around { kept.add((position, last)) }
+
+    stops = done > 0
+      and events[start..at].any(event => event.action is :begin(_, some(n)) and n != frame.number)
+    done += 1
+    if stops { continue }
+    for event in events[start..at + 1] {
+      :receive(link) = event.action else continue
+      [place] = places_of_posts(trace, link) else continue
+      if trace.stretches[place.0].events[place.1].time <= event.time { targets.push_unique(place) }
+    }
+  }
+
+  var result = List<List<Event>>()
+  for position, stretch in trace.stretches {
+    var events = List<Event>()
+    for at, event in stretch.events {
+      is_ambiguous = event.action is :post(link) and places_of_posts(trace, link).size > 1
+      if kept.has((position, at)) and not is_ambiguous { events.push(event) }
+    }
+
+    if not events.is_empty() { result.push(events) }
+  }
+
+  result
+}
+
+test "an extract holds just what a slow model keeps" (seed: u64) {
+  trace = random_trace(seed)
+  for frame in frames.find_all(trace) {
+    found = traces.salvage(extract(trace, frame).file).trace
+    expect found.stretches.map(stretch => copy stretch.events) == model_cut(trace, frame)
+  }
+}
+
+data SeenTask { thread: Int, name: Text?, start: Int?, end: Int? }
+
+fn seen_tasks(trace: Trace) -> List<SeenTask> {
+  var seen = List<SeenTask>()
+  for stretch in trace.stretches {
+    thread = stretch.thread
+    nested = nesting.nest(stretch.events)
+    for ending in nested.lone_endings {
+      seen.push(SeenTask { thread, name: none, start: none, end: ending.time })
+    }
+
+    for task in nested.tasks {
+      seen.push(SeenTask {
+        thread,
+        name: task.beginning.name.value,
+        start: task.beginning.time,
+        end: task.ending?.time,
+      })
+    }
+  }
+
+  seen
+}
+
+test "an extract has its frame, and no task in it changes its times or becomes complete" (
+  seed: u64,
+) {
+  trace = random_trace(seed)
+  original = seen_tasks(trace)
+  for frame in frames.find_all(trace) {
+    extracted = seen_tasks(traces.salvage(extract(trace, frame).file).trace)
+    expect extracted.any(task => task.name == frame.task.beginning.name.value)
+    expect extracted.all(task => original.has(task))
+  }
+}
