@@ -2,8 +2,10 @@
 import cli
 import io
 import system
-import ./events { ThreadId }
-import ./frames
+import ./events { FrameNumber, ThreadId }
+import ./explanation
+import ./extraction
+import ./frames { Frame }
 import ./outline
 import ./script
 import ./summary
@@ -11,13 +13,19 @@ import ./traces { Trace }
 
 // Rebuilds tasks from a browser trace that has lost packets, and cuts out a slow frame.
 type Command =
-  | summary(trace: cli.File)       // show each thread's losses, and the total time of each task
-  | tasks(trace: cli.File, Tasks)  // show each thread's nested tasks
-  | frames(trace: cli.File)        // list the frames, slowest first
-  | pack(script: cli.File, Pack)   // make a trace from a text script
+  | summary(trace: cli.File)           // show each thread's losses, and the total time of each task
+  | tasks(trace: cli.File, Tasks)      // show each thread's nested tasks
+  | frames(trace: cli.File)            // list the frames, slowest first
+  | extract(trace: cli.File, Extract)  // write one frame and the work that led to it
+  | pack(script: cli.File, Pack)       // make a trace from a text script
 
 data Tasks {
   thread: ThreadId?,  // show only this thread
+}
+
+data Extract {
+  out: cli.File,        // where to write the new trace
+  frame: FrameNumber?,  // extract this frame, and not the slowest
 }
 
 data Pack {
@@ -26,6 +34,7 @@ data Pack {
 
 Command is cli.Cli
 Tasks is cli.Cli { thread as "--thread ID" }
+Extract is cli.Cli { out as "-o --out FILE", frame as "--frame NUMBER" }
 Pack is cli.Cli { out as "-o --out FILE" }
 
 // The input was read, but the command can't be done with it.
@@ -38,6 +47,7 @@ fn run(command: Command) {
     :summary(file) => print(summary.text(load(file.path())))
     :tasks(file, options) => show_tasks(load(file.path()), options.thread)
     :frames(file) => print(frames.text(load(file.path())))
+    :extract(file, options) => extract(file.path(), options.out.path(), options.frame)
     :pack(source, options) => pack(source.path(), options.out.path())
   }
 }
@@ -64,6 +74,23 @@ fn show_tasks(trace: Trace, only_thread: ThreadId?) {
   }
 
   io.with_stdout(add => outline.write(trace, only_thread, add))
+}
+
+fn extract(input: Path, out: Path, number: FrameNumber?) {
+  trace = load(input)
+  frame = choose_frame(frames.find_all(trace), number)
+  extracted = extraction.extract(trace, frame)
+  save(input, out, extracted.file)
+  print(explanation.text(trace, frame, extracted))
+}
+
+fn choose_frame(candidates: [Frame], number: FrameNumber?) -> Frame {
+  if number is some(wanted) {
+    frames.with_number(candidates, wanted)
+      else fail Refusal { message: "the trace has no frame {wanted}" }
+  } else {
+    frames.slowest(candidates) else fail Refusal { message: "the trace has no complete frame" }
+  }
 }
 
 fn pack(source: Path, out: Path) {

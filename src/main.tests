@@ -143,3 +143,87 @@ test "frames lists the slowest first, and the incomplete ones last" with scenari
     }
   })
 }
+
+test "extract explains the slowest frame, and writes a trace that stands alone" with scenarios {
+  with_example(() => {
+    explained = CommandResult {
+      stdout: """
+        Frame 3 began on Renderer (thread 2) at 34.100000 ms, and took 41.200000 ms.
+        These links led to it:
+          5.000000 ms: Network (thread 3) received link 10
+              posted 0.700000 ms earlier by DrawFrame on Renderer (thread 2)
+          20.250000 ms: Decoder (thread 4) received link 11
+              posted 0.250000 ms earlier by FetchImage on Network (thread 3)
+          34.000000 ms: Renderer (thread 2) received link 3
+              posted 0.600000 ms earlier by Vsync on Browser (thread 1)
+          34.200000 ms: Renderer (thread 2) received link 12
+              posted 2.200000 ms earlier by DecodeImage on Decoder (thread 4)
+          34.300000 ms: Renderer (thread 2) received link 20
+              not followed: its post isn't in the trace
+        Links weren't followed back past frame 1.
+        Wrote 32 events from 4 threads.
+
+        """,
+    }
+
+    expect run_command("extract scroll.trace --out slow.trace") == explained
+    expect run_command("tasks slow.trace --thread 3") == CommandResult {
+      stdout: """
+            start (ms)  duration (ms)  task
+
+        Network (thread 3)
+              5.000000      19.100000  FetchImage
+              5.000000                   <- receives link 10
+             20.000000                   -> posts link 11
+
+        """,
+    }
+
+    expect run_command("extract slow.trace --out again.trace") == explained
+    expect read_file_bytes("again.trace") == read_file_bytes("slow.trace")
+  })
+}
+
+test "an incomplete frame can be extracted, and stays incomplete" with scenarios {
+  with_example(() => {
+    expect run_command("extract scroll.trace -o two.trace --frame 2").stdout.starts_with(
+      "Frame 2 began on Renderer (thread 2) at 17.100000 ms, and is incomplete: it has no ending.\n"
+    )
+    expect run_command("extract two.trace -o none.trace")
+      == failure(1, "the trace has no complete frame")
+  })
+}
+
+test "extract says why it didn't follow a link" with scenarios {
+  with_example(() => {
+    events = "0 post 1; 0 post 1; 0 post 3; 1 frame 1 F; 1 receive 1; 1 receive 2; 1 receive 3; 2 end; 3 post 2; 4 frame 2 F; 4 end"
+    write_file("odd.txt", "thread 1 Main\npacket 1 reset\n{events.replace("; ", "\n")}")
+    expect run_command("pack odd.txt -o odd.trace") == CommandResult {}
+    expect run_command("extract odd.trace -o cut.trace").stdout.lines()[2..8] == [
+      "  1.000000 ms: Main (thread 1) received link 1",
+      "      not followed: it was posted more than once",
+      "  1.000000 ms: Main (thread 1) received link 2",
+      "      not followed: it was posted after it was received",
+      "  1.000000 ms: Main (thread 1) received link 3",
+      "      posted 1.000000 ms earlier on Main (thread 1)",
+    ]
+
+    expect run_command("extract odd.trace -o cut.trace --frame 2").stdout.lines()[1]
+      == "No links led to it."
+  })
+}
+
+test "extract refuses an unknown frame, and to overwrite its input" with scenarios {
+  with_example(() => {
+    original = read_file_bytes("scroll.trace")
+    expect run_command("extract scroll.trace -o new.trace --frame 5")
+      == failure(1, "the trace has no frame 5")
+    expect run_command("extract scroll.trace -o ./scroll.trace")
+      == failure(2, "--out would overwrite the input")
+    expect read_file_bytes("scroll.trace") == original and read_file_bytes("new.trace") is none
+  })
+}
+
+test "whatever fails, an extract is written whole or not at all" with scenarios {
+  with_example(() => check_all_or_nothing("extract scroll.trace --out slow.trace"))
+}
