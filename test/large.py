@@ -1,0 +1,164 @@
+#!/usr/bin/env python3
+"""Runs the built program, $PROGRAM, on large traces.
+
+The writer here is made from FORMAT.md alone, and knows what each loss should cost.
+An argument sets the number of frames, for timing a larger trace by hand.
+"""
+import collections
+import os
+import random
+import subprocess
+import sys
+
+NAME, BEGIN, FRAME, END, POST, RECEIVE = range(1, 7)
+
+
+def crc_of_byte(value):
+    for _ in range(8):
+        value = (value >> 1) ^ (0x82F63B78 if value & 1 else 0)
+    return value
+
+
+CRC_TABLE = [crc_of_byte(byte) for byte in range(256)]
+
+
+def framed(body):
+    crc = 0xFFFFFFFF
+    for byte in body:
+        crc = CRC_TABLE[(crc ^ byte) & 0xFF] ^ (crc >> 8)
+    checked = body + (crc ^ 0xFFFFFFFF).to_bytes(4, "little")
+    return b"\xc0" + checked.replace(b"\xdb", b"\xdb\xdd").replace(b"\xc0", b"\xdb\xdc") + b"\xc0"
+
+
+def number(value):
+    out = bytearray()
+    while value >= 0x80:
+        out.append(value & 0x7F | 0x80)
+        value >>= 7
+    return bytes(out) + bytes([value])
+
+
+def text(value):
+    return number(len(value.encode())) + value.encode()
+
+
+class Thread:
+    """Writes one thread's packets, loses some, and adds up the tasks that should survive."""
+
+    def __init__(self, file, thread_id, loss_rate=0):
+        self.file, self.id, self.loss_rate = file, thread_id, loss_rate
+        self.sequence, self.clock, self.count = 0, 0, 0
+        self.open, self.totals = [], collections.Counter()
+        self.start_packet()
+
+    def start_packet(self):
+        self.body = bytearray(b"\x01" + number(self.id) + number(self.sequence))
+        if self.sequence % 4 == 0:
+            self.body += b"\x01" + number(self.clock) + text(f"T{self.id}")
+            self.names, self.is_readable = {}, True
+        else:
+            self.body += b"\x00"
+        self.is_lost = random.random() < self.loss_rate
+        if self.is_lost:
+            self.is_readable, self.open = False, []
+
+    def flush(self):
+        if not self.is_lost:
+            self.file.write(framed(bytes(self.body)))
+        self.sequence += 1
+        self.start_packet()
+
+    def add(self, kind, time, *fields):
+        self.body += bytes([kind]) + b"".join(map(number, (time - self.clock, *fields)))
+        self.clock = time
+        self.count += 1
+        if self.count % 101 == 0:
+            self.flush()
+
+    def begin(self, time, name, frame=None):
+        if name not in self.names:
+            self.names[name] = len(self.names)
+            self.body += bytes([NAME]) + number(self.names[name]) + text(name)
+        if self.is_readable:
+            self.open.append((name, time))
+        if frame is None:
+            self.add(BEGIN, time, self.names[name])
+        else:
+            self.add(FRAME, time, self.names[name], frame)
+
+    def end(self, time):
+        if self.open:
+            name, start = self.open.pop()
+            self.totals[name] += time - start
+        self.add(END, time)
+
+
+def salvage(*arguments):
+    command = [os.environ["PROGRAM"], *arguments]
+    return subprocess.run(command, check=True, stdout=subprocess.PIPE, text=True, timeout=120).stdout
+
+
+def milliseconds(nanoseconds):
+    return f"{nanoseconds // 10**6}.{nanoseconds % 10**6:06}"
+
+
+def check_lossy_recording(frame_count):
+    with open("lossy.trace", "wb") as file:
+        threads = [Thread(file, thread_id, loss_rate=0.03) for thread_id in range(4)]
+        time = 2**60  # A float couldn't hold these times.
+        for frame in range(frame_count):
+            for stage, thread in enumerate(threads):
+                thread.begin(time, f"Stage{stage}", frame if stage == 3 else None)
+                thread.add(RECEIVE, time, 4 * frame + stage)
+                for _ in range(4):
+                    thread.begin(time, f"Work{random.randrange(50)}")
+                    time += random.randrange(10**6)
+                    thread.end(time)
+                thread.add(POST, time, 4 * frame + stage + 1)
+                thread.end(time)
+        for thread in threads:
+            thread.flush()
+
+    expected = sum((thread.totals for thread in threads), collections.Counter())
+    rows = [line.split() for line in salvage("summary", "lossy.trace").split("\n\n")[1].splitlines()]
+    assert rows[-1][:2] == ["(no", "beginning)"]
+    assert {row[0]: row[1] for row in rows[1:-1]} == {
+        name: milliseconds(total) for name, total in expected.items()
+    }
+
+    salvage("extract", "lossy.trace", "--out", "cut.trace")
+    assert salvage("frames", "cut.trace").splitlines()[1].split() == (
+        salvage("frames", "lossy.trace").splitlines()[1].split()
+    )
+    cut_lines = set(salvage("tasks", "cut.trace").splitlines())
+    extra_lines = cut_lines - set(salvage("tasks", "lossy.trace").splitlines())
+    assert extra_lines <= {"  -- loss: the writer left out events --"}, extra_lines
+
+
+def check_long_chain_and_deep_nesting(size):
+    """Each of many threads waits on the one before, and the last has a deeply nested frame."""
+    with open("chain.trace", "wb") as file:
+        for link in range(size):
+            thread = Thread(file, link)
+            thread.begin(link, "Relay")
+            thread.add(RECEIVE, link, link)
+            thread.add(POST, link, link + 1)
+            thread.end(link)
+            thread.flush()
+        thread = Thread(file, size)
+        for depth in range(size):
+            thread.begin(size, "Nested", 1 if depth == 0 else None)
+        thread.add(RECEIVE, size, size)
+        for _ in range(size):
+            thread.end(size)
+        thread.flush()
+
+    report = salvage("extract", "chain.trace", "--out", "cut.trace")
+    assert report.endswith(f"Wrote {6 * size + 1:,} events from {size + 1:,} threads.\n")
+    assert salvage("tasks", "cut.trace") == salvage("tasks", "chain.trace")
+    assert salvage("summary", "cut.trace") == salvage("summary", "chain.trace")
+
+
+random.seed(1)
+check_lossy_recording(int(sys.argv[1]) if len(sys.argv) > 1 else 20_000)
+check_long_chain_and_deep_nesting(50_000)
