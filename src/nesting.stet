@@ -18,9 +18,36 @@ pub data Nesting {
 pub fn Task.duration(self) -> Int? { (try @ending).time - @beginning.time }
 
 pub fn nest(events: [Event]) -> Nesting {
+  // Every task is paired with its own ending if the events have it, and otherwise has none.
+  claim every task in result.tasks { is_paired_rightly(events, task, events.size) }
+  claim every ending in result.lone_endings { is_lone(events, ending) }
+
+  // No beginning or ending is dropped.
+  claim result.tasks.size == events.count(event => event.action is :begin(_, _))
+  claim result.tasks.count(task => task.ending is not none) + result.lone_endings.size
+    == events.count(event => event.action is :end)
+  claim every i in 1..result.tasks.size {
+    result.tasks[i - 1].beginning.at < result.tasks[i].beginning.at
+  }
+
   var tasks = List<Task>(), lone_endings = List<Ending>()
   var open = List<Size>()  // These are positions in `tasks`, with the innermost last.
   for at, event in events {
+    invariant every task in tasks { is_paired_rightly(events, task, at) }
+    invariant every ending in lone_endings { is_lone(events, ending) }
+    invariant every count in 0..at + 1 { level(events, count) >= level(events, at) - open.size }
+    invariant tasks.size == events[..at].count(done => done.action is :begin(_, _))
+    invariant tasks.count(task => task.ending is not none) + lone_endings.size
+      == events[..at].count(done => done.action is :end)
+    invariant every i in 1..tasks.size { tasks[i - 1].beginning.at < tasks[i].beginning.at }
+    invariant every depth, position in open {
+      position < tasks.size
+        and tasks[position].ending is none
+        and level(events, tasks[position].beginning.at) == level(events, at) - open.size + depth
+    }
+
+    invariant every position, task in tasks { task.ending is not none or open.has(position) }
+
     match event.action {
       :begin(name, frame) => {
         open.push(tasks.size)
@@ -39,4 +66,39 @@ pub fn nest(events: [Event]) -> Nesting {
   }
 
   Nesting { tasks, lone_endings }
+}
+
+// The number of beginnings among the first `count` events, less the number of endings.
+spec fn level(events: [Event], count: Int) -> Int {
+  if count <= 0 or count > events.size { return 0 }
+  level(events, count - 1) + match events[count - 1].action {
+    :begin(_, _) => 1
+    :end => -1
+    else => 0
+  }
+}
+
+// Among the first `count` events, a task's own ending is the first one that brings the level back
+// to where it was before the task began.
+spec fn is_paired_rightly(events: [Event], task: Task, count: Int) -> Bool {
+  first = task.beginning.at
+  last = if task.ending is some(ending) { ending.at } else { count }
+  first < last <= count <= events.size
+    and events[first] == Event {
+      time: task.beginning.time,
+      action: :begin(task.beginning.name, task.beginning.frame),
+    }
+    and (every inside in first + 1..last + 1 { level(events, inside) > level(events, first) })
+    and if task.ending is some(ending) {
+      last < count
+        and events[last] == Event { time: ending.time, action: :end }
+        and level(events, last + 1) == level(events, first)
+    }
+}
+
+// An ending has no beginning if it takes the level lower than it has ever been.
+spec fn is_lone(events: [Event], ending: Ending) -> Bool {
+  ending.at < events.size
+    and events[ending.at] == Event { time: ending.time, action: :end }
+    and every count in 0..ending.at + 1 { level(events, count) > level(events, ending.at + 1) }
 }

@@ -11,8 +11,19 @@ pub data Totals {
 }
 
 pub fn of(trace: Trace) -> Totals {
+  // A name's total is the time from beginning to ending of its complete tasks, and nothing else.
+  claim every name: Text {
+    result.duration_of(name)
+      == trace.stretches.sum(stretch => complete_time(nesting.nest(stretch.events).tasks, name))
+  }
+
   var totals = Totals {}
-  for stretch in trace.stretches {
+  for at, stretch in trace.stretches {
+    invariant every name: Text {
+      totals.duration_of(name)
+        == trace.stretches[..at].sum(done => complete_time(nesting.nest(done.events).tasks, name))
+    }
+
     nested = nesting.nest(stretch.events)
     totals.add_tasks(nested.tasks)
     totals.without_beginning += nested.lone_endings.size
@@ -22,7 +33,15 @@ pub fn of(trace: Trace) -> Totals {
 }
 
 fn Totals.add_tasks(edit self, tasks: [Task]) {
-  for task in tasks {
+  claim every name: Text {
+    @duration_of(name) == (old self).duration_of(name) + complete_time(tasks, name)
+  }
+
+  for at, task in tasks {
+    invariant every name: Text {
+      @duration_of(name) == (old self).duration_of(name) + complete_time(tasks[..at], name)
+    }
+
     edit total = @by_name.get_or_insert(task.beginning.name.value, Total {})
     if task.duration() is some(duration) {
       total.duration += duration
@@ -31,4 +50,16 @@ fn Totals.add_tasks(edit self, tasks: [Task]) {
       total.incomplete += 1
     }
   }
+}
+
+spec fn Totals.duration_of(self, name: Text) -> Int {
+  if @by_name.get(name) is some(total) { total.duration } else { 0 }
+}
+
+spec fn complete_time(tasks: [Task], name: Text) -> Int {
+  tasks.sum(task => if task.beginning.name.value == name and task.ending is some(ending) {
+    ending.time - task.beginning.time
+  } else {
+    0
+  })
 }
