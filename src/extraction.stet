@@ -9,6 +9,11 @@ import ./traces { Stretch, Trace }
 pub data Extract { file: List<u8>, event_count: Int, thread_count: Int, causes: Causes }
 
 pub fn extract(trace: Trace, frame: Frame) -> Extract {
+  // Whoever reads the file gets only events of the original, on their threads and at their times.
+  claim every stretch in traces.salvage(result.file).trace.stretches {
+    is_cut_from(stretch, trace.stretches)
+  }
+
   posts = links.index(trace)
   found = causes.find(trace, posts, frame)
   stretches = cut(trace.stretches, found.jobs, posts)
@@ -28,10 +33,16 @@ pub fn extract(trace: Trace, frame: Frame) -> Extract {
 }
 
 fn cut(stretches: [Stretch], jobs: [List<Job>], posts: Links) -> List<Stretch> {
+  claim every stretch in result { is_cut_from(stretch, stretches) }
+
   var kept = List<Stretch>()
   for position, stretch in stretches {
+    invariant every done in kept { is_cut_from(done, stretches) }
+
     var events = List<Event>()
     for job in jobs[position] {
+      invariant every event in events { stretch.events.has(event) }
+
       if job.needed_end > job.start { events.append(needed_events(stretch.events, job, posts)) }
     }
 
@@ -47,6 +58,8 @@ fn cut(stretches: [Stretch], jobs: [List<Job>], posts: Links) -> List<Stretch> {
 
 // Returns the needed part of a job, and the real endings of the tasks that are still open there.
 fn needed_events(events: [Event], job: Job, posts: Links) -> List<Event> {
+  claim every event in result { events.has(event) }
+
   // If just one of an ambiguous link's posts were kept, it would look like the link's origin.
   var kept = events[job.start..job.needed_end].filter(
     event => not (event.action is :post(link) and posts.is_ambiguous(link))
@@ -62,4 +75,12 @@ fn needed_events(events: [Event], job: Job, posts: Links) -> List<Event> {
   }
 
   kept
+}
+
+// All of a stretch's events come from one original stretch, so none were joined across a loss.
+spec fn is_cut_from(stretch: Stretch, originals: [Stretch]) -> Bool {
+  any original in originals {
+    original.thread == stretch.thread
+      and every event in stretch.events { original.events.has(event) }
+  }
 }

@@ -43,6 +43,8 @@ data Refusal { message: Text }
 data OutputIsInput {}
 
 fn run(command: Command) {
+  claim never uses files except [io.read, io.read_text, save]
+
   match command {
     :summary(file) => print(summary.text(load(file.path())))
     :tasks(file, options) => show_tasks(load(file.path()), options.thread)
@@ -102,6 +104,8 @@ fn pack(source: Path, out: Path) {
 }
 
 fn save(input: Path, out: Path, contents: [u8]) {
+  claim before io.save(target, _, _) { io.is_same_file(input, target) returned false }
+
   if io.is_same_file(input, out) { fail OutputIsInput {} }
   io.save(out, contents)
 }
