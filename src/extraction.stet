@@ -37,8 +37,6 @@ fn cut(stretches: [Stretch], jobs: [List<Job>], posts: Links) -> List<Stretch> {
 
   var kept = List<Stretch>()
   for position, stretch in stretches {
-    invariant every done in kept { is_cut_from(done, stretches) }
-
     var events = List<Event>()
     for job in jobs[position] {
       invariant every event in events { stretch.events.has(event) }

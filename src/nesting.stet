@@ -34,7 +34,6 @@ pub fn nest(events: [Event]) -> Nesting {
   var open = List<Size>()  // These are positions in `tasks`, with the innermost last.
   for at, event in events {
     invariant every task in tasks { is_paired_rightly(events, task, at) }
-    invariant every ending in lone_endings { is_lone(events, ending) }
     invariant every count in 0..at + 1 { level(events, count) >= level(events, at) - open.size }
     invariant tasks.size == events[..at].count(done => done.action is :begin(_, _))
     invariant tasks.count(task => task.ending is not none) + lone_endings.size

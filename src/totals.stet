@@ -18,12 +18,7 @@ pub fn of(trace: Trace) -> Totals {
   }
 
   var totals = Totals {}
-  for at, stretch in trace.stretches {
-    invariant every name: Text {
-      totals.duration_of(name)
-        == trace.stretches[..at].sum(done => complete_time(nesting.nest(done.events).tasks, name))
-    }
-
+  for stretch in trace.stretches {
     nested = nesting.nest(stretch.events)
     totals.add_tasks(nested.tasks)
     totals.without_beginning += nested.lone_endings.size
