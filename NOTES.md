@@ -19,3 +19,18 @@ SPEC.md is a brief, so these were decided here. The owner may want them otherwis
 6. An extracted trace stands alone, holds the frame and the work that led to it, and never makes an
    incomplete task look complete.
 7. My original trace is never overwritten.
+
+## Other rules
+- A task's total includes the tasks inside it, even those with the same name.
+- A task with no beginning has no name, and isn't known to be a frame. One that has lost both its
+  beginning and its ending isn't shown.
+- Losses with no event between them count as one.
+- A thread is shown with the name in its last reset marker.
+- Of equally slow frames, the earliest comes first.
+- Tasks that share a frame number count as the same frame when links are followed. `--frame` picks the
+  slowest complete one, or else the earliest.
+- An extract leaves out every post of a link that was posted more than once, so that none looks like its origin.
+- In an extract, a loss before kept events becomes a declared gap, with no count of packets.
+- Damaged bytes are counted on standard error. Control characters in names are shown as U+FFFD.
+- `tasks` stops indenting at a depth of 40, and shows the depth as a number.
+- `--out` replaces an existing file, all at once.
