@@ -31,8 +31,10 @@ pub type Decoder { last_sequence: Int = -1, context: Context? = none } where las
 pub fn Decoder.new() -> Decoder { Decoder {} }
 
 pub fn Decoder.decode(edit self, packet: Packet) -> Decoded {
-  // A packet that isn't the very next one is reported as a loss.
+  // A packet that isn't the very next one, or that declares a gap, is reported as a loss.
   claim if packet.sequence != old @last_sequence + 1 { result.loss is not none }
+  claim if packet.reset is some(reset) and reset.follows_gap { result.loss is not none }
+  claim @last_sequence == max(old @last_sequence, packet.sequence)
 
   // From a loss until a reset marker, there's no context and nothing is decoded.
   claim if packet.reset is none and (old @context is none or result.loss is not none) {

@@ -45,6 +45,11 @@ fn append(edit stretches: List<Stretch>, thread: ThreadId, take decoded: Decoded
       and last.events == old decoded.events
   }
 
+  // Only the last stretch grows, so the packets after that can't join an earlier one either.
+  claim every i in 0..old stretches.size - 1 {
+    i < stretches.size - 1 and stretches[i] == (old stretches)[i]
+  }
+
   if stretches.is_empty()
       or (decoded.loss is not none and not stretches[stretches.size - 1].events.is_empty()) {
     stretches.push(Stretch { thread })
