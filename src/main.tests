@@ -227,3 +227,26 @@ test "extract refuses an unknown frame, and to overwrite its input" with scenari
 test "whatever fails, an extract is written whole or not at all" with scenarios {
   with_example(() => check_all_or_nothing("extract scroll.trace --out slow.trace"))
 }
+
+test "summary invents no name for a thread, and no total for tasks that never ended"
+    with scenarios {
+  with_example(() => {
+    write_file("bare.txt", "thread 1 A\nthread 2 B\npacket 1\n1 end\npacket 2 reset\n1 begin Open")
+    expect run_command("pack bare.txt -o bare.trace") == CommandResult {}
+    expect run_command("summary bare.trace").stdout.lines() == [
+      "thread        events  losses",
+      "thread 1           0       1  1 packet skipped for lack of context",
+      "B (thread 2)       1       0",
+      "",
+      "task  total (ms)  complete  incomplete",
+      "Open           -         0           1",
+    ]
+  })
+}
+
+test "a wrong command line exits with 2" with scenarios {
+  with_example(() => {
+    expect run_command("extract scroll.trace -o new.trace --frame -1")
+      == failure(2, "--frame must be at least 0 (see --help)")
+  })
+}

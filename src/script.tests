@@ -43,6 +43,7 @@ fn problem_with(last_line: Str) -> Problem? {
 
 test problem_with {
   "5 end"         => none
+  "5"             => :unknown_line
   "5 begin"       => :unknown_line
   "packet 1 late" => :unknown_line
   "5 post -1"     => :bad_number
