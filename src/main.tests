@@ -250,3 +250,35 @@ test "a wrong command line exits with 2" with scenarios {
       == failure(2, "--frame must be at least 0 (see --help)")
   })
 }
+
+// Packs a script whose lines are separated by "; ", as made.trace.
+fn write_trace(lines: Str) {
+  write_file("made.txt", lines.replace("; ", "\n"))
+  expect run_command("pack made.txt -o made.trace") == CommandResult {}
+}
+
+test "no report prints a name's control characters" with scenarios {
+  with_example(() => {
+    // Both threads and both tasks have this in their names.
+    odd = each("\u{1b}", "\u{7}", "\u{9b}", "\u{202e}")
+    poster = "thread 1 Wor{odd}ker; packet 1 reset; 0 begin Po{odd}st; 0 post 1; 1 end"
+    drawer = "thread 2 Ma{odd}in; packet 2 reset; 1 frame 1 Dr{odd}aw; 1 receive 1; 3 end"
+    write_trace("{poster}; {drawer}")
+
+    expect run_command("extract made.trace -o cut.trace").stdout.lines() == [
+      "Frame 1 began on Ma\u{fffd}in (thread 2) at 1.000000 ms, and took 2.000000 ms.",
+      "These links led to it:",
+      "  1.000000 ms: Ma\u{fffd}in (thread 2) received link 1",
+      "      posted 1.000000 ms earlier by Po\u{fffd}st on Wor\u{fffd}ker (thread 1)",
+      "Wrote 6 events from 2 threads.",
+    ]
+
+    // The extract is checked too, since it has to keep the names as they were.
+    for file in ["made.trace", "cut.trace"] {
+      for (command, name_count) in [("summary", 4), ("tasks", 4), ("frames", 1)] {
+        report = run_command("{command} {file}").stdout
+        expect not report.contains(odd) and report.count("\u{fffd}") == name_count
+      }
+    }
+  })
+}

@@ -92,3 +92,15 @@ test "a trace reads back with its gaps, long stretches and extreme times" {
 
   expect salvage(trace.encode()) == Salvaged { trace, packet_count: 5, damaged_bytes: 0 }
 }
+
+fn marker_packet(sequence: Int, thread_name: Str, records: [packets.Record] = []) -> List<u8> {
+  reset = packets.Reset { time: 0, thread_name }
+  packets.Packet { thread: 1, sequence, reset, records }.encode()
+}
+
+fn name_after(file: [List<u8>]) -> Text? { salvage(file.join([])).trace.thread_names.get(1) }
+
+test "a thread has the name in its last reset marker" {
+  expect name_after([marker_packet(0, "First"), marker_packet(1, "Last")]) == "Last"
+  expect name_after([marker_packet(0, "First"), marker_packet(5, "After a loss")]) == "After a loss"
+}
