@@ -25,7 +25,7 @@ SPEC.md is a brief, so these were decided here. The owner may want them otherwis
 - A task with no beginning has no name, and isn't known to be a frame. One that has lost both its
   beginning and its ending isn't shown.
 - Losses with no event between them count as one.
-- A thread is shown with the name in its last reset marker.
+- A thread is shown with the name in its last reset marker, not counting those in skipped packets.
 - Of equally slow frames, the earliest comes first.
 - Tasks that share a frame number count as the same frame when links are followed. `--frame` picks the
   slowest complete one, or else the earliest.

@@ -23,6 +23,10 @@ pub fn Loss.plus(self, other: Loss) -> Loss {
 // What came of one packet. If there are both, the loss came before the events.
 pub data Decoded { loss: Loss? = none, events: List<Event> = [] }
 
+pub fn Decoded.was_skipped(self) -> Bool {
+  @loss is some(loss) and (loss.out_of_order > 0 or loss.malformed > 0 or loss.without_context > 0)
+}
+
 type Context { clock: Time, names: Map<NameId, Name> = Map() }
 type Malformed {}
 

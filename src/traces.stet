@@ -12,7 +12,7 @@ pub data Stretch {
 }
 
 pub data Trace {
-  thread_names: Map<ThreadId, Text>,  // A thread has no name if all its reset markers were lost.
+  thread_names: Map<ThreadId, Text>,  // A thread has no name if none of its reset markers was used.
   stretches: List<Stretch>,  // These are by thread, and then in the order they were written.
 }
 
@@ -25,9 +25,13 @@ pub fn salvage(file: [u8]) -> Salvaged {
   var packet_count = 0
   damaged_bytes = packets.each_packet(file, packet => {
     packet_count += 1
-    if packet.reset is some(reset) { thread_names[packet.thread] = reset.thread_name }
     edit reader = readers.get_or_insert(packet.thread, ThreadReader {})
-    append(edit reader.stretches, packet.thread, reader.decoder.decode(packet))
+    decoded = reader.decoder.decode(packet)
+    if packet.reset is some(reset) and not decoded.was_skipped() {
+      thread_names[packet.thread] = reset.thread_name
+    }
+
+    append(edit reader.stretches, packet.thread, decoded)
   })
 
   var stretches = List<Stretch>()

@@ -104,3 +104,12 @@ test "a thread has the name in its last reset marker" {
   expect name_after([marker_packet(0, "First"), marker_packet(1, "Last")]) == "Last"
   expect name_after([marker_packet(0, "First"), marker_packet(5, "After a loss")]) == "After a loss"
 }
+
+test "a packet that's skipped doesn't name its thread" {
+  late = marker_packet(0, "Stale")
+  expect name_after([marker_packet(1, "Current"), late]) == "Current"
+
+  malformed = marker_packet(1, "Malformed", [:event(0, :begin(7, none))])
+  expect name_after([marker_packet(0, "Current"), malformed]) == "Current"
+  expect name_after([malformed]) is none
+}
