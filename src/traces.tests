@@ -1,8 +1,17 @@
 import ./events { Action, Name, Time }
 
 type Thread = Int where 0 <= it <= 2
-type Fate = arrives | vanishes | is_corrupted | arrives_twice
-data Sent { thread: Thread, has_reset: Bool, fate: Fate, steps: List<(u16, Action<u8>)> }
+type Flaw = unknown_name | clock_overflows | clock_goes_back
+
+type Fate =
+  | arrives
+  | vanishes
+  | is_corrupted
+  | arrives_twice
+  | comes_late  // It arrives just after the thread's next packet that does.
+  | is_malformed(Flaw)
+
+data Sent { thread: Thread, marker: packets.Marker, fate: Fate, steps: List<(u16, Action<u8>)> }
 
 fn named(action: Action<u8>) -> Action<Name> {
   match action {
@@ -14,43 +23,110 @@ fn named(action: Action<u8>) -> Action<Name> {
 }
 
 // The model knows each packet's fate and true events, so it never decodes anything.
-data ModelThread { clock: Time = 0, is_readable: Bool = false, stretches: List<List<Event>> = [[]] }
+data ModelThread {
+  clock: Time = 1,
+  name: Text? = none,
+  is_readable: Bool = false,
+  has_unseen_loss: Bool = false,  // Only a later packet can reveal that one is missing.
+  late_packets: List<u8> = [],
+  stretches: List<(Bool, List<Event>)> = [],  // Each says whether it follows a loss.
+}
 
 fn ModelThread.lose(edit self) {
   @is_readable = false
-  @stretches.push([])
+  @has_unseen_loss = false
+  if @stretches.last() is some((_, events)) and events.is_empty() { _ = @stretches.pop() }
+  @stretches.push((true, []))
+}
+
+// `name` is the one in the packet's reset marker, if it has one.
+fn ModelThread.read(edit self, name: Text?, events: [Event]) {
+  if name is not none { (@is_readable, @name) = (true, name) }
+  if not @is_readable { return @lose() }
+  if @stretches.is_empty() { @stretches.push((false, [])) }
+  @stretches[@stretches.size - 1].1.extend(events)
+}
+
+fn spoil(edit packet: packets.Packet, flaw: Flaw, has_running_clock: Bool) {
+  if flaw is :clock_goes_back and has_running_clock {
+    packet.reset = packets.Reset { time: 0, thread_name: "Malformed" }
+  } else if flaw is :clock_overflows {
+    packet.records.extend([:event(1, :end), :event(Int.max_value(), :end)])
+  } else {
+    packet.records.push(:event(0, :begin(99, none)))
+  }
+}
+
+// Sends one packet, and notes in the model what a reader should make of it.
+fn ModelThread.send(edit self, sent: Sent, edit encoder: Encoder, edit file: List<u8>) {
+  var events = List<Event>()
+  for (offset, action) in sent.steps {
+    @clock += offset
+    events.push(Event { time: @clock, action: named(action) })
+  }
+
+  var packet = encoder.encode(events, sent.marker)
+  if edit packet.reset is some(reset) { reset.thread_name = "{sent.thread}.{packet.sequence}" }
+  if sent.fate is :vanishes | :is_corrupted | :comes_late {
+    var bytes = packet.encode()
+    if sent.fate is :comes_late { @late_packets.extend(bytes) }
+    bytes[bytes.size / 2] ^= 1
+    if sent.fate is :is_corrupted { file.extend(bytes) }
+    @has_unseen_loss = true
+    return
+  }
+
+  if @has_unseen_loss or sent.marker is :reset_after_gap { @lose() }
+  if sent.fate is :is_malformed(flaw) {
+    spoil(edit packet, flaw, @is_readable and not @stretches[@stretches.size - 1].1.is_empty())
+    @lose()
+  } else {
+    @read(packet.reset?.thread_name, events)
+  }
+
+  file.extend(packet.encode())
+  if sent.fate is :arrives_twice { @late_packets.extend(packet.encode()) }
+  if not @late_packets.is_empty() { @lose() }
+  file.append(replace(edit @late_packets, []))
+}
+
+fn check_salvage(sent: [Sent]) {
+  var encoders = List.filled_by(3, thread => Encoder.new(thread, ""))
+  var model = List.filled(3, ModelThread {}), file = List<u8>()
+  for packet in sent {
+    model[packet.thread].send(packet, edit encoders[packet.thread], edit file)
+  }
+
+  trace = salvage(file).trace
+  expect trace.stretches.map(stretch => Int(stretch.thread)).is_sorted()
+  for id, thread in model {
+    found = trace.stretches.filter(stretch => stretch.thread == id)
+    expect found.map(stretch => (stretch.loss_before is not none, copy stretch.events))
+      == thread.stretches
+    expect trace.thread_names.get(id) == thread.name
+  }
 }
 
 test "exactly the events between a reset marker and the next loss are salvaged" (sent: List<Sent>) {
-  var encoders = List.filled_by(3, thread => Encoder.new(thread, "T{thread}"))
-  var model = List.filled(3, ModelThread {}), file = List<u8>()
-  for packet in sent {
-    edit thread = model[packet.thread]
-    var events = List<Event>()
-    for (offset, action) in packet.steps {
-      thread.clock += offset
-      events.push(Event { time: thread.clock, action: named(action) })
-    }
+  check_salvage(sent)
+}
 
-    marker: packets.Marker = if packet.has_reset { :reset } else { :absent }
-    var bytes = encoders[packet.thread].encode(events, marker).encode()
-    if packet.fate is :is_corrupted { bytes[bytes.size / 2] ^= 1 }
-    if packet.fate is not :vanishes { file.extend(bytes) }
-    if packet.fate is :arrives_twice { file.extend(bytes) }
-
-    if packet.fate is :arrives | :arrives_twice {
-      if packet.has_reset { thread.is_readable = true }
-      if thread.is_readable { thread.stretches[thread.stretches.size - 1].append(events) }
-    }
-
-    if packet.fate is not :arrives { thread.lose() }
+// Drawn packets are mostly lost, so this makes sure that each fate meets a running context.
+test "every two packets, between good ones of their own thread and of another" {
+  fates: List<Fate> = [:arrives, :vanishes, :is_corrupted, :arrives_twice, :comes_late]
+  var choices = List<Sent>()
+  good = Sent { thread: 1, marker: :absent, fate: :arrives, steps: [(3, :begin(1, none))] }
+  for fate in fates + Flaw.all.map(flaw => Fate.is_malformed(flaw)) {
+    for marker in packets.Marker.all { choices.push(Sent { ..good, fate, marker }) }
   }
 
-  stretches = salvage(file).trace.stretches
-  for id, thread in model {
-    found = stretches.filter(stretch => stretch.thread == id).map(stretch => copy stretch.events)
-    expect found.filter(events => events.size > 0)
-      == thread.stretches.filter(events => events.size > 0)
+  reset = Sent { ..good, marker: :reset }
+  other = Sent { ..good, thread: 0 }
+  for first in choices {
+    for second in choices {
+      start = [reset, Sent { ..reset, thread: 0 }]
+      check_salvage(start + [first, other, second, other, good, reset, other, good])
+    }
   }
 }
 
