@@ -1,5 +1,6 @@
 // Turns one thread's packets into events, and keeps the context that they depend on. See "Context
 // and loss" in FORMAT.md.
+import ./decoding_rules { Progress, Written, latest_name }
 import ./events { Action, Event, Name, Number, Time }
 import ./packets { NameId, Packet, Record }
 
@@ -27,14 +28,40 @@ pub fn Decoded.was_skipped(self) -> Bool {
   @loss is some(loss) and (loss.out_of_order > 0 or loss.malformed > 0 or loss.without_context > 0)
 }
 
-type Context { clock: Time, names: Map<NameId, Name> = Map() }
+type Context { clock: Time, names: Map<NameId, Name> = Map(), written: ProofOnly<Written> }
+  claim @clock == @written.clock()
+  claim every id: NameId { @names.get(id) == latest_name(@written.records, id) }
+
 type Malformed {}
 
 pub type Decoder { last_sequence: Int = -1, context: Context? = none } where last_sequence >= -1
 
+pub spec fn Decoder.progress(self) -> Progress {
+  Progress {
+    highest_sequence: @last_sequence,
+    written: if @context is some(context) { context.written } else { none },
+  }
+}
+
 pub fn Decoder.new() -> Decoder { Decoder {} }
 
 pub fn Decoder.decode(edit self, packet: Packet) -> Decoded {
+  // Each time is the last reset marker's plus the offsets since, and each name is the latest one
+  // defined since that marker. A packet is skipped, or is a loss, just when FORMAT.md says so.
+  claim result.events == (old self).progress().events_of(packet)
+  claim result.was_skipped() == ((old self).progress().basis_of(packet) is none)
+  claim (result.loss is not none) == (old self).progress().is_loss(packet)
+  claim @progress() == (old self).progress().after(packet)
+
+  // After a loss, decoding resumes at the first sound packet with a reset marker that isn't late.
+  claim if packet.reset is some(reset)
+      and packet.sequence > old @last_sequence
+      and (old @context is none or (old self).progress().is_broken_by(packet))
+      and Written { marker_time: reset.time }.can_decode(packet.records) {
+    @context is not none
+      and result.events.size == packet.records.count(record => record is :event(_, _))
+  }
+
   // A packet that isn't the very next one, or that declares a gap, is reported as a loss.
   claim if packet.sequence != old @last_sequence + 1 { result.loss is not none }
   claim if packet.reset is some(reset) and reset.follows_gap { result.loss is not none }
@@ -67,7 +94,10 @@ pub fn Decoder.decode(edit self, packet: Packet) -> Decoded {
       return Decoded { loss: Loss { missing, malformed: 1 } }
     }
 
-    context = Context { clock: reset.time }
+    context = Context {
+      clock: reset.time,
+      written: proof_only(Written { marker_time: reset.time }),
+    }
   }
 
   edit usable = context else return Decoded { loss: Loss { missing, without_context: 1 } }
@@ -80,15 +110,30 @@ pub fn Decoder.decode(edit self, packet: Packet) -> Decoded {
 }
 
 fn Context.decode(edit self, records: [Record]) -> List<Event> {
+  claim succeeds == (old @written).can_decode(records)
+  claim if succeeds {
+    result == (old @written).events_for(records)
+      and result.size == records.count(record => record is :event(_, _))
+      and @written == (old @written).plus(records)
+  }
+
   var events = List<Event>()
-  for record in records {
+  for at, record in records {
+    invariant @written == (old @written).plus(records[..at])
+    invariant (old @written).can_decode(records[..at])
+    invariant events == (old @written).events_for(records[..at])
+    invariant events.size == records[..at].count(done => done is :event(_, _))
+
     match record {
       :name(id, text) => @names[id] = Frozen.of(text)
       :event(offset, action) => {
-        @clock = @clock.checked_add(offset) else fail Malformed {}
-        events.push(Event { time: @clock, action: @resolve(action) })
+        time = @clock.checked_add(offset) else fail Malformed {}
+        events.push(Event { time, action: @resolve(action) })
+        @clock = time
       }
     }
+
+    @written = proof_only(@written.plus([record]))
   }
 
   events
