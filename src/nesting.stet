@@ -26,6 +26,12 @@ pub fn nest(events: [Event]) -> Nesting {
   claim result.tasks.size == events.count(event => event.action is :begin(_, _))
   claim result.tasks.count(task => task.ending is not none) + result.lone_endings.size
     == events.count(event => event.action is :end)
+  claim every at, event in events {
+    if event.action is :begin(_, _) {
+      any task in result.tasks { task.beginning.at == at }
+    }
+  }
+
   claim every i in 1..result.tasks.size {
     result.tasks[i - 1].beginning.at < result.tasks[i].beginning.at
   }
@@ -43,6 +49,12 @@ pub fn nest(events: [Event]) -> Nesting {
       position < tasks.size
         and tasks[position].ending is none
         and level(events, tasks[position].beginning.at) == level(events, at) - open.size + depth
+    }
+
+    invariant every done in 0..at {
+      if events[done].action is :begin(_, _) {
+        any task in tasks { task.beginning.at == done }
+      }
     }
 
     invariant every position, task in tasks { task.ending is not none or open.has(position) }
@@ -79,7 +91,7 @@ spec fn level(events: [Event], count: Int) -> Int {
 
 // Among the first `count` events, a task's own ending is the first one that brings the level back
 // to where it was before the task began.
-spec fn is_paired_rightly(events: [Event], task: Task, count: Int) -> Bool {
+pub spec fn is_paired_rightly(events: [Event], task: Task, count: Int) -> Bool {
   first = task.beginning.at
   last = if task.ending is some(ending) { ending.at } else { count }
   first < last <= count <= events.size
