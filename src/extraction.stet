@@ -9,6 +9,8 @@ import ./traces { Stretch, Trace }
 pub data Extract { file: List<u8>, event_count: Int, thread_count: Int, causes: Causes }
 
 pub fn extract(trace: Trace, frame: Frame) -> Extract {
+  proved require frame.is_in(trace)
+
   // Whoever reads the file gets only events of the original, on their threads and at their times.
   claim every stretch in traces.salvage(result.file).trace.stretches {
     is_cut_from(stretch, trace.stretches)

@@ -16,6 +16,11 @@ pub spec fn Frame.is_in(self, trace: Trace) -> Bool {
     and nesting.is_paired_rightly(stretch.events, @task, stretch.events.size)
 }
 
+// An incomplete frame lasts to the end of its stretch.
+pub fn Frame.last_position(self, trace: Trace) -> Int {
+  @task.ending?.at else (trace.stretches[@stretch].events.size - 1)
+}
+
 spec fn has_frame_at(frames: [Frame], stretch: Int, at: Int) -> Bool {
   any frame in frames { frame.stretch == stretch and frame.task.beginning.at == at }
 }

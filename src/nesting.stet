@@ -22,6 +22,8 @@ pub fn nest(events: [Event]) -> Nesting {
   claim every task in result.tasks { is_paired_rightly(events, task, events.size) }
   claim every ending in result.lone_endings { is_lone(events, ending) }
 
+  claim result.lone_endings.size == -lowest_level(events, events.size)
+
   // No beginning or ending is dropped.
   claim result.tasks.size == events.count(event => event.action is :begin(_, _))
   claim result.tasks.count(task => task.ending is not none) + result.lone_endings.size
@@ -41,6 +43,8 @@ pub fn nest(events: [Event]) -> Nesting {
   for at, event in events {
     invariant every task in tasks { is_paired_rightly(events, task, at) }
     invariant every count in 0..at + 1 { level(events, count) >= level(events, at) - open.size }
+    invariant lone_endings.size == -lowest_level(events, at)
+    invariant open.size == level(events, at) - lowest_level(events, at)
     invariant tasks.size == events[..at].count(done => done.action is :begin(_, _))
     invariant tasks.count(task => task.ending is not none) + lone_endings.size
       == events[..at].count(done => done.action is :end)
@@ -80,13 +84,30 @@ pub fn nest(events: [Event]) -> Nesting {
 }
 
 // The number of beginnings among the first `count` events, less the number of endings.
-spec fn level(events: [Event], count: Int) -> Int {
+pub spec fn level(events: [Event], count: Int) -> Int {
   if count <= 0 or count > events.size { return 0 }
   level(events, count - 1) + match events[count - 1].action {
     :begin(_, _) => 1
     :end => -1
     else => 0
   }
+}
+
+pub spec fn lowest_level(events: [Event], count: Int) -> Int {
+  claim every earlier in 0..count + 1 { result <= level(events, earlier) }
+
+  if count <= 0 { 0 } else { min(lowest_level(events, count - 1), level(events, count)) }
+}
+
+// After the first `count` events no task is open, not even one that has no beginning.
+pub spec fn is_between_tasks(events: [Event], count: Int) -> Bool {
+  level(events, count) == lowest_level(events, events.size)
+}
+
+// The event at `first` is the one at `last`, or an earlier one of the same top-level task.
+pub spec fn leads_up_to(events: [Event], first: Int, last: Int) -> Bool {
+  0 <= first <= last < events.size
+    and every count in first + 1..last + 1 { not is_between_tasks(events, count) }
 }
 
 // Among the first `count` events, a task's own ending is the first one that brings the level back
