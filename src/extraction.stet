@@ -1,24 +1,38 @@
 // Cuts a frame and its causes out of a trace, as a file that stands alone.
-import ./causes { Causes, Job }
+import ./causes { Causes, Job, are_jobs_of, is_needed }
+import ./cutting_rules { Source, is_cut_from, is_kept, is_picked_from }
 import ./decoder { Loss }
 import ./events { Event }
 import ./frames { Frame }
 import ./links { Links }
+import ./nesting { leads_up_to }
 import ./traces { Stretch, Trace }
 
-pub data Extract { file: List<u8>, event_count: Int, thread_count: Int, causes: Causes }
+pub data Extract {
+  file: List<u8>,
+  event_count: Int,
+  thread_count: Int,
+  causes: Causes,
+  sources: ProofOnly<List<Source>>,
+}
 
 pub fn extract(trace: Trace, frame: Frame) -> Extract {
   proved require frame.is_in(trace)
 
-  // Whoever reads the file gets only events of the original, on their threads and at their times.
-  claim every stretch in traces.salvage(result.file).trace.stretches {
-    is_cut_from(stretch, trace.stretches)
+  // Whoever reads the file gets a faithful cut of the original.
+  // - That the bytes read back as the chosen events is checked below, on every call.
+  claim is_cut_from(traces.salvage(result.file).trace.stretches, trace.stretches, result.sources)
+
+  // It holds the frame, and its top-level task up to there, apart from posts.
+  claim every at, event in trace.stretches[frame.stretch].events {
+    if leads_up_to(trace.stretches[frame.stretch].events, at, frame.last_position(trace)) {
+      is_kept(result.sources, frame.stretch, at) or event.action is :post(_)
+    }
   }
 
   posts = links.index(trace)
   found = causes.find(trace, posts, frame)
-  stretches = cut(trace.stretches, found.jobs, posts)
+  Cut { stretches, sources } = cut(trace, found, posts)
   file = Trace { thread_names: trace.thread_names, stretches }.encode()
 
   // Times are written as offsets, so one slip in the writer would shift every later event.
@@ -31,56 +45,110 @@ pub fn extract(trace: Trace, frame: Frame) -> Extract {
     event_count: stretches.sum(stretch => stretch.events.size),
     thread_count: stretches.chunks_by(stretch => stretch.thread).size,
     causes: found,
+    sources,
   }
 }
 
-fn cut(stretches: [Stretch], jobs: [List<Job>], posts: Links) -> List<Stretch> {
-  claim every stretch in result { is_cut_from(stretch, stretches) }
+data Cut { stretches: List<Stretch> = [], sources: ProofOnly<List<Source>> = proof_only([]) }
 
-  var kept = List<Stretch>()
-  for position, stretch in stretches {
-    var events = List<Event>()
-    for job in jobs[position] {
-      invariant every event in events { stretch.events.has(event) }
-
-      if job.needed_end > job.start { events.append(needed_events(stretch.events, job, posts)) }
+fn cut(trace: Trace, found: Causes, posts: Links) -> Cut {
+  proved require found.is_for(trace)
+  claim is_cut_from(result.stretches, trace.stretches, result.sources)
+  claim every position, stretch in trace.stretches {
+    every at, event in stretch.events {
+      if is_needed(found.jobs[position], at) and not is_ambiguous_post(event, posts) {
+        is_kept(result.sources, position, at)
+      }
     }
+  }
+
+  var kept = Cut {}
+  for position, stretch in trace.stretches {
+    invariant is_cut_from(kept.stretches, trace.stretches, kept.sources)
+    invariant every source in kept.sources { source.stretch < position }
+    invariant every done in 0..position {
+      every at, event in trace.stretches[done].events {
+        if is_needed(found.jobs[done], at) and not is_ambiguous_post(event, posts) {
+          is_kept(kept.sources, done, at)
+        }
+      }
+    }
+
+    Picked { events, places } = pick(stretch.events, found.jobs[position], posts)
+    if events.is_empty() { continue }
 
     // Each loss stays as a gap, or a beginning before it could be paired with an ending after it.
     loss_before = stretch.loss_before.map(_ => Loss {})
-    if not events.is_empty() {
-      kept.push(Stretch { thread: stretch.thread, loss_before, events })
-    }
+    kept.stretches.push(Stretch { thread: stretch.thread, loss_before, events })
+    kept.sources = proof_only(kept.sources + [Source { stretch: position, places }])
   }
 
   kept
 }
 
-// Returns the needed part of a job, and the real endings of the tasks that are still open there.
-fn needed_events(events: [Event], job: Job, posts: Links) -> List<Event> {
-  claim every event in result { events.has(event) }
+// Some of a stretch's events, and where they were in it.
+data Picked { events: List<Event> = [], places: ProofOnly<List<Int>> = proof_only([]) }
 
-  // If just one of an ambiguous link's posts were kept, it would look like the link's origin.
-  var kept = events[job.start..job.needed_end].filter(
-    event => not (event.action is :post(link) and posts.is_ambiguous(link))
-  )
+spec fn Picked.is_done_up_to(self, events: [Event], at: Int) -> Bool {
+  is_picked_from(@events, events, @places) and every place in @places { place < at }
+}
+
+fn pick(events: [Event], jobs: [Job], posts: Links) -> Picked {
+  proved require are_jobs_of(jobs, events)
+  claim is_picked_from(result.events, events, result.places)
+  claim every at, event in events {
+    if is_needed(jobs, at) and not is_ambiguous_post(event, posts) { result.places.has(at) }
+  }
+
+  var picked = Picked {}
+  for index, job in jobs {
+    invariant picked.is_done_up_to(events, causes.end_of(jobs, index))
+    invariant every at in 0..causes.end_of(jobs, index) {
+      if is_needed(jobs, at) and not is_ambiguous_post(events[at], posts) { picked.places.has(at) }
+    }
+
+    if job.needed_end > job.start { picked.add_job(events, job, posts) }
+  }
+
+  picked
+}
+
+// Adds the needed part of a job, and the real endings of the tasks that are still open there.
+fn Picked.add_job(edit self, events: [Event], job: Job, posts: Links) {
+  proved require job.end <= events.size and @is_done_up_to(events, job.start)
+  claim @is_done_up_to(events, job.end) and (old @places).is_prefix_of(@places)
+  claim every at in job.start..job.needed_end {
+    is_ambiguous_post(events[at], posts) or @places.has(at)
+  }
+
+  for at in job.start..job.needed_end {
+    invariant @is_done_up_to(events, at) and (old @places).is_prefix_of(@places)
+    invariant every done in job.start..at {
+      is_ambiguous_post(events[done], posts) or @places.has(done)
+    }
+
+    if not is_ambiguous_post(events[at], posts) { @add(events, at) }
+  }
 
   var dropped_depth = 0
-  for event in events[job.needed_end..job.end] {
-    match event.action {
+  spec needed = @places
+  for at in job.needed_end..job.end {
+    invariant @is_done_up_to(events, at) and needed.is_prefix_of(@places)
+
+    match events[at].action {
       :begin(_, _) => dropped_depth += 1
-      :end => if dropped_depth > 0 { dropped_depth -= 1 } else { kept.push(event) }
+      :end => if dropped_depth > 0 { dropped_depth -= 1 } else { @add(events, at) }
       :post(_) | :receive(_) => {}
     }
   }
-
-  kept
 }
 
-// All of a stretch's events come from one original stretch, so none were joined across a loss.
-spec fn is_cut_from(stretch: Stretch, originals: [Stretch]) -> Bool {
-  any original in originals {
-    original.thread == stretch.thread
-      and every event in stretch.events { original.events.has(event) }
-  }
+fn Picked.add(edit self, events: [Event], at: Size) {
+  @events.push(events[at])
+  @places = proof_only(@places + [Int(at)])
+}
+
+// If just one of an ambiguous link's posts were kept, it would look like the link's origin.
+fn is_ambiguous_post(event: Event, posts: Links) -> Bool {
+  event.action is :post(link) and posts.is_ambiguous(link)
 }
