@@ -1,6 +1,10 @@
 // What makes one trace a faithful cut of another, for claims to use. Nothing here is built.
+part proofs/cutting_rules
+
 import ./events { Event }
-import ./traces { Stretch }
+import ./frames { Frame }
+import ./nesting { Task, is_paired_rightly, level, lowest_level, nest }
+import ./traces { Stretch, Trace }
 
 // Where a kept stretch came from: the original stretch's position, and each event's within it.
 pub spec data Source { stretch: Int, places: List<Int> }
@@ -14,6 +18,7 @@ pub spec fn is_cut_from(kept: [Stretch], originals: [Stretch], sources: [Source]
       and kept[index].thread == originals[source.stretch].thread
       and (kept[index].loss_before is none) == (originals[source.stretch].loss_before is none)
       and is_picked_from(kept[index].events, originals[source.stretch].events, source.places)
+      and keeps_pairs(kept[index].events, originals[source.stretch].events, source.places)
   }
 }
 
@@ -28,4 +33,59 @@ pub spec fn is_picked_from(kept: [Event], original: [Event], places: [Int]) -> B
 
 pub spec fn is_kept(sources: [Source], stretch: Int, at: Int) -> Bool {
   any source in sources { source.stretch == stretch and source.places.has(at) }
+}
+
+// Each kept task has the ending that it had, and one that lacked either end still does.
+pub spec fn keeps_pairs(kept: [Event], original: [Event], places: [Int]) -> Bool {
+  kept.size == places.size and every first, place in places {
+    (if has_no_ending(kept, first) { has_no_ending(original, place) })
+      and (if has_no_beginning(kept, first) { has_no_beginning(original, place) })
+      and every last in 0..places.size {
+        if is_pair(kept, first, last) { is_pair(original, place, places[last]) }
+      }
+  }
+}
+
+// A task begins at `first`, and is still open after each of the events before `end`.
+spec fn stays_open(events: [Event], first: Int, end: Int) -> Bool {
+  0 <= first < end <= events.size
+    and every count in first + 1..end + 1 { level(events, count) > level(events, first) }
+}
+
+spec fn is_pair(events: [Event], first: Int, last: Int) -> Bool {
+  stays_open(events, first, last)
+    and last < events.size
+    and level(events, last + 1) == level(events, first)
+}
+
+spec fn has_no_ending(events: [Event], first: Int) -> Bool {
+  stays_open(events, first, events.size)
+}
+
+spec fn has_no_beginning(events: [Event], last: Int) -> Bool {
+  0 <= last < events.size
+    and every count in 0..last + 1 { level(events, count) > level(events, last + 1) }
+}
+
+// The same, as a report shows it: each kept task has the name, start and end that it had.
+pub proof fn no_task_changes(kept: [Event], original: [Event], places: [Int]) {
+  require is_picked_from(kept, original, places), keeps_pairs(kept, original, places)
+  claim every task in nest(kept).tasks {
+    any was in nest(original).tasks {
+      was.beginning.at == places[task.beginning.at] and looks_the_same(task, was)
+    }
+  } by {
+    prove original[places[task.beginning.at]].action is :begin(_, _)
+    if nest(original).tasks.first_where(was => was.beginning.at == places[task.beginning.at])
+        is some(was) {
+      same_task(kept, original, places, task, was)
+    }
+  }
+}
+
+pub spec fn looks_the_same(task: Task, was: Task) -> Bool {
+  task.beginning.name == was.beginning.name
+    and task.beginning.frame == was.beginning.frame
+    and task.beginning.time == was.beginning.time
+    and task.ending?.time == was.ending?.time
 }

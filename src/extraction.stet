@@ -1,11 +1,13 @@
 // Cuts a frame and its causes out of a trace, as a file that stands alone.
 import ./causes { Causes, Job, are_jobs_of, is_needed }
-import ./cutting_rules { Source, is_cut_from, is_kept, is_picked_from }
+import ./cutting_rules {
+  Source, drops_whole_tasks, is_cut_from, is_kept, is_picked_from, keeps_pairs, kept_level,
+}
 import ./decoder { Loss }
 import ./events { Event }
 import ./frames { Frame }
 import ./links { Links }
-import ./nesting { leads_up_to }
+import ./nesting { is_between_tasks, leads_up_to, level }
 import ./traces { Stretch, Trace }
 
 pub data Extract {
@@ -23,6 +25,11 @@ pub fn extract(trace: Trace, frame: Frame) -> Extract {
   // - That the bytes read back as the chosen events is checked below, on every call.
   claim is_cut_from(traces.salvage(result.file).trace.stretches, trace.stretches, result.sources)
 
+  // They find the frame there, with the same number, start and end.
+  claim any seen in frames.find_all(traces.salvage(result.file).trace) {
+    seen.number == frame.number and cutting_rules.looks_the_same(seen.task, frame.task)
+  }
+
   // It holds the frame, and its top-level task up to there, apart from posts.
   claim every at, event in trace.stretches[frame.stretch].events {
     if leads_up_to(trace.stretches[frame.stretch].events, at, frame.last_position(trace)) {
@@ -39,6 +46,13 @@ pub fn extract(trace: Trace, frame: Frame) -> Extract {
   if traces.salvage(file).trace.stretches != stretches {
     panic("the extracted trace doesn't read back as it was written")
   }
+
+  prove leads_up_to(
+    trace.stretches[frame.stretch].events,
+    frame.task.beginning.at,
+    frame.last_position(trace),
+  )
+  proof cutting_rules.frame_is_found(traces.salvage(file).trace, trace, sources, frame)
 
   Extract {
     file,
@@ -90,12 +104,18 @@ fn cut(trace: Trace, found: Causes, posts: Links) -> Cut {
 data Picked { events: List<Event> = [], places: ProofOnly<List<Int>> = proof_only([]) }
 
 spec fn Picked.is_done_up_to(self, events: [Event], at: Int) -> Bool {
-  is_picked_from(@events, events, @places) and every place in @places { place < at }
+  is_picked_from(@events, events, @places) and drops_whole_tasks(events, @places, at)
+}
+
+// How many tasks that were left out are still open at this event.
+spec fn Picked.dropped_depth(self, events: [Event], at: Int) -> Int {
+  level(events, at) - kept_level(events, @places, at)
 }
 
 fn pick(events: [Event], jobs: [Job], posts: Links) -> Picked {
   proved require are_jobs_of(jobs, events)
   claim is_picked_from(result.events, events, result.places)
+  claim keeps_pairs(result.events, events, result.places)
   claim every at, event in events {
     if is_needed(jobs, at) and not is_ambiguous_post(event, posts) { result.places.has(at) }
   }
@@ -110,12 +130,14 @@ fn pick(events: [Event], jobs: [Job], posts: Links) -> Picked {
     if job.needed_end > job.start { picked.add_job(events, job, posts) }
   }
 
+  proof cutting_rules.dropping_whole_tasks_keeps_pairs(picked.events, events, picked.places)
   picked
 }
 
 // Adds the needed part of a job, and the real endings of the tasks that are still open there.
 fn Picked.add_job(edit self, events: [Event], job: Job, posts: Links) {
   proved require job.end <= events.size and @is_done_up_to(events, job.start)
+  proved require job.start == 0 or is_between_tasks(events, job.start)
   claim @is_done_up_to(events, job.end) and (old @places).is_prefix_of(@places)
   claim every at in job.start..job.needed_end {
     is_ambiguous_post(events[at], posts) or @places.has(at)
@@ -123,6 +145,7 @@ fn Picked.add_job(edit self, events: [Event], job: Job, posts: Links) {
 
   for at in job.start..job.needed_end {
     invariant @is_done_up_to(events, at) and (old @places).is_prefix_of(@places)
+    invariant @dropped_depth(events, at) == 0
     invariant every done in job.start..at {
       is_ambiguous_post(events[done], posts) or @places.has(done)
     }
@@ -134,6 +157,7 @@ fn Picked.add_job(edit self, events: [Event], job: Job, posts: Links) {
   spec needed = @places
   for at in job.needed_end..job.end {
     invariant @is_done_up_to(events, at) and needed.is_prefix_of(@places)
+    invariant dropped_depth == @dropped_depth(events, at)
 
     match events[at].action {
       :begin(_, _) => dropped_depth += 1
@@ -144,6 +168,9 @@ fn Picked.add_job(edit self, events: [Event], job: Job, posts: Links) {
 }
 
 fn Picked.add(edit self, events: [Event], at: Size) {
+  proved require @is_done_up_to(events, at) and @dropped_depth(events, at) == 0
+  claim @is_done_up_to(events, at + 1) and @places == old @places + [Int(at)]
+
   @events.push(events[at])
   @places = proof_only(@places + [Int(at)])
 }
