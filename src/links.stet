@@ -1,5 +1,5 @@
 // Finds where each link was posted.
-import ./events { LinkId, Name, Time }
+import ./events { Event, LinkId, Name, Time }
 import ./traces { Trace }
 
 // An event's place: its stretch's position in the trace, and its own in that stretch.
@@ -14,11 +14,54 @@ type Posts = once(Post) | repeatedly
 
 pub type Links { posts: Map<LinkId, Posts> }
 
+pub spec fn event_at(trace: Trace, place: Place) -> Event? {
+  (try trace.stretches.get(place.stretch)).events.get(place.at)
+}
+
+pub spec fn link_posted_at(trace: Trace, place: Place) -> LinkId? {
+  if (try event_at(trace, place)).action is :post(link) { link } else { none }
+}
+
+// The link is posted here, and nowhere else in the trace.
+pub spec fn is_only_post(trace: Trace, place: Place, link: LinkId) -> Bool {
+  link_posted_at(trace, place) == link
+    and every other: Place { link_posted_at(trace, other) != link or other == place }
+}
+
+// This says what's known of each link from the posts that come before `end`.
+spec fn are_posts_of(posts: Map<LinkId, Posts>, trace: Trace, end: (Int, Int)) -> Bool {
+  every link: LinkId {
+    match posts.get(link) {
+      some(:once(post)) => (Int(post.place.stretch), Int(post.place.at)) < end
+        and event_at(trace, post.place) == Event { time: post.time, action: :post(link) }
+        and every place: Place {
+          place == post.place or not is_post_before(trace, place, link, end)
+        }
+      some(:repeatedly) => every place: Place { not is_only_post(trace, place, link) }
+      none => every place: Place { not is_post_before(trace, place, link, end) }
+    }
+  }
+}
+
+spec fn is_post_before(trace: Trace, place: Place, link: LinkId, end: (Int, Int)) -> Bool {
+  (Int(place.stretch), Int(place.at)) < end and link_posted_at(trace, place) == link
+}
+
+pub spec fn Links.is_for(self, trace: Trace) -> Bool {
+  are_posts_of(@posts, trace, (trace.stretches.size, 0))
+}
+
 pub fn index(trace: Trace) -> Links {
+  claim result.is_for(trace)
+
   var posts = Map<LinkId, Posts>()
   for position, stretch in trace.stretches {
+    invariant are_posts_of(posts, trace, (position, 0))
+
     var open = List<Name>()
     for at, event in stretch.events {
+      invariant are_posts_of(posts, trace, (position, at))
+
       match event.action {
         :begin(name, _) => open.push(name)
         :end => _ = open.pop()
@@ -51,3 +94,20 @@ pub fn Links.origin(self, link: LinkId, received: Time) -> Origin {
 }
 
 pub fn Links.is_ambiguous(self, link: LinkId) -> Bool { @posts.get(link) is some(:repeatedly) }
+
+// A link's origin is its only post, unless that's later than the receipt, and is never another
+// event.
+pub proof fn origin_is_only_post(
+  posts: Links,
+  trace: Trace,
+  place: Place,
+  link: LinkId,
+  received: Time,
+) {
+  require posts.is_for(trace)
+  claim (posts.origin(link, received) is :posted(post) and post.place == place)
+    == (is_only_post(trace, place, link)
+      and event_at(trace, place) is some(event)
+      and event.time <= received)
+  claim if is_only_post(trace, place, link) { not posts.is_ambiguous(link) }
+}
