@@ -1,8 +1,14 @@
 // Finds the work that led to a frame, by following links back from it.
+part proofs/causes
+
+import ./causal_rules {
+  begins_other_frame, explains, follows_other_frame, is_receipt_of, is_work_before, led_to,
+  waited_on,
+}
 import ./events { Event, FrameNumber, LinkId, ThreadId, Time }
 import ./frames { Frame }
-import ./links { Links, Origin, Place }
-import ./nesting { is_between_tasks, leads_up_to }
+import ./links { Links, Origin, Place, event_at }
+import ./nesting { is_between_tasks }
 import ./traces { Trace }
 
 // A top-level task, or a single event that's outside every task. The numbers are positions in its
@@ -15,6 +21,7 @@ pub type Job {
   other_frame: OtherFrame?,  // This is the first frame that begins in the job with another number.
 }
   claim @start < @end and @start <= @followed_end <= @needed_end <= @end
+  claim if @other_frame is some(other) { @start <= other.at < @end }
 
 data OtherFrame { at: Size, number: FrameNumber }
 
@@ -59,21 +66,19 @@ pub spec fn is_needed(jobs: [Job], at: Int) -> Bool {
 }
 
 pub fn find(trace: Trace, posts: Links, frame: Frame) -> Causes {
-  proved require frame.is_in(trace)
+  proved require frame.is_in(trace) and posts.is_for(trace)
   claim result.is_for(trace)
 
-  // The frame is needed, along with the earlier events of its top-level task.
-  claim every at in 0..trace.stretches[frame.stretch].events.size {
-    if leads_up_to(trace.stretches[frame.stretch].events, at, frame.last_position(trace)) {
-      is_needed(result.jobs[frame.stretch], at)
-    }
+  // The frame is needed, and so is all the work that led to it, through any number of links.
+  claim every work: Place {
+    if explains(trace, frame, work) { is_needed(result.jobs[work.stretch], work.at) }
   }
 
   var causes = Causes {
     jobs: trace.stretches.map(stretch => split_jobs(stretch.events, frame.number)),
   }
 
-  last = frame.last_position(trace)
+  last = frame.task.ending?.at else (trace.stretches[frame.stretch].events.size - 1)
   causes.follow(trace, posts, Place { stretch: frame.stretch, at: last })
 
   // The hops are also the queue of posts to visit. No link is followed twice, so a cycle ends.
@@ -81,28 +86,23 @@ pub fn find(trace: Trace, posts: Links, frame: Frame) -> Causes {
   spec at_first = causes
   while visited < causes.hops.size {
     invariant causes.extends(at_first) and causes.is_for(trace)
+    invariant causes.has_every_hop(trace, posts) and 0 <= visited <= causes.hops.size
+    invariant every done in 0..visited { causes.has_visited(causes.hops[done].origin) }
 
     if causes.hops[visited].origin is :posted(post) { causes.visit_post(trace, posts, post.place) }
     visited += 1
   }
 
+  proof misses_nothing(causes, trace, posts, frame)
   causes.hops.sort_by(hop => (hop.received, hop.receiver, hop.link))
   causes
 }
 
-// The jobs are the same as the earlier ones, except that more of each may be needed.
-spec fn Causes.extends(self, earlier: Causes) -> Bool {
-  @jobs.size == earlier.jobs.size and every position, jobs in @jobs {
-    jobs.size == earlier.jobs[position].size and every index, job in jobs {
-      was = earlier.jobs[position][index]
-      job.start == was.start and job.end == was.end and job.needed_end >= was.needed_end
-    }
-  }
-}
-
 fn Causes.visit_post(edit self, trace: Trace, posts: Links, place: Place) {
-  proved require @is_for(trace)
+  proved require @is_for(trace) and @has_every_hop(trace, posts)
   claim @extends(old self) and @is_for(trace)
+  claim @has_every_hop(trace, posts) and (old @hops).is_prefix_of(@hops)
+  claim @has_followed(place) or @has_stopped_at(place)
 
   edit job = @job_at(place)
   if place.at < job.followed_end { return }
@@ -119,20 +119,22 @@ fn Causes.visit_post(edit self, trace: Trace, posts: Links, place: Place) {
 
 // Marks a job as needed up to this event, and adds a hop for each link that it received by then.
 fn Causes.follow(edit self, trace: Trace, posts: Links, place: Place) {
-  proved require @is_for(trace)
+  proved require not @has_followed(place)
+  proved require @is_for(trace) and @has_every_hop(trace, posts)
   claim @extends(old self) and @is_for(trace)
-  claim every at in 0..place.at + 1 {
-    if leads_up_to(trace.stretches[place.stretch].events, at, place.at) {
-      is_needed(@jobs[place.stretch], at)
-    }
-  }
+  claim @has_every_hop(trace, posts) and (old @hops).is_prefix_of(@hops)
+  claim @has_followed(place)
 
   edit job = @job_at(place)
   job.needed_end = max(job.needed_end, place.at + 1)
   first = replace(edit job.followed_end, place.at + 1)
 
   stretch = trace.stretches[place.stretch]
-  for event in stretch.events[first..place.at + 1] {
+  for at in first..place.at + 1 {
+    invariant (old @hops).is_prefix_of(@hops)
+    invariant every done in first..at { has_hop_for(@hops, stretch.events[done], posts) }
+
+    event = stretch.events[at]
     :receive(link) = event.action else continue
     origin = posts.origin(link, event.time)
     @hops.push(Hop { link, receiver: stretch.thread, received: event.time, origin })
@@ -145,12 +147,23 @@ fn Causes.job_at(self, place: Place) -> edit Job {
 
 fn split_jobs(events: [Event], wanted_frame: FrameNumber) -> List<Job> {
   claim are_jobs_of(result, events)
+  claim every job in result {
+    job.followed_end == job.start and job.has_true_other_frame(events, wanted_frame)
+  }
 
   var jobs = List<Job>(), start = 0, other_frame: OtherFrame? = none
   var depth = nesting.nest(events).lone_endings.size
   for at, event in events {
     invariant depth == nesting.level(events, at) - nesting.lowest_level(events, events.size)
     invariant are_first_jobs_of(jobs, events) and start == end_of(jobs, jobs.size)
+    invariant every job in jobs {
+      job.followed_end == job.start and job.has_true_other_frame(events, wanted_frame)
+    }
+
+    invariant if other_frame is some(other) {
+      start <= other.at < at and begins_other_frame(events[other.at], wanted_frame)
+    }
+
     invariant start <= at and (at < events.size or start == at)
     invariant every count in start + 1..at + 1 { not is_between_tasks(events, count) }
 

@@ -1,4 +1,5 @@
 // Cuts a frame and its causes out of a trace, as a file that stands alone.
+import ./causal_rules { explains, is_work_before, led_to }
 import ./causes { Causes, Job, are_jobs_of, is_needed }
 import ./cutting_rules {
   Source, drops_whole_tasks, is_cut_from, is_kept, is_picked_from, keeps_pairs, kept_level,
@@ -6,8 +7,8 @@ import ./cutting_rules {
 import ./decoder { Loss }
 import ./events { Event }
 import ./frames { Frame }
-import ./links { Links }
-import ./nesting { is_between_tasks, leads_up_to, level }
+import ./links { Links, Place, is_only_post, link_posted_at }
+import ./nesting { is_between_tasks, level }
 import ./traces { Stretch, Trace }
 
 pub data Extract {
@@ -30,10 +31,11 @@ pub fn extract(trace: Trace, frame: Frame) -> Extract {
     seen.number == frame.number and cutting_rules.looks_the_same(seen.task, frame.task)
   }
 
-  // It holds the frame, and its top-level task up to there, apart from posts.
-  claim every at, event in trace.stretches[frame.stretch].events {
-    if leads_up_to(trace.stretches[frame.stretch].events, at, frame.last_position(trace)) {
-      is_kept(result.sources, frame.stretch, at) or event.action is :post(_)
+  // It holds all of the frame and the work that led to it, apart from posts of repeated links.
+  claim every work: Place {
+    if explains(trace, frame, work) {
+      is_kept(result.sources, work.stretch, work.at)
+        or (link_posted_at(trace, work) is some(link) and not is_only_post(trace, work, link))
     }
   }
 
@@ -47,11 +49,10 @@ pub fn extract(trace: Trace, frame: Frame) -> Extract {
     panic("the extracted trace doesn't read back as it was written")
   }
 
-  prove leads_up_to(
-    trace.stretches[frame.stretch].events,
-    frame.task.beginning.at,
-    frame.last_position(trace),
-  )
+  spec beginning = Place { stretch: frame.stretch, at: frame.task.beginning.at }
+  spec last = Place { stretch: frame.stretch, at: frame.last_position(trace) }
+  prove led_to(trace, frame, last, 0) and is_work_before(trace, beginning, last)
+  prove explains(trace, frame, beginning)
   proof cutting_rules.frame_is_found(traces.salvage(file).trace, trace, sources, frame)
 
   Extract {

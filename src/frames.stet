@@ -17,8 +17,9 @@ pub spec fn Frame.is_in(self, trace: Trace) -> Bool {
 }
 
 // An incomplete frame lasts to the end of its stretch.
-pub fn Frame.last_position(self, trace: Trace) -> Int {
-  @task.ending?.at else (trace.stretches[@stretch].events.size - 1)
+pub spec fn Frame.last_position(self, trace: Trace) -> Int {
+  if @task.ending is some(ending) { return ending.at }
+  (trace.stretches.get(@stretch)?.events.size else 0) - 1
 }
 
 spec fn has_frame_at(frames: [Frame], stretch: Int, at: Int) -> Bool {

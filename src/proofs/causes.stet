@@ -1,0 +1,168 @@
+// What holds at each step of the search, and why a finished search has missed nothing.
+part of causes
+
+// The jobs are the same as the earlier ones, except that more of each may be needed or followed.
+spec fn Causes.extends(self, earlier: Causes) -> Bool {
+  @jobs.size == earlier.jobs.size and every position, jobs in @jobs {
+    jobs.size == earlier.jobs[position].size and every index, job in jobs {
+      was = earlier.jobs[position][index]
+      job.start == was.start
+        and job.end == was.end
+        and job.other_frame == was.other_frame
+        and job.needed_end >= was.needed_end
+        and job.followed_end >= was.followed_end
+    }
+  }
+}
+
+spec fn Job.has_true_other_frame(self, events: [Event], wanted: FrameNumber) -> Bool {
+  if @other_frame is some(other) {
+    events.get(other.at) is some(event) and begins_other_frame(event, wanted)
+  }
+}
+
+spec fn Causes.has_true_other_frames(self, trace: Trace, wanted: FrameNumber) -> Bool {
+  @jobs.size == trace.stretches.size and every position, jobs in @jobs {
+    every job in jobs {
+      job.has_true_other_frame(trace.stretches[position].events, wanted)
+    }
+  }
+}
+
+spec fn Causes.has_followed(self, place: Place) -> Bool {
+  @jobs.get(place.stretch) is some(jobs)
+    and any job in jobs { job.start <= place.at < job.followed_end }
+}
+
+spec fn Causes.has_stopped_at(self, place: Place) -> Bool {
+  @jobs.get(place.stretch) is some(jobs) and any job in jobs {
+    job.other_frame is some(other) and job.start <= other.at < place.at < job.needed_end
+  }
+}
+
+spec fn Causes.has_visited(self, origin: Origin) -> Bool {
+  if origin is :posted(post) { @has_followed(post.place) or @has_stopped_at(post.place) }
+}
+
+spec fn has_hop_for(hops: [Hop], event: Event, posts: Links) -> Bool {
+  if event.action is :receive(link) {
+    any hop in hops { hop.origin == posts.origin(link, event.time) }
+  }
+}
+
+// Each link that's received in the followed part of a job is in the queue.
+spec fn Causes.has_every_hop(self, trace: Trace, posts: Links) -> Bool {
+  every place: Place {
+    if @has_followed(place) and event_at(trace, place) is some(event) {
+      has_hop_for(@hops, event, posts)
+    }
+  }
+}
+
+spec fn Causes.is_finished(self, trace: Trace, posts: Links, frame: Frame) -> Bool {
+  @is_for(trace)
+    and posts.is_for(trace)
+    and @has_true_other_frames(trace, frame.number)
+    and @has_every_hop(trace, posts)
+    and (every hop in @hops { @has_visited(hop.origin) })
+    and every place: Place {
+      if led_to(trace, frame, place, 0) { @has_followed(place) }
+    }
+}
+
+proof fn misses_nothing(causes: Causes, trace: Trace, posts: Links, frame: Frame) {
+  require causes.is_finished(trace, posts, frame)
+  claim every work: Place {
+    if explains(trace, frame, work) { is_needed(causes.jobs[work.stretch], work.at) }
+  }
+
+  prove every last: Place {
+    every link_count: Size {
+      if led_to(trace, frame, last, link_count) {
+        causes.has_followed(last) or causes.has_stopped_at(last)
+      }
+    }
+  } by {
+    reaches(causes, trace, posts, frame, last, link_count)
+  }
+
+  prove every last: Place {
+    every work: Place {
+      if is_work_before(trace, work, last)
+          and (causes.has_followed(last) or causes.has_stopped_at(last)) {
+        is_needed(causes.jobs[work.stretch], work.at)
+      }
+    }
+  }
+}
+
+proof fn reaches(
+  causes: Causes,
+  trace: Trace,
+  posts: Links,
+  frame: Frame,
+  place: Place,
+  link_count: Int,
+) {
+  require causes.is_finished(trace, posts, frame), link_count >= 0
+  require led_to(trace, frame, place, link_count)
+  claim causes.has_followed(place) or (link_count > 0 and causes.has_stopped_at(place))
+  decreases link_count
+
+  if link_count > 0 {
+    prove every waiter: Place {
+      if led_to(trace, frame, waiter, link_count - 1)
+          and (link_count == 1 or not follows_other_frame(trace, waiter, frame.number))
+          and waited_on(trace, waiter, place) {
+        causes.has_followed(place) or causes.has_stopped_at(place)
+      }
+    } by {
+      reaches(causes, trace, posts, frame, waiter, link_count - 1)
+      stops_only_after_other_frame(causes, trace, waiter, frame.number)
+      visits_what_was_waited_on(causes, trace, posts, frame, waiter, place)
+    }
+  }
+}
+
+proof fn stops_only_after_other_frame(
+  causes: Causes,
+  trace: Trace,
+  place: Place,
+  wanted: FrameNumber,
+) {
+  require causes.is_for(trace), causes.has_true_other_frames(trace, wanted)
+  claim if causes.has_stopped_at(place) { follows_other_frame(trace, place, wanted) }
+
+  if causes.has_stopped_at(place) {
+    prove every job in causes.jobs[place.stretch] {
+      if job.other_frame is some(other) and job.start <= other.at < place.at < job.needed_end {
+        is_work_before(trace, Place { stretch: place.stretch, at: other.at }, place)
+      }
+    }
+  }
+}
+
+proof fn visits_what_was_waited_on(
+  causes: Causes,
+  trace: Trace,
+  posts: Links,
+  frame: Frame,
+  waiter: Place,
+  post: Place,
+) {
+  require causes.is_finished(trace, posts, frame)
+  require causes.has_followed(waiter), waited_on(trace, waiter, post)
+  claim causes.has_followed(post) or causes.has_stopped_at(post)
+
+  prove every receipt: Place {
+    if is_work_before(trace, receipt, waiter) and is_receipt_of(trace, receipt, post) {
+      causes.has_followed(post) or causes.has_stopped_at(post)
+    }
+  } by {
+    prove causes.has_followed(receipt)
+    if event_at(trace, receipt) is some(event) and event.action is :receive(link) {
+      links.origin_is_only_post(posts, trace, post, link, event.time)
+      prove has_hop_for(causes.hops, event, posts)
+    }
+  }
+}
