@@ -1,7 +1,7 @@
 // Turns one thread's packets into events, and keeps the context that they depend on. See "Context
 // and loss" in FORMAT.md.
 import ./decoding_rules { Progress, Written, latest_name }
-import ./events { Action, Event, Name, Number, Time }
+import ./events { Action, Event, Name, Number, Time, is_in_time_order }
 import ./packets { NameId, Packet, Record }
 
 // Counts the packets that a loss cost. They're all 0 for a gap that the writer declared.
@@ -43,6 +43,11 @@ pub spec fn Decoder.progress(self) -> Progress {
   }
 }
 
+// No event that's decoded from now until the next loss can be earlier than this.
+pub spec fn Decoder.has_reached(self, time: Time) -> Bool {
+  @context is some(context) and time <= context.clock
+}
+
 pub fn Decoder.new() -> Decoder { Decoder {} }
 
 pub fn Decoder.decode(edit self, packet: Packet) -> Decoded {
@@ -75,6 +80,15 @@ pub fn Decoder.decode(edit self, packet: Packet) -> Decoded {
   // A packet that's skipped leaves no context behind, even if it has a reset marker.
   claim if result.loss is some(loss) and loss.out_of_order + loss.malformed > 0 {
     @context is none and result.events.is_empty()
+  }
+
+  // Times never go back, within a packet or from one to the next, unless there's a loss between.
+  claim is_in_time_order(result.events)
+  claim every event in result.events { @has_reached(event.time) }
+  claim every time: Time {
+    if result.loss is none and (old self).has_reached(time) {
+      @has_reached(time) and every event in result.events { time <= event.time }
+    }
   }
 
   if packet.sequence <= @last_sequence {
@@ -117,8 +131,16 @@ fn Context.decode(edit self, records: [Record]) -> List<Event> {
       and @written == (old @written).plus(records)
   }
 
+  claim if succeeds {
+    is_in_time_order(result)
+      and old @clock <= @clock
+      and every event in result { old @clock <= event.time <= @clock }
+  }
+
   var events = List<Event>()
   for at, record in records {
+    invariant is_in_time_order(events) and old @clock <= @clock
+    invariant every event in events { old @clock <= event.time <= @clock }
     invariant @written == (old @written).plus(records[..at])
     invariant (old @written).can_decode(records[..at])
     invariant events == (old @written).events_for(records[..at])

@@ -15,3 +15,9 @@ pub type Name = Frozen<Text>
 pub type Action<N> = begin(name: N, frame: FrameNumber?) | end | post(LinkId) | receive(LinkId)
 
 pub data Event { time: Time, action: Action<Name> }
+
+pub spec fn is_in_time_order(events: [Event]) -> Bool {
+  every later in 0..events.size {
+    every earlier in 0..later { events[earlier].time <= events[later].time }
+  }
+}

@@ -94,7 +94,7 @@ fn cut(trace: Trace, found: Causes, posts: Links) -> Cut {
 
     // Each loss stays as a gap, or a beginning before it could be paired with an ending after it.
     loss_before = stretch.loss_before.map(_ => Loss {})
-    kept.stretches.push(Stretch { thread: stretch.thread, loss_before, events })
+    kept.stretches.push(Stretch(stretch.thread, loss_before, events))
     kept.sources = proof_only(kept.sources + [Source { stretch: position, places }])
   }
 

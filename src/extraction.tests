@@ -6,7 +6,7 @@ import ./nesting
 // unique.
 fn random_trace(seed: u64) -> Trace {
   var rng = random.new(seed), time = 0, links_posted = 0
-  var threads = List.filled_by(3, thread => List.filled(1, Stretch { thread }))
+  var threads = List.filled(3, List.filled(1, List<Event>()))
   for step in 0..120 {
     time += rng.below(3)
     thread = rng.below(3)
@@ -22,15 +22,22 @@ fn random_trace(seed: u64) -> Trace {
       17 => :post(rng.below(links_posted + 1))
       18..=22 => :receive(rng.below(links_posted + 2))
       else => {
-        threads[thread].push(Stretch { thread, loss_before: Loss { missing: 1 } })
+        threads[thread].push([])
         continue
       }
     }
 
-    threads[thread][threads[thread].size - 1].events.push(Event { time, action })
+    threads[thread][threads[thread].size - 1].push(Event { time, action })
   }
 
-  Trace { thread_names: Map.of_pairs([(0, "A"), (1, "B"), (2, "C")]), stretches: threads.join([]) }
+  var stretches = List<Stretch>()
+  for thread, runs in threads {
+    for index, events in runs {
+      stretches.push(Stretch(thread, if index > 0 { Loss { missing: 1 } } else { none }, events))
+    }
+  }
+
+  Trace { thread_names: Map.of_pairs([(0, "A"), (1, "B"), (2, "C")]), stretches }
 }
 
 // Every task that's open at this event, as its first and last positions, with the outermost first.

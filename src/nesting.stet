@@ -1,5 +1,5 @@
 // Pairs beginnings with endings. It's given one stretch at a time, so no pair can span a loss.
-import ./events { Event, FrameNumber, Name, Time }
+import ./events { Event, FrameNumber, Name, Time, is_in_time_order }
 
 // `at` is the event's position in its stretch.
 pub data Beginning { at: Size, time: Time, name: Name, frame: FrameNumber? }
@@ -21,6 +21,13 @@ pub fn nest(events: [Event]) -> Nesting {
   // Every task is paired with its own ending if the events have it, and otherwise has none.
   claim every task in result.tasks { is_paired_rightly(events, task, events.size) }
   claim every ending in result.lone_endings { is_lone(events, ending) }
+
+  // No duration is negative, since a stretch's times never go back.
+  claim if is_in_time_order(events) {
+    every task in result.tasks {
+      if task.duration() is some(duration) { duration >= 0 }
+    }
+  }
 
   claim result.lone_endings.size == -lowest_level(events, events.size)
 

@@ -18,21 +18,14 @@ test "a script's events are in its trace, apart from those that a loss took" {
   trace = traces.salvage(file).trace
   expect trace.thread_names.get(7) == "Main thread"
   expect trace.stretches == [
-    Stretch {
-      thread: 7,
-      events: [
-        Event { time: 1_000_000, action: :begin(Frozen.of("Draw frame"), 3) },
-        Event { time: 1_500_000, action: :post(9) },
-      ],
-    },
-    Stretch {
-      thread: 7,
-      loss_before: Loss { missing: 1 },
-      events: [
-        Event { time: 3_000_000, action: :receive(9) },
-        Event { time: 3_000_001, action: :end },
-      ],
-    },
+    Stretch(7, none, [
+      Event { time: 1_000_000, action: :begin(Frozen.of("Draw frame"), 3) },
+      Event { time: 1_500_000, action: :post(9) },
+    ]),
+    Stretch(7, Loss { missing: 1 }, [
+      Event { time: 3_000_000, action: :receive(9) },
+      Event { time: 3_000_001, action: :end },
+    ]),
   ]
 }
 

@@ -1,14 +1,21 @@
 // A whole trace: what could be salvaged of each thread, and where the losses were.
 import ./decoder { Decoded, Decoder, Loss }
 import ./encoder { Encoder }
-import ./events { Event, ThreadId }
-import ./packets
+import ./events { Event, ThreadId, is_in_time_order }
+import ./packets { Packet }
 
-// Events of one thread with no loss among them. Their times never go back.
-pub data Stretch {
-  thread: ThreadId,
-  loss_before: Loss? = none,  // Only a thread's first stretch can have none.
-  events: List<Event> = [],
+// Events of one thread with no loss among them.
+pub type Stretch {
+  pub readonly thread: ThreadId,
+  pub readonly loss_before: Loss? = none,  // Only a thread's first stretch can have none.
+  pub readonly events: List<Event> = [],
+}
+  claim is_in_time_order(@events)
+
+pub fn Stretch.new(thread: ThreadId, loss_before: Loss?, take events: List<Event>) -> Stretch {
+  proved require is_in_time_order(events)
+
+  Stretch { thread, loss_before, events }
 }
 
 pub data Trace {
@@ -19,6 +26,10 @@ pub data Trace {
 pub data Salvaged { trace: Trace, packet_count: Int, damaged_bytes: Int }
 
 type ThreadReader { decoder: Decoder = Decoder.new(), stretches: List<Stretch> = [] }
+  // The next events can join the last stretch without turning its time back.
+  claim if @stretches.last() is some(last) {
+    every event in last.events { @decoder.has_reached(event.time) }
+  }
 
 pub fn salvage(file: [u8]) -> Salvaged {
   var readers = Map<ThreadId, ThreadReader>(), thread_names = Map<ThreadId, Text>()
@@ -26,12 +37,9 @@ pub fn salvage(file: [u8]) -> Salvaged {
   damaged_bytes = packets.each_packet(file, packet => {
     packet_count += 1
     edit reader = readers.get_or_insert(packet.thread, ThreadReader {})
-    decoded = reader.decoder.decode(packet)
-    if packet.reset is some(reset) and not decoded.was_skipped() {
+    if reader.read(packet) and packet.reset is some(reset) {
       thread_names[packet.thread] = reset.thread_name
     }
-
-    append(edit reader.stretches, packet.thread, decoded)
   })
 
   var stretches = List<Stretch>()
@@ -40,8 +48,23 @@ pub fn salvage(file: [u8]) -> Salvaged {
   Salvaged { trace: Trace { thread_names, stretches }, packet_count, damaged_bytes }
 }
 
+// Returns false if the packet was skipped.
+fn ThreadReader.read(edit self, packet: Packet) -> Bool {
+  decoded = @decoder.decode(packet)
+  was_used = not decoded.was_skipped()
+  append(edit @stretches, packet.thread, decoded)
+  was_used
+}
+
 // Losses that have no events between them count as one.
 fn append(edit stretches: List<Stretch>, thread: ThreadId, take decoded: Decoded) {
+  proved require is_in_time_order(decoded.events)
+  proved require if decoded.loss is none and stretches.last() is some(last) {
+    every earlier in last.events {
+      every later in decoded.events { earlier.time <= later.time }
+    }
+  }
+
   // Events that follow a loss never join a stretch with events from before it.
   claim if old decoded.loss is not none {
     stretches.last() is some(last)
