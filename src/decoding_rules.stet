@@ -85,3 +85,38 @@ pub spec fn Progress.after(self, packet: Packet) -> Progress {
     written: if @basis_of(packet) is some(basis) { basis.plus(packet.records) } else { none },
   }
 }
+
+// The rest is about all of one thread's packets, in the order that they arrived.
+pub spec fn progress_after(packets: [Packet]) -> Progress {
+  last = packets.last() else return Progress {}
+  progress_after(packets[..packets.size - 1]).after(last)
+}
+
+pub spec data Run { follows_loss: Bool, events: List<Event> }
+
+// The events are split at each loss. Losses with no event between them count as one.
+pub spec fn runs_in(packets: [Packet]) -> [Run] {
+  last = packets.last() else return []
+  progress = progress_after(packets[..packets.size - 1])
+  runs = runs_in(packets[..packets.size - 1])
+  next = Run { follows_loss: progress.is_loss(last), events: progress.events_of(last) }
+  current = runs.last() else return [next]
+  if next.follows_loss and current.events.size > 0 { return runs + [next] }
+  runs[..runs.size - 1] + [
+    Run {
+      follows_loss: current.follows_loss or next.follows_loss,
+      events: current.events + next.events,
+    },
+  ]
+}
+
+// A thread's name is in the last reset marker that wasn't skipped.
+pub spec fn thread_name_in(packets: [Packet]) -> Text? {
+  last = try packets.last()
+  earlier = packets[..packets.size - 1]
+  if last.reset is some(reset) and progress_after(earlier).basis_of(last) is not none {
+    return reset.thread_name
+  }
+
+  thread_name_in(earlier)
+}

@@ -26,12 +26,8 @@ pub fn wrap(body: [u8]) -> List<u8> {
   out
 }
 
-// Calls `visit` with each run of bytes between delimiters, which is a packet unless it's damaged.
-pub fn each_chunk(file: [u8], visit: fn([u8])) {
-  for chunk in file.split(delimiter) {
-    if not chunk.is_empty() { visit(chunk) }
-  }
-}
+// Returns the runs of bytes between delimiters. Each is a packet unless it's empty or damaged.
+pub fn chunks(file: [u8]) -> ByteParts { file.split(delimiter) }
 
 // Returns the body that a chunk holds, or none if it's damaged.
 pub fn unwrap(chunk: [u8]) -> List<u8>? {

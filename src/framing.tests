@@ -1,6 +1,9 @@
 fn bodies_in(file: [u8]) -> List<List<u8>> {
   var bodies = List<List<u8>>()
-  each_chunk(file, chunk => if unwrap(chunk) is some(body) { bodies.push(body) })
+  for chunk in chunks(file) {
+    if unwrap(chunk) is some(body) { bodies.push(body) }
+  }
+
   bodies
 }
 

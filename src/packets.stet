@@ -66,14 +66,26 @@ fn put_fields(edit body: List<u8>, kind: Kind, numbers: [Number]) {
 
 fn put_number(edit body: List<u8>, number: Number) { leb128.put(edit body, u64(number)) }
 
-// Calls `visit` with each valid packet in a file, and returns how many bytes were damaged.
-pub fn each_packet(file: [u8], visit: fn(Packet)) -> Int {
-  var damaged_bytes = 0
-  framing.each_chunk(file, chunk => {
-    if decode(chunk) is some(packet) { visit(packet) } else { damaged_bytes += chunk.size }
-  })
+// Gives a file's valid packets one at a time, and counts the damaged bytes that it passes.
+pub type Reader { chunks: ByteParts, pub readonly damaged_bytes: Int = 0 }
 
-  damaged_bytes
+pub fn Reader.new(file: [u8]) -> Reader { Reader { chunks: framing.chunks(file) } }
+
+pub spec fn Reader.remaining(self) -> [Packet] {
+  @chunks.remaining().filter_map(chunk => decode(chunk))
+}
+
+pub fn Reader.next(edit self) -> Packet? {
+  claim (old self).remaining() == if result is some(packet) { [packet] + @remaining() } else { [] }
+
+  while @chunks.next() is some(chunk) {
+    invariant @remaining() == (old self).remaining()
+
+    if decode(chunk) is some(packet) { return packet }
+    @damaged_bytes += chunk.size
+  }
+
+  none
 }
 
 fn decode(chunk: [u8]) -> Packet? {

@@ -1,7 +1,7 @@
 fn packets_in(file: [u8]) -> (List<Packet>, Int) {
-  var found = List<Packet>()
-  damaged_bytes = each_packet(file, packet => found.push(packet))
-  (found, damaged_bytes)
+  var found = List<Packet>(), reader = Reader(file)
+  while reader.next() is some(packet) { found.push(packet) }
+  (found, reader.damaged_bytes)
 }
 
 test "a packet with every kind of record, worked by hand from FORMAT.md" {

@@ -1,5 +1,6 @@
 // A whole trace: what could be salvaged of each thread, and where the losses were.
 import ./decoder { Decoded, Decoder, Loss }
+import ./decoding_rules { Run, progress_after, runs_in, thread_name_in }
 import ./encoder { Encoder }
 import ./events { Event, ThreadId, is_in_time_order }
 import ./packets { Packet }
@@ -31,25 +32,111 @@ type ThreadReader { decoder: Decoder = Decoder.new(), stretches: List<Stretch> =
     every event in last.events { @decoder.has_reached(event.time) }
   }
 
+spec fn sent_by(thread: ThreadId, all: [Packet]) -> [Packet] {
+  all.filter(packet => packet.thread == thread)
+}
+
+spec fn are_runs(stretches: [Stretch], runs: [Run]) -> Bool {
+  stretches.size == runs.size and every index, stretch in stretches {
+    stretch.events == runs[index].events
+      and (stretch.loss_before is not none) == runs[index].follows_loss
+  }
+}
+
+spec fn is_by_thread(stretches: [Stretch]) -> Bool {
+  every index in 1..stretches.size { stretches[index - 1].thread <= stretches[index].thread }
+}
+
+spec fn ThreadReader.has_read(self, thread: ThreadId, own: [Packet]) -> Bool {
+  @decoder.progress() == progress_after(own)
+    and are_runs(@stretches, runs_in(own))
+    and every stretch in @stretches { stretch.thread == thread }
+}
+
 pub fn salvage(file: [u8]) -> Salvaged {
+  // Each thread has exactly the events, losses and name that FORMAT.md gives its own valid packets.
+  // No other thread's packets come into it.
+  claim every thread: ThreadId {
+    own = sent_by(thread, packets.Reader(file).remaining())
+    are_runs(result.trace.stretches.filter(stretch => stretch.thread == thread), runs_in(own))
+      and result.trace.thread_names.get(thread) == thread_name_in(own)
+  }
+
+  claim is_by_thread(result.trace.stretches)
+
+  spec var seen: [Packet] = []
   var readers = Map<ThreadId, ThreadReader>(), thread_names = Map<ThreadId, Text>()
-  var packet_count = 0
-  damaged_bytes = packets.each_packet(file, packet => {
+  var input = packets.Reader(file), packet_count = 0
+  while input.next() is some(packet) {
+    invariant seen + input.remaining() == packets.Reader(file).remaining()
+    invariant every thread: ThreadId {
+      own = sent_by(thread, seen)
+      thread_names.get(thread) == thread_name_in(own)
+        and if readers.get(thread) is some(known) {
+          known.has_read(thread, own)
+        } else {
+          own.is_empty()
+        }
+    }
+
+    spec seen = seen + [packet]
     packet_count += 1
     edit reader = readers.get_or_insert(packet.thread, ThreadReader {})
     if reader.read(packet) and packet.reset is some(reset) {
       thread_names[packet.thread] = reset.thread_name
     }
-  })
+  }
+
+  trace = Trace { thread_names, stretches: join_threads(readers) }
+  Salvaged { trace, packet_count, damaged_bytes: input.damaged_bytes }
+}
+
+spec fn stretches_of(thread: ThreadId, readers: Map<ThreadId, ThreadReader>) -> [Stretch] {
+  if readers.get(thread) is some(reader) { reader.stretches } else { [] }
+}
+
+fn join_threads(take readers: Map<ThreadId, ThreadReader>) -> List<Stretch> {
+  proved require every thread: ThreadId {
+    every stretch in stretches_of(thread, readers) { stretch.thread == thread }
+  }
+
+  claim every thread: ThreadId {
+    result.filter(stretch => stretch.thread == thread) == stretches_of(thread, old readers)
+  }
+
+  claim is_by_thread(result)
 
   var stretches = List<Stretch>()
-  for _, edit reader in readers { stretches.append(replace(edit reader.stretches, [])) }
-  stretches.sort_by(stretch => stretch.thread)
-  Salvaged { trace: Trace { thread_names, stretches }, packet_count, damaged_bytes }
+  ids = readers.keys().sorted()
+  for index, id in ids {
+    invariant is_by_thread(stretches)
+    invariant every stretch in stretches { index > 0 and stretch.thread <= ids[index - 1] }
+    invariant every thread: ThreadId {
+      every stretch in stretches_of(thread, readers) { stretch.thread == thread }
+    }
+
+    invariant every thread: ThreadId {
+      stretches.filter(stretch => stretch.thread == thread) + stretches_of(thread, readers)
+        == stretches_of(thread, old readers)
+    }
+
+    invariant every thread: ThreadId {
+      stretches_of(thread, readers).is_empty() or ids[index..].has(thread)
+    }
+
+    stretches.append(replace(edit readers[id].stretches, []))
+  }
+
+  stretches
 }
 
 // Returns false if the packet was skipped.
 fn ThreadReader.read(edit self, packet: Packet) -> Bool {
+  claim result == ((old @decoder).progress().basis_of(packet) is not none)
+  claim every own: List<Packet> {
+    if (old self).has_read(packet.thread, own) { @has_read(packet.thread, own + [packet]) }
+  }
+
   decoded = @decoder.decode(packet)
   was_used = not decoded.was_skipped()
   append(edit @stretches, packet.thread, decoded)
