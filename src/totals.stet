@@ -17,6 +17,20 @@ pub fn of(trace: Trace) -> Totals {
       == trace.stretches.sum(stretch => complete_time(nesting.nest(stretch.events).tasks, name))
   }
 
+  // Each task is counted once under its name, and as complete just when it has an ending.
+  claim every name: Text {
+    result.complete_of(name)
+      == trace.stretches.sum(stretch => complete_count(nesting.nest(stretch.events).tasks, name))
+  }
+
+  claim every name: Text {
+    result.incomplete_of(name)
+      == trace.stretches.sum(stretch => incomplete_count(nesting.nest(stretch.events).tasks, name))
+  }
+
+  claim result.without_beginning
+    == trace.stretches.sum(stretch => nesting.nest(stretch.events).lone_endings.size)
+
   var totals = Totals {}
   for stretch in trace.stretches {
     nested = nesting.nest(stretch.events)
@@ -30,11 +44,16 @@ pub fn of(trace: Trace) -> Totals {
 fn Totals.add_tasks(edit self, tasks: [Task]) {
   claim every name: Text {
     @duration_of(name) == (old self).duration_of(name) + complete_time(tasks, name)
+      and @complete_of(name) == (old self).complete_of(name) + complete_count(tasks, name)
+      and @incomplete_of(name) == (old self).incomplete_of(name) + incomplete_count(tasks, name)
   }
 
   for at, task in tasks {
     invariant every name: Text {
       @duration_of(name) == (old self).duration_of(name) + complete_time(tasks[..at], name)
+        and @complete_of(name) == (old self).complete_of(name) + complete_count(tasks[..at], name)
+        and @incomplete_of(name)
+          == (old self).incomplete_of(name) + incomplete_count(tasks[..at], name)
     }
 
     edit total = @by_name.get_or_insert(task.beginning.name.value, Total {})
@@ -49,6 +68,18 @@ fn Totals.add_tasks(edit self, tasks: [Task]) {
 
 spec fn Totals.duration_of(self, name: Text) -> Int {
   if @by_name.get(name) is some(total) { total.duration } else { 0 }
+}
+
+spec fn Totals.complete_of(self, name: Text) -> Int { @by_name.get(name)?.complete else 0 }
+
+spec fn Totals.incomplete_of(self, name: Text) -> Int { @by_name.get(name)?.incomplete else 0 }
+
+spec fn complete_count(tasks: [Task], name: Text) -> Int {
+  tasks.count(task => task.beginning.name.value == name and task.ending is not none)
+}
+
+spec fn incomplete_count(tasks: [Task], name: Text) -> Int {
+  tasks.count(task => task.beginning.name.value == name and task.ending is none)
 }
 
 spec fn complete_time(tasks: [Task], name: Text) -> Int {
