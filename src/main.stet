@@ -42,6 +42,14 @@ data Refusal { message: Text }
 
 data OutputIsInput {}
 
+// Nothing is saved before checking that it isn't the file that was read.
+claim before io.save(target, _, _) {
+  (every io.read(input, _) returned _ { io.is_same_file(input, target) returned false })
+    and every io.read_text(source, _) returned _ { io.is_same_file(source, target) returned false }
+}
+
+claim never uses files except [io.read, io.read_text, io.is_same_file, io.save]
+
 fn run(command: Command) {
   claim never uses files except [io.read, io.read_text, save]
 
@@ -79,6 +87,11 @@ fn show_tasks(trace: Trace, only_thread: ThreadId?) {
 }
 
 fn extract(input: Path, out: Path, number: FrameNumber?) {
+  // What's saved is the file that the claims on `extraction.extract` are about.
+  claim before io.save(_, contents, _) {
+    any extraction.extract(_, _) returned made { contents == made.file }
+  }
+
   trace = load(input)
   frame = choose_frame(frames.find_all(trace), number)
   extracted = extraction.extract(trace, frame)
