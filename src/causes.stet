@@ -86,8 +86,11 @@ pub fn find(trace: Trace, posts: Links, frame: Frame) -> Causes {
   spec at_first = causes
   while visited < causes.hops.size {
     invariant causes.extends(at_first) and causes.is_for(trace)
-    invariant causes.has_every_hop(trace, posts) and 0 <= visited <= causes.hops.size
-    invariant every done in 0..visited { causes.has_visited(causes.hops[done].origin) }
+
+    // Every link that's been reached is in the queue, and those before `visited` are dealt with.
+    invariant causes.has_every_hop(trace, posts)
+      and 0 <= visited <= causes.hops.size
+      and every done in 0..visited { causes.has_visited(causes.hops[done].origin) }
 
     if causes.hops[visited].origin is :posted(post) { causes.visit_post(trace, posts, post.place) }
     visited += 1
@@ -131,7 +134,6 @@ fn Causes.follow(edit self, trace: Trace, posts: Links, place: Place) {
 
   stretch = trace.stretches[place.stretch]
   for at in first..place.at + 1 {
-    invariant (old @hops).is_prefix_of(@hops)
     invariant every done in first..at { has_hop_for(@hops, stretch.events[done], posts) }
 
     event = stretch.events[at]
@@ -156,9 +158,6 @@ fn split_jobs(events: [Event], wanted_frame: FrameNumber) -> List<Job> {
   for at, event in events {
     invariant depth == nesting.level(events, at) - nesting.lowest_level(events, events.size)
     invariant are_first_jobs_of(jobs, events) and start == end_of(jobs, jobs.size)
-    invariant every job in jobs {
-      job.followed_end == job.start and job.has_true_other_frame(events, wanted_frame)
-    }
 
     invariant if other_frame is some(other) {
       start <= other.at < at and begins_other_frame(events[other.at], wanted_frame)

@@ -52,7 +52,6 @@ pub fn extract(trace: Trace, frame: Frame) -> Extract {
   spec beginning = Place { stretch: frame.stretch, at: frame.task.beginning.at }
   spec last = Place { stretch: frame.stretch, at: frame.last_position(trace) }
   prove led_to(trace, frame, last, 0) and is_work_before(trace, beginning, last)
-  prove explains(trace, frame, beginning)
   proof cutting_rules.frame_is_found(traces.salvage(file).trace, trace, sources, frame)
 
   Extract {
@@ -79,15 +78,7 @@ fn cut(trace: Trace, found: Causes, posts: Links) -> Cut {
 
   var kept = Cut {}
   for position, stretch in trace.stretches {
-    invariant is_cut_from(kept.stretches, trace.stretches, kept.sources)
     invariant every source in kept.sources { source.stretch < position }
-    invariant every done in 0..position {
-      every at, event in trace.stretches[done].events {
-        if is_needed(found.jobs[done], at) and not is_ambiguous_post(event, posts) {
-          is_kept(kept.sources, done, at)
-        }
-      }
-    }
 
     Picked { events, places } = pick(stretch.events, found.jobs[position], posts)
     if events.is_empty() { continue }
@@ -146,7 +137,6 @@ fn Picked.add_job(edit self, events: [Event], job: Job, posts: Links) {
 
   for at in job.start..job.needed_end {
     invariant @is_done_up_to(events, at) and (old @places).is_prefix_of(@places)
-    invariant @dropped_depth(events, at) == 0
     invariant every done in job.start..at {
       is_ambiguous_post(events[done], posts) or @places.has(done)
     }

@@ -37,13 +37,6 @@ pub fn find_all(trace: Trace) -> List<Frame> {
 
   var found = List<Frame>()
   for position, stretch in trace.stretches {
-    invariant every frame in found { frame.is_in(trace) }
-    invariant every done in 0..position {
-      every at, event in trace.stretches[done].events {
-        if event.action is :begin(_, some(_)) { has_frame_at(found, done, at) }
-      }
-    }
-
     tasks = nesting.nest(stretch.events).tasks
     spec earlier = found
     for index, task in tasks {

@@ -56,8 +56,6 @@ pub fn index(trace: Trace) -> Links {
 
   var posts = Map<LinkId, Posts>()
   for position, stretch in trace.stretches {
-    invariant are_posts_of(posts, trace, (position, 0))
-
     var open = List<Name>()
     for at, event in stretch.events {
       invariant are_posts_of(posts, trace, (position, at))

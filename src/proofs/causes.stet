@@ -85,15 +85,6 @@ proof fn misses_nothing(causes: Causes, trace: Trace, posts: Links, frame: Frame
   } by {
     reaches(causes, trace, posts, frame, last, link_count)
   }
-
-  prove every last: Place {
-    every work: Place {
-      if is_work_before(trace, work, last)
-          and (causes.has_followed(last) or causes.has_stopped_at(last)) {
-        is_needed(causes.jobs[work.stretch], work.at)
-      }
-    }
-  }
 }
 
 proof fn reaches(
@@ -160,9 +151,5 @@ proof fn visits_what_was_waited_on(
     }
   } by {
     prove causes.has_followed(receipt)
-    if event_at(trace, receipt) is some(event) and event.action is :receive(link) {
-      links.origin_is_only_post(posts, trace, post, link, event.time)
-      prove has_hop_for(causes.hops, event, posts)
-    }
   }
 }

@@ -24,6 +24,7 @@ pub proof fn dropping_whole_tasks_keeps_pairs(kept: [Event], original: [Event], 
   require is_picked_from(kept, original, places), drops_whole_tasks(original, places, original.size)
   claim keeps_pairs(kept, original, places)
 
+  // A kept event's level differs from its original's by the same amount throughout.
   prove every index in 0..places.size {
     level(original, places[index]) == level(original, places[0]) + level(kept, index)
       and level(original, places[index] + 1) == level(original, places[0]) + level(kept, index + 1)
@@ -31,6 +32,7 @@ pub proof fn dropping_whole_tasks_keeps_pairs(kept: [Event], original: [Event], 
     levels_agree(kept, original, places, index)
   }
 
+  // So a task that's open in the cut was open in the original, up to the next kept event.
   prove every first in 0..places.size {
     every end in first + 1..places.size + 1 {
       if stays_open(kept, first, end) {
@@ -85,15 +87,6 @@ pub proof fn same_task(kept: [Event], original: [Event], places: [Int], task: Ta
   require is_paired_rightly(kept, task, kept.size), is_paired_rightly(original, was, original.size)
   require was.beginning.at == places[task.beginning.at]
   claim looks_the_same(task, was)
-
-  if task.ending is some(ending) {
-    prove is_pair(kept, task.beginning.at, ending.at)
-    prove is_pair(original, was.beginning.at, places[ending.at])
-    prove was.ending is some(its) and its.at == places[ending.at]
-  } else {
-    prove has_no_ending(kept, task.beginning.at)
-    prove has_no_ending(original, was.beginning.at)
-  }
 }
 
 // If a frame's beginning is kept, it's found in the cut as it was in the original.
@@ -110,7 +103,6 @@ pub proof fn frame_is_found(cut: Trace, trace: Trace, sources: [Source], frame: 
     spec places = sources[index].places
     spec kept = cut.stretches[index].events
     if places.find(frame.task.beginning.at) is some(at) {
-      prove kept[at].action is :begin(_, some(_))
       if frames.find_all(cut)
             .first_where(seen => seen.stretch == index and seen.task.beginning.at == at)
           is some(seen) {
