@@ -42,19 +42,43 @@ The trace is held in memory: one of 95 MB and 18 million events takes 2 to 5 sec
 A link isn't followed if its post is lost, is later than its receipt, or isn't the only one.
 
 ## What's proved, and what's tested
-Proved, for every input:
-- After a missing or out-of-order packet, or a declared gap, nothing that's decoded depends on the
-  thread's earlier names or clock. From any loss until a reset marker, nothing is decoded.
-- Events that follow a loss start a new run of events. Within a run, each beginning is paired with its own
-  ending if that's there, and otherwise with none.
-- A name's total is the sum of its complete tasks' durations, and nothing else.
-- The slowest frame is complete, and no complete frame that was found took longer.
-- Each event that's chosen for an extract is one of the original's, on the same thread and at the same time.
-- A file is written only after checking that it isn't the input.
+The proofs are for every input, and cover the calls that return: none rules out a panic. They compare the
+code with the rules in src/decoding_rules.stet, src/causal_rules.stet and src/cutting_rules.stet.
 
-Checked on every run: before an extract is saved, its bytes are read back and compared with the chosen
-events, times included.
+**Salvaging.** These start from a file's valid packets.
+- Each event's time is the last reset marker's plus the offsets since, and its name is the latest one defined
+  since that marker. Nothing from before a loss is used.
+- A packet is skipped just when FORMAT.md says so, and decoding resumes at the next reset marker that's
+  neither late nor malformed.
+- A thread's events, its name and where its losses fall come from its own packets alone.
+- Events that follow a loss start a new run of events. Within a run, times never go back.
 
-Only tested: reading the bytes and detecting damage; resuming at a reset marker, with the right names and
-times; which events an extract chooses, and that its tasks keep their endings; and the printed reports.
-The tests compare these with slow models, and with a second writer of the format in test/large.py.
+Only tested: finding and parsing packets in the bytes, detecting damage, and counting the packets that a loss cost.
+
+**Tasks and frames.**
+- Within a run, each beginning is paired with its own ending if that's there, and otherwise with none. No
+  duration is negative.
+- A name's total is the sum of its complete tasks' durations, and nothing else. The counts of its complete and
+  incomplete tasks are exact, as is the count of tasks with no beginning.
+- Every frame that has a beginning is found, and no other. The slowest is complete, and no complete frame took
+  longer.
+
+Only tested: how ties are broken, and which frame the command line asks for.
+
+**Extracts.**
+- Each event is one of the original's, on the same thread and at the same time. None is repeated or reordered.
+- Runs are never joined or split, and one follows a gap just when its original followed a loss.
+- No task that's kept gains, loses or changes its beginning or its ending.
+- The frame is there, with its number, start and end. So is all that "What an extract holds" lists, apart from
+  the posts of a link that was posted more than once.
+
+These are proved of the chosen events. That the saved bytes hold them is checked on every run, by reading the
+bytes back before they're saved. Only tested: that an extract holds nothing more than that list, that it leaves
+out repeated posts, and its threads' names.
+
+**Files.** A file is saved only after the system has said that it isn't the one that was read. That this sees
+through links is only tested. Another program could still swap the files between the check and the save.
+
+**Reports.** All that's printed is only tested, including that names can't control the terminal.
+
+The tests compare the code with slow models, and with a second writer of the format in test/large.py.
