@@ -282,3 +282,18 @@ test "no report prints a name's control characters" with scenarios {
     }
   })
 }
+
+test "extract says when a loss took the start of the frame's work" with scenarios {
+  with_example(() => {
+    poster = "thread 1 Browser; packet 1 reset; 0 begin Input; 1 post 3; 2 end"
+    lost = "thread 2 Renderer; packet 2 reset lost; 30 begin RunTask; 30 receive 3"
+    write_trace("{poster}; {lost}; packet 2 reset; 31 frame 3 Draw; 70 end; 71 end")
+
+    expect run_command("extract made.trace -o cut.trace").stdout.lines() == [
+      "Frame 3 began on Renderer (thread 2) at 31.000000 ms, and took 39.000000 ms.",
+      "No links led to it in what was salvaged.",
+      "The work on Renderer (thread 2) before 31.000000 ms is incomplete: a task has no beginning.",
+      "Wrote 3 events from 1 thread.",
+    ]
+  })
+}
