@@ -39,7 +39,8 @@ The trace is held in memory: one of 95 MB and 18 million events takes 2 to 5 sec
   That task's links are followed in turn, unless it began another frame before the post.
 - The real ending of each task that's kept, so that durations don't change.
 
-A link isn't followed if its post is lost, is later than its receipt, or isn't the only one.
+A link isn't followed if its post is lost, is later than its receipt, or isn't the only one. The report says
+so, and also says if a task that's kept has no beginning, since the links that it received may be lost.
 
 ## What's proved, and what's tested
 The proofs are for every input, and cover the calls that return: none rules out a panic. They compare the

@@ -16,6 +16,7 @@ import ./traces { Trace }
 pub type Job {
   pub readonly start: Size,
   pub readonly end: Size,
+  pub readonly has_beginning: Bool,  // If not, the task began before its stretch.
   pub readonly needed_end: Size,  // The events from `start` to here led to the frame.
   followed_end: Size,  // The links received from `start` to here have been followed.
   other_frame: OtherFrame?,  // This is the first frame that begins in the job with another number.
@@ -63,6 +64,18 @@ pub spec fn is_needed(jobs: [Job], at: Int) -> Bool {
   every job in jobs {
     if job.start <= at < job.end { at < job.needed_end }
   }
+}
+
+// Returns the stretches that begin partway through a task that led to the frame.
+pub fn Causes.begun_partway(self) -> List<Size> {
+  var positions = List<Size>()
+  for position, jobs in @jobs {
+    if jobs.first() is some(job) and job.needed_end > job.start and not job.has_beginning {
+      positions.push(position)
+    }
+  }
+
+  positions
 }
 
 pub fn find(trace: Trace, posts: Links, frame: Frame) -> Causes {
@@ -154,7 +167,8 @@ fn split_jobs(events: [Event], wanted_frame: FrameNumber) -> List<Job> {
   }
 
   var jobs = List<Job>(), start = 0, other_frame: OtherFrame? = none
-  var depth = nesting.nest(events).lone_endings.size
+  open_at_first = nesting.nest(events).lone_endings.size
+  var depth = open_at_first
   for at, event in events {
     invariant depth == nesting.level(events, at) - nesting.lowest_level(events, events.size)
     invariant are_first_jobs_of(jobs, events) and start == end_of(jobs, jobs.size)
@@ -178,7 +192,15 @@ fn split_jobs(events: [Event], wanted_frame: FrameNumber) -> List<Job> {
     }
 
     if depth == 0 or at == events.size - 1 {
-      jobs.push(Job { start, end: at + 1, needed_end: start, followed_end: start, other_frame })
+      jobs.push(Job {
+        start,
+        end: at + 1,
+        has_beginning: start > 0 or open_at_first == 0,
+        needed_end: start,
+        followed_end: start,
+        other_frame,
+      })
+
       start = at + 1
       other_frame = none
     }

@@ -1,5 +1,5 @@
 // The report of the `extract` command: the frame, and the links that led to it.
-import ./causes { Hop }
+import ./causes { Causes, Hop }
 import ./extraction { Extract }
 import ./frames { Frame }
 import ./milliseconds
@@ -8,13 +8,7 @@ import ./wording
 
 pub fn text(trace: Trace, frame: Frame, extract: Extract) -> Text {
   var report = frame_line(trace, frame)
-  report.add(
-    if extract.causes.hops.is_empty() {
-      "No links led to it.\n"
-    } else {
-      "These links led to it:\n"
-    }
-  )
+  report.add(links_heading(trace, frame, extract.causes))
   for hop in extract.causes.hops {
     receiver = wording.thread(trace, hop.receiver)
     report.add("  {milliseconds.text(hop.received)} ms: {receiver} received link {hop.link}\n")
@@ -23,6 +17,13 @@ pub fn text(trace: Trace, frame: Frame, extract: Extract) -> Text {
 
   for number in extract.causes.stopped_at.keys().sorted() {
     report.add("Links weren't followed back past frame {number}.\n")
+  }
+
+  for position in extract.causes.begun_partway() {
+    stretch = trace.stretches[position]
+    thread = wording.thread(trace, stretch.thread)
+    start = milliseconds.text(stretch.events[0].time)
+    report.add("The work on {thread} before {start} ms is incomplete: a task has no beginning.\n")
   }
 
   events = extract.event_count.with_noun("event", "events")
@@ -40,6 +41,17 @@ fn frame_line(trace: Trace, frame: Frame) -> Text {
   }
 
   "Frame {frame.number} began on {thread} at {start} ms, and {outcome}.\n"
+}
+
+fn links_heading(trace: Trace, frame: Frame, found: Causes) -> Str {
+  if not found.hops.is_empty() { return "These links led to it:\n" }
+
+  // After a loss, the frame may be inside a task that left no sign, since it never ends either.
+  is_certain = frame.task.ending is not none
+    and trace.stretches[frame.stretch].loss_before is none
+    and found.begun_partway().is_empty()
+
+  if is_certain { "No links led to it.\n" } else { "No links led to it in what was salvaged.\n" }
 }
 
 fn origin_text(trace: Trace, hop: Hop) -> Text {
