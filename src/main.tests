@@ -1,4 +1,5 @@
 // These tests run the real main on a simulated machine.
+import sim
 import server/scenarios {
   CommandResult, check_all_or_nothing, read_file, read_file_bytes, run_command, write_file,
 }
@@ -296,4 +297,38 @@ test "extract says when a loss took the start of the frame's work" with scenario
       "Wrote 3 events from 1 thread.",
     ]
   })
+}
+
+// Runs a command whose --out is new.trace, and gives its input that name just after it's read.
+fn check_input_is_moved(command: Str, input: Path) {
+  original = io.read(input) catch _ { panic("the example has it") }
+  for operation in 1..=10 {
+    (outcome, _) = sim.pause_at_file_operation(
+      operation,
+      1m,
+      () => run_command(command),
+      _ => {
+        io.rename(input, "new.trace") catch _ { panic("the input can be moved") }
+      },
+    )
+
+    expect read_file_bytes("new.trace") == original
+    if not outcome.stderr.contains("no such file") {
+      expect outcome == failure(2, "--out would overwrite the input")
+      return
+    }
+
+    // It was moved before it was read.
+    io.rename("new.trace", input) catch _ { panic("the input can be put back") }
+  }
+
+  panic("the input was never read")
+}
+
+test "a trace that's moved to --out's name during an extract isn't overwritten" with scenarios {
+  with_example(() => check_input_is_moved("extract scroll.trace -o new.trace", "scroll.trace"))
+}
+
+test "nor is a script that's moved there while it's packed" with scenarios {
+  with_example(() => check_input_is_moved("pack scroll.txt -o new.trace", "scroll.txt"))
 }
