@@ -1,4 +1,5 @@
 // These tests run the real main on a simulated machine.
+import file_details
 import sim
 import server/scenarios {
   CommandResult, check_all_or_nothing, read_file, read_file_bytes, run_command, write_file,
@@ -299,36 +300,51 @@ test "extract says when a loss took the start of the frame's work" with scenario
   })
 }
 
-// Runs a command whose --out is new.trace, and gives its input that name just after it's read.
-fn check_input_is_moved(command: Str, input: Path) {
-  original = io.read(input) catch _ { panic("the example has it") }
+// How another program can leave the file that was read at new.trace, and no longer at `input`.
+type Move = renamed | rotated | link_removed | link_repointed
+
+fn Move.prepare(self, contents: [u8]) {
+  for name in ["input", "new.trace"] { io.remove("./{name}") }
+  if self is :renamed | :rotated { return io.save("input", contents) }
+  io.save("new.trace", contents)
+  file_details.make_symlink("new.trace", "input")
+}
+
+fn Move.make(self) {
+  if self is :renamed | :rotated { io.rename("input", "new.trace") } else { io.remove("input") }
+  if self is :rotated { io.save("input", "the next recording") }
+  if self is :link_repointed { file_details.make_symlink("./next", "input") }
+}
+
+// Makes the move before each of the command's file operations in turn, until just after the read.
+fn check_input_survives(command: Str, contents: [u8], move: Move) {
+  write_file("next", "the next recording")
   for operation in 1..=10 {
+    move.prepare(contents) catch _ { panic("the disk works") }
     (outcome, _) = sim.pause_at_file_operation(
       operation,
       1m,
-      () => run_command(command),
-      _ => {
-        io.rename(input, "new.trace") catch _ { panic("the input can be moved") }
-      },
+      () => run_command("{command} input -o new.trace"),
+      _ => move.make() catch _ { panic("the disk works") },
     )
 
-    expect read_file_bytes("new.trace") == original
-    if not outcome.stderr.contains("no such file") {
-      expect outcome == failure(2, "--out would overwrite the input")
-      return
-    }
+    expect read_file_bytes("new.trace") == contents
+    if outcome == failure(2, "--out would overwrite the input") { return }
 
-    // It was moved before it was read.
-    io.rename("new.trace", input) catch _ { panic("the input can be put back") }
+    // The move came before the read, so the command says what it now would at any time.
+    expect outcome == run_command("{command} input -o new.trace") and outcome.exit_code != 0
   }
 
   panic("the input was never read")
 }
 
 test "a trace that's moved to --out's name during an extract isn't overwritten" with scenarios {
-  with_example(() => check_input_is_moved("extract scroll.trace -o new.trace", "scroll.trace"))
+  with_example(() => {
+    original = read_file_bytes("scroll.trace") else panic("it was written")
+    check_input_survives("extract", original, each(Move.all))
+  })
 }
 
 test "nor is a script that's moved there while it's packed" with scenarios {
-  with_example(() => check_input_is_moved("pack scroll.txt -o new.trace", "scroll.txt"))
+  with_example(() => check_input_survives("pack", scroll_script, each(Move.all)))
 }
