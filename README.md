@@ -77,8 +77,9 @@ These are proved of the chosen events. That the saved bytes hold them is checked
 bytes back before they're saved. Only tested: that an extract holds nothing more than that list, that it leaves
 out repeated posts, and its threads' names.
 
-**Files.** A file is saved only after the system has said that it isn't the one that was read. That this sees
-through links is only tested. Another program could still swap the files between the check and the save.
+**Files.** A file is saved only after the system has said that it's neither the file that has the input's name
+now, nor the one that had it just before it was read. That this sees through links and renames is only tested.
+Another program could still move the input there during the save itself, and the source of a pipe isn't known.
 
 **Reports.** All that's printed is only tested, including that names can't control the terminal.
 

@@ -42,16 +42,38 @@ data Refusal { message: Text }
 
 data OutputIsInput {}
 
-// Nothing is saved before checking that it isn't the file that was read.
+// `file` is what the path led to before it was read. It may have another name by the time of a
+// save.
+data Input { path: Path, file: io.Stat? }
+
+fn identify(path: Path) -> Input {
+  claim if succeeds {
+    result.path == path and last io.stat(path) returned file and result.file == file
+  }
+
+  Input { path, file: io.stat(path) }
+}
+
+fn Input.was(self, other: io.Stat?) -> Bool {
+  @file is some(own) and other is some(file) and own.is_same_file(file)
+}
+
+// Nothing is saved before checking that it isn't the file that now has the input's name.
 claim before io.save(target, _, _) {
   (every io.read(input, _) returned _ { io.is_same_file(input, target) returned false })
     and every io.read_text(source, _) returned _ { io.is_same_file(source, target) returned false }
 }
 
-claim never uses files except [io.read, io.read_text, io.is_same_file, io.save]
+// Nor is it the file that had that name when the input was identified.
+claim before io.save(target, _, _) {
+  last io.stat(target) returned replaced
+    and every identify(_) returned input { not input.was(replaced) }
+}
+
+claim never uses files except [io.read, io.read_text, io.stat, io.is_same_file, io.save]
 
 fn run(command: Command) {
-  claim never uses files except [io.read, io.read_text, save]
+  claim never uses files except [io.read, io.read_text, identify, save]
 
   match command {
     :summary(file) => print(summary.text(load(file.path())))
@@ -86,13 +108,16 @@ fn show_tasks(trace: Trace, only_thread: ThreadId?) {
   io.with_stdout(add => outline.write(trace, only_thread, add))
 }
 
-fn extract(input: Path, out: Path, number: FrameNumber?) {
+fn extract(path: Path, out: Path, number: FrameNumber?) {
+  claim before io.read(source, _) { identify(source) returned _ }
+
   // What's saved is the file that the claims on `extraction.extract` are about.
   claim before io.save(_, contents, _) {
     any extraction.extract(_, _) returned made { contents == made.file }
   }
 
-  trace = load(input)
+  input = identify(path)
+  trace = load(path)
   frame = choose_frame(frames.find_all(trace), number)
   extracted = extraction.extract(trace, frame)
   save(input, out, extracted.file)
@@ -108,18 +133,21 @@ fn choose_frame(candidates: [Frame], number: FrameNumber?) -> Frame {
   }
 }
 
-fn pack(source: Path, out: Path) {
-  file = script.pack(io.read_text(source)) catch script.ScriptError(e) {
+fn pack(path: Path, out: Path) {
+  claim before io.read_text(source, _) { identify(source) returned _ }
+
+  input = identify(path)
+  file = script.pack(io.read_text(path)) catch script.ScriptError(e) {
     fail Refusal { message: "line {e.line_number}: {e.problem.message}" }
   }
 
-  save(source, out, file)
+  save(input, out, file)
 }
 
-fn save(input: Path, out: Path, contents: [u8]) {
-  claim before io.save(target, _, _) { io.is_same_file(input, target) returned false }
+fn save(input: Input, out: Path, contents: [u8]) {
+  claim before io.save(target, _, _) { io.is_same_file(input.path, target) returned false }
 
-  if io.is_same_file(input, out) { fail OutputIsInput {} }
+  if io.is_same_file(input.path, out) or input.was(io.stat(out)) { fail OutputIsInput {} }
   io.save(out, contents)
 }
 
