@@ -40,3 +40,9 @@ test "a cycle of links ends" {
   expect search("8 begin A; 8 receive 2; 8 post 1; 8 end; 8 frame 9 F; 8 receive 1; 8 post 2")
     == ([1, 2], [])
 }
+
+test "in a task that draws several frames, the search stops at the last one before the post" {
+  earlier = "1 begin Loop; 1 frame 6 F; 2 end; 2 receive 2; 3 frame 7 F"
+  expect search("{earlier}; 3 post 1; 4 end; 5 frame 8 F; 6 end; 7 end; {waits_on_link_1}")
+    == ([1], [7])
+}
