@@ -143,3 +143,34 @@ test "an extract has its frame, and no task in it changes its times or becomes c
     expect extracted.all(task => original.has(task))
   }
 }
+
+// The numbers of the other frames that an event's top-level task began before it, in order.
+fn other_frames_before(events: [Event], at: Int, wanted: Int) -> List<Int> {
+  start = tasks_around(events, at).first().map(((first, _)) => max(first, 0)) else at
+  events[start..at].filter_map(event => {
+    if event.action is :begin(_, some(number)) and number != wanted { number } else { none }
+  })
+}
+
+test "the frames where the search stopped are the first that it met on its way back" (seed: u64) {
+  trace = random_trace(seed)
+  for frame in frames.find_all(trace) {
+    own = trace.stretches[frame.stretch].events
+    own_start = max(tasks_around(own, frame.task.beginning.at)[0].0, 0)
+    own_last = frame.task.ending?.at else own.size
+
+    found = extract(trace, frame).causes
+    var met = Set<events.FrameNumber>()
+    for hop in found.hops {
+      :posted(post) = hop.origin else continue
+      Place { stretch, at } = post.place
+
+      // The frame's own task is searched from its start.
+      if stretch == frame.stretch and own_start <= at <= own_last { continue }
+      others = other_frames_before(trace.stretches[stretch].events, at, frame.number)
+      if others.last() is some(number) { met.add(number) }
+    }
+
+    expect found.stopped_at == met
+  }
+}
