@@ -29,6 +29,7 @@ SPEC.md is a brief, so these were decided here. The owner may want them otherwis
 - Of equally slow frames, the earliest comes first.
 - Tasks that share a frame number count as the same frame when links are followed. `--frame` picks the
   slowest complete one, or else the earliest.
+- Where the search stops, `extract` names the last other frame that the posting task began before the post.
 - An extract leaves out every post of a link that was posted more than once, so that none looks like its origin.
 - In an extract, a loss before kept events becomes a declared gap, with no count of packets.
 - Damaged bytes are counted on standard error. Control characters in names are shown as U+FFFD.

@@ -19,10 +19,10 @@ pub type Job {
   pub readonly has_beginning: Bool,  // If not, the task began before its stretch.
   pub readonly needed_end: Size,  // The events from `start` to here led to the frame.
   followed_end: Size,  // The links received from `start` to here have been followed.
-  other_frame: OtherFrame?,  // This is the first frame that begins in the job with another number.
+  other_frames: List<OtherFrame>,  // These begin in the job with another number, and are in order.
 }
   claim @start < @end and @start <= @followed_end <= @needed_end <= @end
-  claim if @other_frame is some(other) { @start <= other.at < @end }
+  claim every other in @other_frames { @start <= other.at < @end }
 
 data OtherFrame { at: Size, number: FrameNumber }
 
@@ -124,9 +124,11 @@ fn Causes.visit_post(edit self, trace: Trace, posts: Links, place: Place) {
   if place.at < job.followed_end { return }
 
   // Each frame usually leads to the next, so going on from here would reach the whole recording.
-  if job.other_frame is some(other) and other.at < place.at {
+  begun = job.other_frames.partition_point(other => other.at < place.at)
+  if begun > 0 {
     job.needed_end = max(job.needed_end, place.at + 1)
-    @stopped_at.add(other.number)
+    latest = job.other_frames[begun - 1].number
+    @stopped_at.add(latest)
     return
   }
 
@@ -163,17 +165,17 @@ fn Causes.job_at(self, place: Place) -> edit Job {
 fn split_jobs(events: [Event], wanted_frame: FrameNumber) -> List<Job> {
   claim are_jobs_of(result, events)
   claim every job in result {
-    job.followed_end == job.start and job.has_true_other_frame(events, wanted_frame)
+    job.followed_end == job.start and job.has_true_other_frames(events, wanted_frame)
   }
 
-  var jobs = List<Job>(), start = 0, other_frame: OtherFrame? = none
+  var jobs = List<Job>(), start = 0, other_frames = List<OtherFrame>()
   open_at_first = nesting.nest(events).lone_endings.size
   var depth = open_at_first
   for at, event in events {
     invariant depth == nesting.level(events, at) - nesting.lowest_level(events, events.size)
     invariant are_first_jobs_of(jobs, events) and start == end_of(jobs, jobs.size)
 
-    invariant if other_frame is some(other) {
+    invariant every other in other_frames {
       start <= other.at < at and begins_other_frame(events[other.at], wanted_frame)
     }
 
@@ -183,8 +185,8 @@ fn split_jobs(events: [Event], wanted_frame: FrameNumber) -> List<Job> {
     match event.action {
       :begin(_, frame) => {
         depth += 1
-        if other_frame is none and frame is some(number) and number != wanted_frame {
-          other_frame = OtherFrame { at, number }
+        if frame is some(number) and number != wanted_frame {
+          other_frames.push(OtherFrame { at, number })
         }
       }
       :end => depth -= 1
@@ -198,11 +200,11 @@ fn split_jobs(events: [Event], wanted_frame: FrameNumber) -> List<Job> {
         has_beginning: start > 0 or open_at_first == 0,
         needed_end: start,
         followed_end: start,
-        other_frame,
+        other_frames,
       })
 
       start = at + 1
-      other_frame = none
+      other_frames = []
     }
   }
 

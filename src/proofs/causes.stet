@@ -8,15 +8,15 @@ spec fn Causes.extends(self, earlier: Causes) -> Bool {
       was = earlier.jobs[position][index]
       job.start == was.start
         and job.end == was.end
-        and job.other_frame == was.other_frame
+        and job.other_frames == was.other_frames
         and job.needed_end >= was.needed_end
         and job.followed_end >= was.followed_end
     }
   }
 }
 
-spec fn Job.has_true_other_frame(self, events: [Event], wanted: FrameNumber) -> Bool {
-  if @other_frame is some(other) {
+spec fn Job.has_true_other_frames(self, events: [Event], wanted: FrameNumber) -> Bool {
+  every other in @other_frames {
     events.get(other.at) is some(event) and begins_other_frame(event, wanted)
   }
 }
@@ -24,7 +24,7 @@ spec fn Job.has_true_other_frame(self, events: [Event], wanted: FrameNumber) -> 
 spec fn Causes.has_true_other_frames(self, trace: Trace, wanted: FrameNumber) -> Bool {
   @jobs.size == trace.stretches.size and every position, jobs in @jobs {
     every job in jobs {
-      job.has_true_other_frame(trace.stretches[position].events, wanted)
+      job.has_true_other_frames(trace.stretches[position].events, wanted)
     }
   }
 }
@@ -36,7 +36,7 @@ spec fn Causes.has_followed(self, place: Place) -> Bool {
 
 spec fn Causes.has_stopped_at(self, place: Place) -> Bool {
   @jobs.get(place.stretch) is some(jobs) and any job in jobs {
-    job.other_frame is some(other) and job.start <= other.at < place.at < job.needed_end
+    any other in job.other_frames { job.start <= other.at < place.at < job.needed_end }
   }
 }
 
@@ -126,8 +126,10 @@ proof fn stops_only_after_other_frame(
 
   if causes.has_stopped_at(place) {
     prove every job in causes.jobs[place.stretch] {
-      if job.other_frame is some(other) and job.start <= other.at < place.at < job.needed_end {
-        is_work_before(trace, Place { stretch: place.stretch, at: other.at }, place)
+      every other in job.other_frames {
+        if job.start <= other.at < place.at < job.needed_end {
+          is_work_before(trace, Place { stretch: place.stretch, at: other.at }, place)
+        }
       }
     }
   }
