@@ -348,3 +348,21 @@ test "a trace that's moved to --out's name during an extract isn't overwritten" 
 test "nor is a script that's moved there while it's packed" with scenarios {
   with_example(() => check_input_survives("pack", scroll_script, each(Move.all)))
 }
+
+test "however long the names are, no report adds much to them on any line" (sizes: List<u16>)
+    with scenarios {
+  var lines = "thread 0 Main; packet 0 reset; 0 frame 0 Draw; 0 receive 1; 9 end"
+  for index, size in sizes.first_items(5) {
+    (id, name) = (index + 1, "@".repeat(Int(size) + 1))
+    lines.add("; thread {id} {name}; packet {id} reset; 0 frame {id} {name}; 0 post {id}; 1 end")
+  }
+
+  with_example(() => {
+    write_trace(lines)
+    for command in ["summary", "tasks", "frames", "extract -o cut.trace"] {
+      outcome = run_command("{command} made.trace")
+      expect outcome.exit_code == 0
+      for line in outcome.stdout.lines() { expect line.size - line.count("@") <= 200 }
+    }
+  })
+}
