@@ -262,7 +262,16 @@ fn write_trace(lines: Str) {
 test "no report prints a name's control characters" with scenarios {
   with_example(() => {
     // Both threads and both tasks have this in their names.
-    odd = each("\u{1b}", "\u{7}", "\u{9b}", "\u{202e}")
+    odd = each(
+      "\u{1b}",
+      "\u{7}",
+      "\u{9b}",
+      "\u{202e}",
+      "\u{200e}",
+      "\u{200f}",
+      "\u{61c}",
+      "\u{2028}",
+    )
     poster = "thread 1 Wor{odd}ker; packet 1 reset; 0 begin Po{odd}st; 0 post 1; 1 end"
     drawer = "thread 2 Ma{odd}in; packet 2 reset; 1 frame 1 Dr{odd}aw; 1 receive 1; 3 end"
     write_trace("{poster}; {drawer}")
