@@ -38,7 +38,7 @@ fn task_table(sums: Totals) -> Text {
       .sorted_by(entry => (-entry.value.duration, entry.key[..])) {
     total = entry.value
     duration = if total.complete > 0 { milliseconds.text(total.duration) } else { "-" }
-    rows.push([entry.key, duration, "{total.complete}", "{total.incomplete}"])
+    rows.push([wording.name(entry.key), duration, "{total.complete}", "{total.incomplete}"])
   }
 
   if sums.without_beginning > 0 {
