@@ -1,8 +1,8 @@
 // Finds the tasks that draw frames, and ranks them by how long they took.
-import unicode
 import ./events { FrameNumber }
 import ./milliseconds
 import ./nesting { Task }
+import ./tables
 import ./traces { Trace }
 import ./wording
 
@@ -96,5 +96,5 @@ pub fn text(trace: Trace) -> Text {
     ])
   }
 
-  unicode.format_table(rows, [:right, :right, :right])
+  tables.text(rows, [:right, :right, :right])
 }

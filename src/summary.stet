@@ -1,7 +1,7 @@
 // The report of the `summary` command: what each thread lost, and where the time went.
-import unicode
 import ./decoder { Loss }
 import ./milliseconds
+import ./tables
 import ./totals { Totals }
 import ./traces { Trace }
 import ./wording
@@ -29,7 +29,7 @@ fn thread_table(trace: Trace) -> Text {
     rows.push(row)
   }
 
-  unicode.format_table(rows, [:left, :right, :right])
+  tables.text(rows, [:left, :right, :right])
 }
 
 fn task_table(sums: Totals) -> Text {
@@ -45,5 +45,5 @@ fn task_table(sums: Totals) -> Text {
     rows.push(["(no beginning)", "-", "0", "{sums.without_beginning}"])
   }
 
-  unicode.format_table(rows, [:left, :right, :right, :right])
+  tables.text(rows, [:left, :right, :right, :right])
 }
