@@ -35,4 +35,4 @@ SPEC.md is a brief, so these were decided here. The owner may want them otherwis
 - Damaged bytes are counted on standard error. Control characters in names are shown as U+FFFD.
 - `tasks` stops indenting at a depth of 40, and shows the depth as a number.
 - In a table, a cell of more than 100 columns is shown whole, and sticks out without widening the other rows.
-- `--out` replaces an existing file, all at once.
+- `--out` replaces an existing file, all at once. If it's standard output, `extract` reports on standard error.

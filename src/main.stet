@@ -73,7 +73,7 @@ claim before io.save(target, _, _) {
 claim never uses files except [io.read, io.read_text, io.stat, io.is_same_file, io.save]
 
 fn run(command: Command) {
-  claim never uses files except [io.read, io.read_text, identify, save]
+  claim never uses files except [io.read, io.read_text, identify, is_standard_output, save]
 
   match command {
     :summary(file) => print(summary.text(load(file.path())))
@@ -120,9 +120,15 @@ fn extract(path: Path, out: Path, number: FrameNumber?) {
   trace = load(path)
   frame = choose_frame(frames.find_all(trace), number)
   extracted = extraction.extract(trace, frame)
+  report = explanation.text(trace, frame, extracted)
+
+  // The report would be damage in the trace. This is asked first, since a save replaces the file.
+  is_sharing_output = is_standard_output(out)
   save(input, out, extracted.file)
-  print(explanation.text(trace, frame, extracted))
+  if is_sharing_output { io.print_error(report.trim_suffix("\n")) } else { print(report) }
 }
+
+fn is_standard_output(path: Path) -> Bool { io.is_same_file(path, "/dev/stdout") }
 
 fn choose_frame(candidates: [Frame], number: FrameNumber?) -> Frame {
   if number is some(wanted) {
