@@ -19,6 +19,7 @@ pub spec fn is_cut_from(kept: [Stretch], originals: [Stretch], sources: [Source]
       and (kept[index].loss_before is none) == (originals[source.stretch].loss_before is none)
       and is_picked_from(kept[index].events, originals[source.stretch].events, source.places)
       and keeps_pairs(kept[index].events, originals[source.stretch].events, source.places)
+      and keeps_lone_endings(originals[source.stretch].events, source.places)
   }
 }
 
@@ -43,6 +44,15 @@ pub spec fn keeps_pairs(kept: [Event], original: [Event], places: [Int]) -> Bool
       and every last in 0..places.size {
         if is_pair(kept, first, last) { is_pair(original, place, places[last]) }
       }
+  }
+}
+
+// An ending is the only sign of a task that has no beginning, so it's kept if anything inside is.
+pub spec fn keeps_lone_endings(original: [Event], places: [Int]) -> Bool {
+  every last in 0..original.size {
+    if has_no_beginning(original, last) and places.size > 0 and places[0] <= last {
+      places.has(last)
+    }
   }
 }
 

@@ -108,6 +108,7 @@ fn pick(events: [Event], jobs: [Job], posts: Links) -> Picked {
   proved require are_jobs_of(jobs, events)
   claim is_picked_from(result.events, events, result.places)
   claim keeps_pairs(result.events, events, result.places)
+  claim cutting_rules.keeps_lone_endings(events, result.places)
   claim every at, event in events {
     if is_needed(jobs, at) and not is_ambiguous_post(event, posts) { result.places.has(at) }
   }
@@ -123,6 +124,7 @@ fn pick(events: [Event], jobs: [Job], posts: Links) -> Picked {
   }
 
   proof cutting_rules.dropping_whole_tasks_keeps_pairs(picked.events, events, picked.places)
+  proof cutting_rules.dropping_whole_tasks_keeps_lone_endings(events, picked.places)
   picked
 }
 

@@ -50,6 +50,31 @@ pub proof fn dropping_whole_tasks_keeps_pairs(kept: [Event], original: [Event], 
   }
 }
 
+pub proof fn dropping_whole_tasks_keeps_lone_endings(original: [Event], places: [Int]) {
+  require drops_whole_tasks(original, places, original.size)
+  claim keeps_lone_endings(original, places)
+
+  prove every last in 0..original.size {
+    if has_no_beginning(original, last) and places.size > 0 and places[0] <= last {
+      places.has(last)
+    }
+  } by {
+    reaches_lone_ending(original, places, 0, last)
+  }
+}
+
+// What's left out after a kept event never goes below its level, and a lone ending does.
+proof fn reaches_lone_ending(original: [Event], places: [Int], index: Int, last: Int) {
+  require drops_whole_tasks(original, places, original.size), has_no_beginning(original, last)
+  require 0 <= index < places.size, places[index] <= last
+  claim places.has(last)
+  decreases places.size - index
+
+  if places.get(index + 1) is some(next) and next <= last {
+    reaches_lone_ending(original, places, index + 1, last)
+  }
+}
+
 proof fn levels_agree(kept: [Event], original: [Event], places: [Int], index: Int) {
   require is_picked_from(kept, original, places), drops_whole_tasks(original, places, original.size)
   require 0 <= index < places.size
