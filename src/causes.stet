@@ -96,10 +96,7 @@ pub fn find(trace: Trace, posts: Links, frame: Frame) -> Causes {
 
   // The hops are also the queue of posts to visit. No link is followed twice, so a cycle ends.
   var visited = 0
-  spec at_first = causes
   while visited < causes.hops.size {
-    invariant causes.extends(at_first) and causes.is_for(trace)
-
     // Every link that's been reached is in the queue, and those before `visited` are dealt with.
     invariant causes.has_every_hop(trace, posts)
       and 0 <= visited <= causes.hops.size

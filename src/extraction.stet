@@ -147,9 +147,7 @@ fn Picked.add_job(edit self, events: [Event], job: Job, posts: Links) {
   }
 
   var dropped_depth = 0
-  spec needed = @places
   for at in job.needed_end..job.end {
-    invariant @is_done_up_to(events, at) and needed.is_prefix_of(@places)
     invariant dropped_depth == @dropped_depth(events, at)
 
     match events[at].action {

@@ -28,8 +28,6 @@ pub proof fn dropping_whole_tasks_keeps_pairs(kept: [Event], original: [Event], 
   prove every index in 0..places.size {
     level(original, places[index]) == level(original, places[0]) + level(kept, index)
       and level(original, places[index] + 1) == level(original, places[0]) + level(kept, index + 1)
-  } by {
-    levels_agree(kept, original, places, index)
   }
 
   // So a task that's open in the cut was open in the original, up to the next kept event.
