@@ -73,7 +73,7 @@ claim before io.save(target, _, _) {
 claim never uses files except [io.read, io.read_text, io.stat, io.is_same_file, io.save]
 
 fn run(command: Command) {
-  claim never uses files except [io.read, io.read_text, identify, is_standard_output, save]
+  claim never uses files except [io.read, io.read_text, io.stat, io.is_same_file, save]
 
   match command {
     :summary(file) => print(summary.text(load(file.path())))
