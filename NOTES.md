@@ -3,23 +3,11 @@
 ## Open questions
 SPEC.md is a brief, so these were decided here. The owner may want them otherwise.
 
-- **How much is "the work that led to" a frame?** Each top-level task that the frame waited on through
-  links, from its start up to the post. The search stops at a task that was drawing another frame, or
-  every cut would hold the whole recording. But if a thread runs inside one long task, such as a message
-  loop, a cut holds all of that thread's earlier work. It could begin at the previous frame instead.
-- **Which frame is "slow"?** The slowest complete one, unless the user names another. There's no budget.
-- **Is a task that spans a loss one task?** Endings carry no id, so nobody can tell. It's shown as two
-  incomplete tasks. If neither end is in a run of events, the work in that run looks top-level, and
-  `extract` can't warn that it's incomplete. It could warn of all work after any loss, mostly for nothing.
-- **Is a frame with stages on several threads one frame?** Each stage is ranked alone, and `extract` takes
-  the slowest with what led to it, so a later stage is left out. It could span all the stages instead.
 - **Should a task inside another of the same name count again?** It does, so a total can be more than the
   time that passed: 10 ms inside 10 ms makes 20 ms. Only the outermost could count instead.
 - **Should `--out` replace an existing file?** It does, unless that's the input. So
   `cat a.trace | salvage extract /dev/stdin --out a.trace` loses the original, whose name it's never told.
   It could refuse every existing file unless it's given a `--force`.
-- **What should a loss's description count?** A packet that arrives late counts as both missing and out of
-  order, and a declared gap is named only when no packets are counted with it. Each could be counted once.
 
 ## Rules that must always hold
 1. I'm never shown a name or a time that was decoded with context from before a loss.
@@ -30,18 +18,32 @@ SPEC.md is a brief, so these were decided here. The owner may want them otherwis
 6. An extracted trace stands alone, holds the frame and the work that led to it, and never makes an
    incomplete task look complete.
 7. My original trace is never overwritten.
+8. With any `--loop`, each extracted task keeps its exact times and its own beginning and ending, and an
+   incomplete one stays incomplete.
 
 ## Other rules
 - A task's total includes the tasks inside it.
-- A task with no beginning has no name, and isn't known to be a frame. One that has lost both its
-  beginning and its ending isn't shown.
+- A task that spans a loss is two incomplete tasks, since endings carry no id.
+- A task with no beginning has no name, and isn't known to be a frame or a loop. One that has lost both its
+  beginning and its ending isn't shown and brings no warning, so the work in it looks top-level.
 - Losses with no event between them count as one.
+- A late packet counts as both missing and out of order. A declared gap is named only when no packets are
+  counted with it.
 - A thread is shown with the name in its last reset marker, not counting those in skipped packets.
-- Of equally slow frames, the earliest comes first.
+- There's no budget for a frame: `extract` takes the slowest complete one, unless the user names another.
+  Of equally slow frames, the earliest comes first.
+- Each stage of a frame is ranked alone, so an extract of the slowest stage leaves out a later one.
 - Tasks that share a frame number count as the same frame when links are followed. `--frame` picks the
   slowest complete one, or else the earliest.
 - `extract` says "No links led to it in what was salvaged" if a loss could have hidden one.
-- Where the search stops, `extract` names the last other frame that the posting task began before the post.
+- The search stops at another frame. `extract` names the last one that the posting task began before the post.
+- A *loop* is a top-level task that isn't a frame, and has exactly a name that's given to `extract --loop`. It
+  needn't have an ending. A task inside one that has no beginning isn't top-level, so it's never a loop.
+- In choosing what to keep, which links to follow and where to stop, the tasks directly inside a loop count as
+  top-level, whatever their names. A post or receipt directly inside it counts as one outside every task.
+- If anything inside a loop is kept, so are the loop's beginning and its real ending, and the report counts
+  them. A post directly inside a loop is still "by" the loop.
+- A `--loop` name that matches nothing changes nothing.
 - An extract leaves out every post of a link that was posted more than once, so that none looks like its origin.
 - In an extract, a loss before kept events becomes a declared gap, with no count of packets.
 - Damaged bytes are counted on standard error. Control characters in names are shown as U+FFFD.
