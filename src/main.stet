@@ -70,6 +70,16 @@ claim before io.save(target, _, _) {
     and every identify(_) returned input { not input.was(replaced) }
 }
 
+// Only a regular file shows where the input's bytes are kept. After any other input, no save
+// replaces a file that has something in it.
+claim before io.save(target, _, _) {
+  last io.stat(target) returned replaced and every identify(_) returned input {
+    if replaced is some(file) and file.kind is :file and file.size > 0 {
+      input.file is some(own) and own.kind is :file
+    }
+  }
+}
+
 claim never uses files except [io.read, io.read_text, io.stat, io.is_same_file, io.save]
 
 fn run(command: Command) {

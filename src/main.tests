@@ -358,6 +358,36 @@ test "nor is a script that's moved there while it's packed" with scenarios {
   with_example(() => check_input_survives("pack", scroll_script, each(Move.all)))
 }
 
+const may_be_source: Str = "--out already exists, and may be the source of the input"
+
+// A simulated machine has no /dev/stdin, so a device stands in for the pipe.
+test "a file that's filled while its bytes are piped in, as by tee, isn't overwritten"
+    with scenarios {
+  with_example(() => {
+    (command, source) = each(("extract", "scroll.trace"), ("pack", "scroll.txt"))
+    contents = read_file_bytes(source) else panic("it was written")
+    write_file("/dev/feed", contents)
+    write_file("recording", "")
+
+    (outcome, _) = sim.pause_at_file_operation(
+      each(1..=6),  // The read is the third of these, and the save comes after them all.
+      1m,
+      () => run_command("{command} /dev/feed -o recording"),
+      _ => write_file("recording", contents),
+    )
+
+    expect read_file_bytes("recording") == contents
+    expect outcome == failure(2, may_be_source)
+  })
+}
+
+test "an input that's missing is reported as that, even if --out exists" with scenarios {
+  with_example(() => {
+    expect run_command("{each("extract", "pack")} absent -o scroll.trace")
+      == failure(2, `"absent": no such file or folder`)
+  })
+}
+
 test "however long the names are, no report adds much to them on any line" (sizes: List<u16>)
     with scenarios {
   var lines = "thread 0 Main; packet 0 reset; 0 frame 0 Draw; 0 receive 1; 9 end"
