@@ -5,9 +5,8 @@ SPEC.md is a brief, so these were decided here. The owner may want them otherwis
 
 - **Should a task inside another of the same name count again?** It does, so a total can be more than the
   time that passed: 10 ms inside 10 ms makes 20 ms. Only the outermost could count instead.
-- **Should `--out` replace an existing file?** It does, unless that's the input. So
-  `cat a.trace | salvage extract /dev/stdin --out a.trace` loses the original, whose name it's never told.
-  It could refuse every existing file unless it's given a `--force`.
+- **Should `--out` take a named pipe?** A pipe can be written only as standard output. One from `mkfifo` or
+  `>(command)` is refused with exit code 2, whatever the input is. It could be written like a device.
 
 ## Rules that must always hold
 1. I'm never shown a name or a time that was decoded with context from before a loss.
@@ -17,7 +16,7 @@ SPEC.md is a brief, so these were decided here. The owner may want them otherwis
 5. Every event in an extracted trace has the exact time that it had in the original.
 6. An extracted trace stands alone, holds the frame and the work that led to it, and never makes an
    incomplete task look complete.
-7. My original trace is never overwritten.
+7. My original trace is never overwritten, even when I pipe it in.
 8. With any `--loop`, each extracted task keeps its exact times and its own beginning and ending, and an
    incomplete one stays incomplete.
 
@@ -50,3 +49,5 @@ SPEC.md is a brief, so these were decided here. The owner may want them otherwis
 - `tasks` stops indenting at a depth of 40, and shows the depth as a number.
 - In a table, a cell of more than 100 columns is shown whole, and sticks out without widening the other rows.
 - `--out` replaces an existing file, all at once. If it's standard output, `extract` reports on standard error.
+- If the input isn't a regular file, an `--out` that has bytes is refused before anything is read. It's looked
+  at again before the save, in case it was filled meanwhile, and by then damage may have been reported.

@@ -33,6 +33,10 @@ It exits with 0 even if the trace has losses. It exits with 1 if the input has n
 frame or thread, or a wrong script line, and with 2 for a wrong command line or a file that it can't use.
 The trace is held in memory: one of 95 MB and 18 million events takes 2 to 5 seconds and about 1 GB.
 
+Nobody can tell where a pipe's bytes came from. So when the input isn't a regular file, `extract` and `pack` exit
+with 2 if `--out` leads to a regular file that isn't empty, and leave it as it was. They can still write to a new
+name, an empty file, a device, or a pipe on standard output.
+
 ## What an extract holds
 - The top-level task that has the frame, from its start to the frame's end.
 - For each link received in what's kept, the top-level task that posted it, from its start to the post.
@@ -78,8 +82,10 @@ bytes back before they're saved. Only tested: that an extract holds nothing more
 out repeated posts, and its threads' names.
 
 **Files.** A file is saved only after the system has said that it's neither the file that has the input's name
-now, nor the one that had it just before it was read. That this sees through links and renames is only tested.
-Another program could still move the input there during the save itself, and the source of a pipe isn't known.
+now, nor the one that had it just before it was read. Unless that was a regular file, the system must also have
+said that what's replaced isn't a regular file with bytes in it. Only tested: that this sees through links and
+renames, and that other outputs are still written. Another program could still move the input there, or fill the
+file, during the save itself.
 
 **Reports.** All that's printed is only tested, including that names can't control the terminal.
 

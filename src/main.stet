@@ -41,6 +41,7 @@ Pack is cli.Cli { out as "-o --out FILE" }
 data Refusal { message: Text }
 
 data OutputIsInput {}
+data OutputMayBeSource {}
 
 // `file` is what the path led to before it was read. It may have another name by the time of a
 // save.
@@ -56,6 +57,11 @@ fn identify(path: Path) -> Input {
 
 fn Input.was(self, other: io.Stat?) -> Bool {
   @file is some(own) and other is some(file) and own.is_same_file(file)
+}
+
+// Nobody can tell where a pipe's bytes came from, so any file that has some may be their source.
+fn Input.may_come_from(self, other: io.Stat?) -> Bool {
+  @file?.kind != :file and other is some(file) and file.kind is :file and file.size > 0
 }
 
 // Nothing is saved before checking that it isn't the file that now has the input's name.
@@ -127,6 +133,7 @@ fn extract(path: Path, out: Path, number: FrameNumber?) {
   }
 
   input = identify(path)
+  refuse_before_reading(input, out)
   trace = load(path)
   frame = choose_frame(frames.find_all(trace), number)
   extracted = extraction.extract(trace, frame)
@@ -153,6 +160,7 @@ fn pack(path: Path, out: Path) {
   claim before io.read_text(source, _) { identify(source) returned _ }
 
   input = identify(path)
+  refuse_before_reading(input, out)
   file = script.pack(io.read_text(path)) catch script.ScriptError(e) {
     fail Refusal { message: "line {e.line_number}: {e.problem.message}" }
   }
@@ -160,10 +168,21 @@ fn pack(path: Path, out: Path) {
   save(input, out, file)
 }
 
+// `save` would refuse too, but by then a pipe has been used up, and its damage has been reported.
+// An input that's missing is left for the read to report.
+fn refuse_before_reading(input: Input, out: Path) {
+  if input.file is some(own) and own.kind is not :file and input.may_come_from(io.stat(out)) {
+    fail OutputMayBeSource {}
+  }
+}
+
 fn save(input: Input, out: Path, contents: [u8]) {
   claim before io.save(target, _, _) { io.is_same_file(input.path, target) returned false }
 
-  if io.is_same_file(input.path, out) or input.was(io.stat(out)) { fail OutputIsInput {} }
+  if io.is_same_file(input.path, out) { fail OutputIsInput {} }
+  replaced = io.stat(out)
+  if input.was(replaced) { fail OutputIsInput {} }
+  if input.may_come_from(replaced) { fail OutputMayBeSource {} }
   io.save(out, contents)
 }
 
@@ -173,6 +192,8 @@ fn main() -> u8 {
     return match failure {
       Refusal(refusal) => io.report(1, "salvage: {system.unquoted_line(refusal.message)}")
       OutputIsInput(_) => io.report(2, "salvage: --out would overwrite the input")
+      OutputMayBeSource(_) =>
+        io.report(2, "salvage: --out already exists, and may be the source of the input")
       io.Error(e) => io.report(2, "salvage: {e}")
     }
   }
