@@ -20,3 +20,8 @@ test "a total can be more than the largest time" {
   expect totals_of("0 begin A\n0 begin A\n{latest} end\n{latest} end").by_name["A"]
     == Total { duration: 2 * i128(Int.max_value()), complete: 2 }
 }
+
+test "a task inside one of its own name doesn't count the same time again" {
+  expect totals_of("0 begin Layout\n1 begin Layout\n5 end\n10 end").by_name["Layout"]
+    == Total { duration: 10_000_000, complete: 2 }
+}
