@@ -1,4 +1,5 @@
 // Adds up the durations of the tasks that have each name.
+import ./events { Event }
 import ./nesting { Task }
 import ./traces { Trace }
 
@@ -15,6 +16,12 @@ pub fn of(trace: Trace) -> Totals {
   claim every name: Text {
     result.duration_of(name)
       == trace.stretches.sum(stretch => complete_time(nesting.nest(stretch.events).tasks, name))
+  }
+
+  // It's the time that each thread spent in such tasks, so no moment is counted twice or left out.
+  claim every name: Text {
+    result.duration_of(name)
+      == trace.stretches.sum(stretch => time_in(name, stretch.events, stretch.events.size - 1))
   }
 
   // Each task is counted once under its name, and as complete just when it has an ending.
@@ -88,4 +95,21 @@ spec fn complete_time(tasks: [Task], name: Text) -> Int {
   } else {
     0
   })
+}
+
+// Up to the event at `last`, how long was at least one complete task of this name open?
+spec fn time_in(name: Text, events: [Event], last: Int) -> Int {
+  if last <= 0 or last >= events.size { return 0 }
+  step = events[last].time - events[last - 1].time
+  time_in(name, events, last - 1)
+    + if is_in(name, nesting.nest(events).tasks, last) { step } else { 0 }
+}
+
+// A complete task of this name is open just before the event at `at`.
+spec fn is_in(name: Text, tasks: [Task], at: Int) -> Bool {
+  any task in tasks {
+    task.beginning.name.value == name
+      and task.ending is some(ending)
+      and task.beginning.at < at <= ending.at
+  }
 }

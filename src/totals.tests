@@ -25,3 +25,44 @@ test "a task inside one of its own name doesn't count the same time again" {
   expect totals_of("0 begin Layout\n1 begin Layout\n5 end\n10 end").by_name["Layout"]
     == Total { duration: 10_000_000, complete: 2 }
 }
+
+type Label = layout | paint
+type Step = begin(Label) | end | wait | lose | switch_thread
+
+// The model looks at each millisecond in turn, and counts it once for each name whose task was open
+// then and went on to end.
+test "a total is the time that threads spent in a name's complete tasks" (steps: List<Step>) {
+  var lines = "thread 0 Other\npacket 0 reset\npacket 1\n", now = 0, thread = 1
+  var open = List.filled(2, List<(Label, Int)>()), moments = Set<(Label, Int, Int)>()
+  var complete = List<Label>()
+  for step in steps {
+    match step {
+      :begin(label) => {
+        lines.add("{now} begin {label}\n")
+        open[thread].push((label, now))
+      }
+      :end => {
+        lines.add("{now} end\n")
+        (label, start) = open[thread].pop() else continue
+        complete.push(label)
+        for moment in start..now { moments.add((label, thread, moment)) }
+      }
+      :wait => now += 1
+      :lose => {
+        lines.add("packet {thread} lost\npacket {thread} reset\n")
+        open[thread].clear()
+      }
+      :switch_thread => {
+        thread = 1 - thread
+        lines.add("packet {thread}\n")
+      }
+    }
+  }
+
+  totals = totals_of(lines)
+  for label in Label.all {
+    total = totals.by_name.get(label.name) else Total {}
+    expect total.duration == i128(1_000_000 * moments.count(moment => moment.0 == label))
+    expect total.complete == complete.count(ended => ended == label)
+  }
+}

@@ -48,7 +48,7 @@ class Thread:
     def __init__(self, file, thread_id, loss_rate=0):
         self.file, self.id, self.loss_rate = file, thread_id, loss_rate
         self.sequence, self.clock, self.count = 0, 0, 0
-        self.open, self.totals = [], collections.Counter()
+        self.open, self.durations = [], collections.defaultdict(list)
         self.start_packet()
 
     def start_packet(self):
@@ -80,7 +80,7 @@ class Thread:
             self.names[name] = len(self.names)
             self.body += bytes([NAME]) + number(self.names[name]) + text(name)
         if self.is_readable:
-            self.open.append((name, time))
+            self.open.append((name, time, len(self.durations[name])))
         if frame is None:
             self.add(BEGIN, time, self.names[name])
         else:
@@ -88,8 +88,9 @@ class Thread:
 
     def end(self, time):
         if self.open:
-            name, start = self.open.pop()
-            self.totals[name] += time - start
+            # A task that ends takes the place of those of its name that ended inside it.
+            name, start, earlier_count = self.open.pop()
+            self.durations[name][earlier_count:] = [time - start]
         self.add(END, time)
 
 
@@ -110,16 +111,20 @@ def check_lossy_recording(frame_count):
             for stage, thread in enumerate(threads):
                 thread.begin(time, f"Stage{stage}", frame if stage == 3 else None)
                 thread.add(RECEIVE, time, 4 * frame + stage)
-                for _ in range(4):
-                    thread.begin(time, f"Work{random.randrange(50)}")
-                    time += random.randrange(10**6)
-                    thread.end(time)
+                for depth in (1, 3):
+                    for _ in range(depth):
+                        thread.begin(time, f"Work{random.randrange(50)}")
+                        time += random.randrange(10**6)
+                    for _ in range(depth):
+                        thread.end(time)
                 thread.add(POST, time, 4 * frame + stage + 1)
                 thread.end(time)
         for thread in threads:
             thread.flush()
 
-    expected = sum((thread.totals for thread in threads), collections.Counter())
+    expected = collections.Counter()
+    for thread in threads:
+        expected.update({name: sum(times) for name, times in thread.durations.items()})
     rows = [line.split() for line in salvage("summary", "lossy.trace").split("\n\n")[1].splitlines()]
     assert rows[-1][:2] == ["(no", "beginning)"]
     assert {row[0]: row[1] for row in rows[1:-1]} == {
