@@ -1,10 +1,6 @@
 # Notes
 
 ## Open questions
-SPEC.md is a brief, so these were decided here. The owner may want them otherwise.
-
-- **Should a task inside another of the same name count again?** It does, so a total can be more than the
-  time that passed: 10 ms inside 10 ms makes 20 ms. Only the outermost could count instead.
 - **Should `--out` take a named pipe?** A pipe can be written only as standard output. One from `mkfifo` or
   `>(command)` is refused with exit code 2, whatever the input is. It could be written like a device.
 
@@ -19,9 +15,11 @@ SPEC.md is a brief, so these were decided here. The owner may want them otherwis
 7. My original trace is never overwritten, even when I pipe it in.
 8. With any `--loop`, each extracted task keeps its exact times and its own beginning and ending, and an
    incomplete one stays incomplete.
+9. A name's total counts no moment of a task twice, and no incomplete task's duration.
 
 ## Other rules
-- A task's total includes the tasks inside it.
+- A task's total includes the tasks inside it. So a complete task that's inside a complete one of the same name,
+  at any depth, adds nothing more to that name's total. It's still counted as complete.
 - A task that spans a loss is two incomplete tasks, since endings carry no id.
 - A task with no beginning has no name, and isn't known to be a frame or a loop. One that has lost both its
   beginning and its ending isn't shown and brings no warning, so the work in it looks top-level.

@@ -63,8 +63,9 @@ Only tested: finding and parsing packets in the bytes, detecting damage, and cou
 **Tasks and frames.**
 - Within a run, each beginning is paired with its own ending if that's there, and otherwise with none. No
   duration is negative.
-- A name's total is the sum of its complete tasks' durations, and nothing else. The counts of its complete and
-  incomplete tasks are exact, as is the count of tasks with no beginning.
+- A name's total is the sum of the durations of its complete tasks that aren't inside another of them. That's
+  exactly the time that each thread spent in the name's complete tasks, with no moment counted twice.
+- The counts of a name's complete and incomplete tasks are exact, as is the count of tasks with no beginning.
 - Every frame that has a beginning is found, and no other. The slowest is complete, and no complete frame took
   longer.
 

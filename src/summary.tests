@@ -12,3 +12,14 @@ test "one very long name doesn't widen the other rows" {
     "URL           -         0           1",
   ]
 }
+
+test "rows are sorted by totals that count nested time once" {
+  nested = ["0 begin Layout", "1 begin Layout", "5 end", "10 end"]
+  trace =
+    trace_of(["thread 1 Main", "packet 1 reset", nested.join("\n"), "10 begin Paint", "22 end"])
+  expect text(trace).lines()[3..] == [
+    "task    total (ms)  complete  incomplete",
+    "Paint    12.000000         1           0",
+    "Layout   10.000000         2           0",
+  ]
+}

@@ -1,9 +1,11 @@
 // Adds up the durations of the tasks that have each name.
+part proofs/totals
+
 import ./events { Event }
 import ./nesting { Task }
 import ./traces { Trace }
 
-// Nested tasks overlap, so their durations can add up to more than the largest time.
+// Threads run at the same time, so their durations can add up to more than the largest time.
 pub data Total { duration: i128 = 0, complete: Int = 0, incomplete: Int = 0 }
 
 pub data Totals {
@@ -12,10 +14,10 @@ pub data Totals {
 }
 
 pub fn of(trace: Trace) -> Totals {
-  // A name's total is the time from beginning to ending of its complete tasks, and nothing else.
+  // A name's total is the time from beginning to ending of its complete tasks, apart from those
+  // that are inside another, and nothing else.
   claim every name: Text {
-    result.duration_of(name)
-      == trace.stretches.sum(stretch => complete_time(nesting.nest(stretch.events).tasks, name))
+    result.duration_of(name) == trace.stretches.sum(stretch => total_of(name, stretch.events))
   }
 
   // It's the time that each thread spent in such tasks, so no moment is counted twice or left out.
@@ -42,6 +44,12 @@ pub fn of(trace: Trace) -> Totals {
   for stretch in trace.stretches {
     nested = nesting.nest(stretch.events)
     totals.add_tasks(nested.tasks)
+    prove every name: Text {
+      total_of(name, stretch.events) == time_in(name, stretch.events, stretch.events.size - 1)
+    } by {
+      counts_each_moment_once(name, stretch.events)
+    }
+
     totals.without_beginning += nested.lone_endings.size
   }
 
@@ -50,22 +58,31 @@ pub fn of(trace: Trace) -> Totals {
 
 fn Totals.add_tasks(edit self, tasks: [Task]) {
   claim every name: Text {
-    @duration_of(name) == (old self).duration_of(name) + complete_time(tasks, name)
+    @duration_of(name) == (old self).duration_of(name) + outermost_time(tasks, tasks.size, name)
       and @complete_of(name) == (old self).complete_of(name) + complete_count(tasks, name)
       and @incomplete_of(name) == (old self).incomplete_of(name) + incomplete_count(tasks, name)
   }
 
+  // Each name has the position of its furthest ending so far. A task that begins before that is
+  // inside a complete one of its own name.
+  var reaches = Map<Text, Size>()
   for at, task in tasks {
     invariant every name: Text {
-      @duration_of(name) == (old self).duration_of(name) + complete_time(tasks[..at], name)
+      (reaches.get(name) else 0) == furthest_ending(tasks, at, name)
+    }
+
+    invariant every name: Text {
+      @duration_of(name) == (old self).duration_of(name) + outermost_time(tasks, at, name)
         and @complete_of(name) == (old self).complete_of(name) + complete_count(tasks[..at], name)
         and @incomplete_of(name)
           == (old self).incomplete_of(name) + incomplete_count(tasks[..at], name)
     }
 
     edit total = @by_name.get_or_insert(task.beginning.name.value, Total {})
-    if task.duration() is some(duration) {
-      total.duration += duration
+    if task.ending is some(ending) {
+      edit reach = reaches.get_or_insert(task.beginning.name.value, 0)
+      if reach <= task.beginning.at { total.duration += ending.time - task.beginning.time }
+      reach = max(reach, ending.at)
       total.complete += 1
     } else {
       total.incomplete += 1
@@ -89,12 +106,23 @@ spec fn incomplete_count(tasks: [Task], name: Text) -> Int {
   tasks.count(task => task.beginning.name.value == name and task.ending is none)
 }
 
-spec fn complete_time(tasks: [Task], name: Text) -> Int {
-  tasks.sum(task => if task.beginning.name.value == name and task.ending is some(ending) {
-    ending.time - task.beginning.time
-  } else {
-    0
-  })
+spec fn total_of(name: Text, events: [Event]) -> Int {
+  tasks = nesting.nest(events).tasks
+  outermost_time(tasks, tasks.size, name)
+}
+
+// Adds up those of the first `count` tasks that are complete, have this name, and aren't inside an
+// earlier one that is and does too.
+spec fn outermost_time(tasks: [Task], count: Int, name: Text) -> Int {
+  task = tasks.get(count - 1) else return 0
+  earlier = outermost_time(tasks, count - 1, name)
+  ending = task.ending else return earlier
+  is_inner = any outer in tasks[..count - 1] {
+    outer.beginning.name.value == name and outer.ending is some(end) and task.beginning.at < end.at
+  }
+
+  if task.beginning.name.value != name or is_inner { return earlier }
+  earlier + ending.time - task.beginning.time
 }
 
 // Up to the event at `last`, how long was at least one complete task of this name open?

@@ -17,13 +17,25 @@ test "a task stays open through a reset marker with no loss" {
 
 test "a total can be more than the largest time" {
   latest = "9223372036854.775807"
-  expect totals_of("0 begin A\n0 begin A\n{latest} end\n{latest} end").by_name["A"]
+  task = "0 begin A\n{latest} end"
+  expect totals_of("{task}\nthread 2 Other\npacket 2 reset\n{task}").by_name["A"]
     == Total { duration: 2 * i128(Int.max_value()), complete: 2 }
 }
 
 test "a task inside one of its own name doesn't count the same time again" {
   expect totals_of("0 begin Layout\n1 begin Layout\n5 end\n10 end").by_name["Layout"]
     == Total { duration: 10_000_000, complete: 2 }
+}
+
+test "nor does one that's deeper inside it, though other names count the same time" {
+  totals = totals_of("0 begin A\n1 begin B\n2 begin A\n4 end\n5 end\n9 end\n9 begin A\n10 end")
+  expect totals.by_name["A"] == Total { duration: 10_000_000, complete: 3 }
+  expect totals.by_name["B"] == Total { duration: 4_000_000, complete: 1 }
+}
+
+test "a task counts as usual if those of its name around it are incomplete" {
+  expect totals_of("0 begin A\n1 begin A\n2 begin A\n3 end\n5 end").by_name["A"]
+    == Total { duration: 4_000_000, complete: 2, incomplete: 1 }
 }
 
 type Label = layout | paint
