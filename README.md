@@ -74,7 +74,8 @@ Only tested: how ties are broken, and which frame the command line asks for.
 **Extracts.**
 - Each event is one of the original's, on the same thread and at the same time. None is repeated or reordered.
 - Runs are never joined or split, and one follows a gap just when its original followed a loss.
-- No task that's kept gains, loses or changes its beginning or its ending.
+- No task that's kept gains, loses or changes its beginning or its ending. If anything inside a task is
+  kept, so is the task.
 - The frame is there, with its number, start and end. So is all that "What an extract holds" lists, apart from
   the posts of a link that was posted more than once.
 

@@ -20,6 +20,7 @@ pub spec fn is_cut_from(kept: [Stretch], originals: [Stretch], sources: [Source]
       and is_picked_from(kept[index].events, originals[source.stretch].events, source.places)
       and keeps_pairs(kept[index].events, originals[source.stretch].events, source.places)
       and keeps_lone_endings(originals[source.stretch].events, source.places)
+      and keeps_tasks_around(originals[source.stretch].events, source.places)
   }
 }
 
@@ -56,8 +57,17 @@ pub spec fn keeps_lone_endings(original: [Event], places: [Int]) -> Bool {
   }
 }
 
+// If anything inside a task is kept, so is its beginning. `keeps_pairs` then covers its ending.
+pub spec fn keeps_tasks_around(original: [Event], places: [Int]) -> Bool {
+  every place in places {
+    every first in 0..place {
+      if stays_open(original, first, place) { places.has(first) }
+    }
+  }
+}
+
 // A task begins at `first`, and is still open after each of the events before `end`.
-spec fn stays_open(events: [Event], first: Int, end: Int) -> Bool {
+pub spec fn stays_open(events: [Event], first: Int, end: Int) -> Bool {
   0 <= first < end <= events.size
     and every count in first + 1..end + 1 { level(events, count) > level(events, first) }
 }

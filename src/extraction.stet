@@ -104,41 +104,61 @@ spec fn Picked.dropped_depth(self, events: [Event], at: Int) -> Int {
   level(events, at) - kept_level(events, @places, at)
 }
 
+// The tasks that begin at `passed` are those that are open at `at` with nothing kept in them.
+spec fn Picked.has_passed(self, events: [Event], passed: [Size], at: Int) -> Bool {
+  @is_done_up_to(events, at)
+    and @dropped_depth(events, at) == passed.size
+    and every depth, first in passed {
+      cutting_rules.stays_open(events, first, at)
+        and (every place in @places { place < first })
+        and @dropped_depth(events, first) == depth
+        and level(events, first) == level(events, at) - passed.size + depth
+    }
+}
+
+// Keeps the needed events, and whichever ends the tasks around them have.
 fn pick(events: [Event], jobs: [Job], posts: Links) -> Picked {
   proved require are_jobs_of(jobs, events)
   claim is_picked_from(result.events, events, result.places)
   claim keeps_pairs(result.events, events, result.places)
   claim cutting_rules.keeps_lone_endings(events, result.places)
+  claim cutting_rules.keeps_tasks_around(events, result.places)
   claim every at, event in events {
     if is_needed(jobs, at) and not is_ambiguous_post(event, posts) { result.places.has(at) }
   }
 
   var picked = Picked {}
+  var passed = List<Size>()  // These begin the open tasks that have nothing kept in them yet.
   for index, job in jobs {
-    invariant picked.is_done_up_to(events, causes.end_of(jobs, index))
+    invariant picked.has_passed(events, passed, causes.end_of(jobs, index))
     invariant every at in 0..causes.end_of(jobs, index) {
       if is_needed(jobs, at) and not is_ambiguous_post(events[at], posts) { picked.places.has(at) }
     }
 
-    if job.needed_end > job.start { picked.add_job(events, job, posts) }
+    picked.add_job(events, job, posts, edit passed)
   }
 
   proof cutting_rules.dropping_whole_tasks_keeps_pairs(picked.events, events, picked.places)
   proof cutting_rules.dropping_whole_tasks_keeps_lone_endings(events, picked.places)
+  proof cutting_rules.dropping_whole_tasks_keeps_tasks_around(events, picked.places)
   picked
 }
 
-// Adds the needed part of a job, and the real endings of the tasks that are still open there.
-fn Picked.add_job(edit self, events: [Event], job: Job, posts: Links) {
-  proved require job.end <= events.size and @is_done_up_to(events, job.start)
-  proved require job.start == 0 or is_between_tasks(events, job.start)
-  claim @is_done_up_to(events, job.end) and (old @places).is_prefix_of(@places)
+// Adds the needed part of a job, and the endings of the tasks that have something kept in them.
+fn Picked.add_job(edit self, events: [Event], job: Job, posts: Links, edit passed: List<Size>) {
+  proved require job.end <= events.size and @has_passed(events, passed, job.start)
+  claim @has_passed(events, passed, job.end) and (old @places).is_prefix_of(@places)
   claim every at in job.start..job.needed_end {
     is_ambiguous_post(events[at], posts) or @places.has(at)
   }
 
+  if job.needed_end > job.start {
+    @add_beginnings(events, replace(edit passed, []), proof_only(job.start))
+  }
+
   for at in job.start..job.needed_end {
     invariant @is_done_up_to(events, at) and (old @places).is_prefix_of(@places)
+    invariant @dropped_depth(events, at) == passed.size
     invariant every done in job.start..at {
       is_ambiguous_post(events[done], posts) or @places.has(done)
     }
@@ -146,15 +166,26 @@ fn Picked.add_job(edit self, events: [Event], job: Job, posts: Links) {
     if not is_ambiguous_post(events[at], posts) { @add(events, at) }
   }
 
-  var dropped_depth = 0
   for at in job.needed_end..job.end {
-    invariant dropped_depth == @dropped_depth(events, at)
+    invariant @has_passed(events, passed, at)
 
     match events[at].action {
-      :begin(_, _) => dropped_depth += 1
-      :end => if dropped_depth > 0 { dropped_depth -= 1 } else { @add(events, at) }
+      :begin(_, _) => passed.push(at)
+      :end => if passed.pop() is none and not @events.is_empty() { @add(events, at) }
       :post(_) | :receive(_) => {}
     }
+  }
+}
+
+// Goes back for the beginnings of the tasks around the event at `at`.
+fn Picked.add_beginnings(edit self, events: [Event], passed: [Size], at: ProofOnly<Int>) {
+  proved require @has_passed(events, passed, at)
+  claim @has_passed(events, [], at) and (old @places).is_prefix_of(@places)
+
+  for depth, first in passed {
+    invariant @has_passed(events, passed[depth..], at) and (old @places).is_prefix_of(@places)
+
+    @add(events, first)
   }
 }
 
