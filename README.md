@@ -43,6 +43,18 @@ name, an empty file, a device, or a pipe on standard output.
   That task's links are followed in turn, unless it began another frame before the post.
 - The real ending of each task that's kept, so that durations don't change.
 
+If a thread runs inside one long task, that would be all of its earlier work. So name such tasks with `--loop`:
+
+    tmp/salvage pack examples/loops.txt --out tmp/loops.trace
+    tmp/salvage extract tmp/loops.trace --out tmp/slow.trace --loop MessageLoop --loop WorkerLoop
+
+A *loop* is a top-level task that has exactly one of those names, and isn't a frame. The tasks directly inside it
+then count as top-level, and a post or receipt directly inside it counts as outside every task. If anything inside
+a loop is kept, so are its beginning and its real ending, if it has one.
+
+A task with no beginning has no name, so it's never a loop, and nor is a task inside it. So if a loss comes
+partway through a loop that later ends, `--loop` does nothing for the part that follows the loss.
+
 A link isn't followed if its post is lost, is later than its receipt, or isn't the only one. The report says
 so, and also says if a task that's kept has no beginning, since the links that it received may be lost.
 
@@ -71,7 +83,7 @@ Only tested: finding and parsing packets in the bytes, detecting damage, and cou
 
 Only tested: how ties are broken, and which frame the command line asks for.
 
-**Extracts.**
+**Extracts.** These hold with any `--loop` names.
 - Each event is one of the original's, on the same thread and at the same time. None is repeated or reordered.
 - Runs are never joined or split, and one follows a gap just when its original followed a loss.
 - No task that's kept gains, loses or changes its beginning or its ending. If anything inside a task is
@@ -80,8 +92,8 @@ Only tested: how ties are broken, and which frame the command line asks for.
   the posts of a link that was posted more than once.
 
 These are proved of the chosen events. That the saved bytes hold them is checked on every run, by reading the
-bytes back before they're saved. Only tested: that an extract holds nothing more than that list, that it leaves
-out repeated posts, and its threads' names.
+bytes back before they're saved. Only tested: that an extract holds nothing more than that list (so that
+`--loop` makes it smaller), that it leaves out repeated posts, and its threads' names.
 
 **Files.** A file is saved only after the system has said that it's neither the file that has the input's name
 now, nor the one that had it just before it was read. Unless that was a regular file, the system must also have

@@ -2,17 +2,18 @@
 part proofs/causes
 
 import ./causal_rules {
-  begins_other_frame, explains, follows_other_frame, is_receipt_of, is_work_before, led_to,
-  waited_on,
+  begins_other_frame, explains, follows_other_frame, is_at_top, is_in_loop, is_receipt_of,
+  is_work_before, led_to, waited_on,
 }
 import ./events { Event, FrameNumber, LinkId, ThreadId, Time }
 import ./frames { Frame }
 import ./links { Links, Origin, Place, event_at }
-import ./nesting { is_between_tasks }
+import ./nesting
 import ./traces { Trace }
 
-// A top-level task, or a single event that's outside every task. The numbers are positions in its
-// stretch, and each range leaves out its end.
+// A top-level task, or a single event that's outside every task. A loop doesn't count as a task
+// here, so its beginning, its ending and each thing directly inside it are jobs of their own. The
+// numbers are positions in the job's stretch, and each range leaves out its end.
 pub type Job {
   pub readonly start: Size,
   pub readonly end: Size,
@@ -35,7 +36,7 @@ pub data Causes {
   stopped_at: Set<FrameNumber> = Set(),  // What led to these other frames wasn't searched for.
 }
 
-// The jobs cover the events in order, and are split wherever no task is open, and nowhere else.
+// The jobs cover the events in order.
 pub spec fn are_jobs_of(jobs: [Job], events: [Event]) -> Bool {
   are_first_jobs_of(jobs, events) and end_of(jobs, jobs.size) == events.size
 }
@@ -44,8 +45,6 @@ spec fn are_first_jobs_of(jobs: [Job], events: [Event]) -> Bool {
   every index, job in jobs {
     job.start == end_of(jobs, index)
       and job.start < job.end <= events.size
-      and (job.end == events.size or is_between_tasks(events, job.end))
-      and (every count in job.start + 1..job.end { not is_between_tasks(events, count) })
       and every earlier in 0..index { jobs[earlier].end <= job.start }
   }
 }
@@ -78,17 +77,17 @@ pub fn Causes.begun_partway(self) -> List<Size> {
   positions
 }
 
-pub fn find(trace: Trace, posts: Links, frame: Frame) -> Causes {
+pub fn find(trace: Trace, loops: Set<Text>, posts: Links, frame: Frame) -> Causes {
   proved require frame.is_in(trace) and posts.is_for(trace)
   claim result.is_for(trace)
 
   // The frame is needed, and so is all the work that led to it, through any number of links.
   claim every work: Place {
-    if explains(trace, frame, work) { is_needed(result.jobs[work.stretch], work.at) }
+    if explains(trace, loops, frame, work) { is_needed(result.jobs[work.stretch], work.at) }
   }
 
   var causes = Causes {
-    jobs: trace.stretches.map(stretch => split_jobs(stretch.events, frame.number)),
+    jobs: trace.stretches.map(stretch => split_jobs(stretch.events, loops, frame.number)),
   }
 
   last = frame.task.ending?.at else (trace.stretches[frame.stretch].events.size - 1)
@@ -106,7 +105,7 @@ pub fn find(trace: Trace, posts: Links, frame: Frame) -> Causes {
     visited += 1
   }
 
-  proof misses_nothing(causes, trace, posts, frame)
+  proof misses_nothing(causes, trace, loops, posts, frame)
   causes.hops.sort_by(hop => (hop.received, hop.receiver, hop.link))
   causes
 }
@@ -159,17 +158,22 @@ fn Causes.job_at(self, place: Place) -> edit Job {
   @jobs[place.stretch][@jobs[place.stretch].partition_point(job => job.end <= place.at)]
 }
 
-fn split_jobs(events: [Event], wanted_frame: FrameNumber) -> List<Job> {
+fn split_jobs(events: [Event], loops: Set<Text>, wanted_frame: FrameNumber) -> List<Job> {
   claim are_jobs_of(result, events)
   claim every job in result {
-    job.followed_end == job.start and job.has_true_other_frames(events, wanted_frame)
+    job.followed_end == job.start
+      and job.has_true_bounds(events, loops)
+      and job.has_true_other_frames(events, wanted_frame)
   }
 
   var jobs = List<Job>(), start = 0, other_frames = List<OtherFrame>()
   open_at_first = nesting.nest(events).lone_endings.size
   var depth = open_at_first
+  var top_depth = 0  // This is 1 in a loop.
   for at, event in events {
     invariant depth == nesting.level(events, at) - nesting.lowest_level(events, events.size)
+    invariant top_depth == if is_in_loop(events, loops, at) { 1 } else { 0 }
+    invariant every job in jobs { job.has_true_bounds(events, loops) }
     invariant are_first_jobs_of(jobs, events) and start == end_of(jobs, jobs.size)
 
     invariant every other in other_frames {
@@ -177,10 +181,11 @@ fn split_jobs(events: [Event], wanted_frame: FrameNumber) -> List<Job> {
     }
 
     invariant start <= at and (at < events.size or start == at)
-    invariant every count in start + 1..at + 1 { not is_between_tasks(events, count) }
+    invariant every count in start + 1..at + 1 { not is_at_top(events, loops, count) }
 
     match event.action {
-      :begin(_, frame) => {
+      :begin(name, frame) => {
+        if depth == 0 and frame is none and loops.has(name.value) { top_depth = 1 }
         depth += 1
         if frame is some(number) and number != wanted_frame {
           other_frames.push(OtherFrame { at, number })
@@ -190,7 +195,8 @@ fn split_jobs(events: [Event], wanted_frame: FrameNumber) -> List<Job> {
       :post(_) | :receive(_) => {}
     }
 
-    if depth == 0 or at == events.size - 1 {
+    if depth == 0 { top_depth = 0 }
+    if depth == top_depth or at == events.size - 1 {
       jobs.push(Job {
         start,
         end: at + 1,

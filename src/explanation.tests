@@ -53,7 +53,7 @@ fn with_losses(trace: Trace, edit rng: random.Rng) -> Trace {
 // The report, up to its count of the events that were written.
 fn explain(trace: Trace, number: Int) -> Text {
   frame = frames.with_number(frames.find_all(trace), number) else panic("the trace has the frame")
-  text(trace, frame, extraction.extract(trace, frame)).cut_text("Wrote ").0
+  text(trace, frame, extraction.extract(trace, Set(), frame)).cut_text("Wrote ").0
 }
 
 fn has_warning(report: Str) -> Bool {
@@ -88,7 +88,7 @@ test "a report warns of just the tasks in its extract that have no beginning" (s
   var rng = random.new(seed)
   lossy = with_losses(with_losses(whole_recording(edit rng), edit rng), edit rng)
   for frame in frames.find_all(lossy) {
-    extracted = extraction.extract(lossy, frame)
+    extracted = extraction.extract(lossy, Set(), frame)
     cut = traces.salvage(extracted.file).trace
     expect text(lossy, frame, extracted).count("no beginning")
       == cut.stretches.count(stretch => not nesting.nest(stretch.events).lone_endings.is_empty())

@@ -1,5 +1,5 @@
 // Cuts a frame and its causes out of a trace, as a file that stands alone.
-import ./causal_rules { explains, is_work_before, led_to }
+import ./causal_rules { explains }
 import ./causes { Causes, Job, are_jobs_of, is_needed }
 import ./cutting_rules {
   Source, drops_whole_tasks, is_cut_from, is_kept, is_picked_from, keeps_pairs, kept_level,
@@ -8,7 +8,7 @@ import ./decoder { Loss }
 import ./events { Event }
 import ./frames { Frame }
 import ./links { Links, Place, is_only_post, link_posted_at }
-import ./nesting { is_between_tasks, level }
+import ./nesting { level }
 import ./traces { Stretch, Trace }
 
 pub data Extract {
@@ -19,7 +19,8 @@ pub data Extract {
   sources: ProofOnly<List<Source>>,
 }
 
-pub fn extract(trace: Trace, frame: Frame) -> Extract {
+// `loops` has the names of the top-level tasks that only run other tasks.
+pub fn extract(trace: Trace, loops: Set<Text>, frame: Frame) -> Extract {
   proved require frame.is_in(trace)
 
   // Whoever reads the file gets a faithful cut of the original.
@@ -33,14 +34,14 @@ pub fn extract(trace: Trace, frame: Frame) -> Extract {
 
   // It holds all of the frame and the work that led to it, apart from posts of repeated links.
   claim every work: Place {
-    if explains(trace, frame, work) {
+    if explains(trace, loops, frame, work) {
       is_kept(result.sources, work.stretch, work.at)
         or (link_posted_at(trace, work) is some(link) and not is_only_post(trace, work, link))
     }
   }
 
   posts = links.index(trace)
-  found = causes.find(trace, posts, frame)
+  found = causes.find(trace, loops, posts, frame)
   Cut { stretches, sources } = cut(trace, found, posts)
   file = Trace { thread_names: trace.thread_names, stretches }.encode()
 
@@ -49,9 +50,7 @@ pub fn extract(trace: Trace, frame: Frame) -> Extract {
     panic("the extracted trace doesn't read back as it was written")
   }
 
-  spec beginning = Place { stretch: frame.stretch, at: frame.task.beginning.at }
-  spec last = Place { stretch: frame.stretch, at: frame.last_position(trace) }
-  prove led_to(trace, frame, last, 0) and is_work_before(trace, beginning, last)
+  proof causal_rules.frame_explains_itself(trace, loops, frame)
   proof cutting_rules.frame_is_found(traces.salvage(file).trace, trace, sources, frame)
 
   Extract {

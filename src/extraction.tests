@@ -103,7 +103,7 @@ fn model_cut(trace: Trace, frame: Frame) -> List<List<Event>> {
 test "an extract holds just what a slow model keeps" (seed: u64) {
   trace = random_trace(seed)
   for frame in frames.find_all(trace) {
-    found = traces.salvage(extract(trace, frame).file).trace
+    found = traces.salvage(extract(trace, Set(), frame).file).trace
     expect found.stretches.map(stretch => copy stretch.events) == model_cut(trace, frame)
   }
 }
@@ -138,7 +138,7 @@ test "an extract has its frame, and no task in it changes its times or becomes c
   trace = random_trace(seed)
   original = seen_tasks(trace)
   for frame in frames.find_all(trace) {
-    extracted = seen_tasks(traces.salvage(extract(trace, frame).file).trace)
+    extracted = seen_tasks(traces.salvage(extract(trace, Set(), frame).file).trace)
     expect extracted.any(task => task.name == frame.task.beginning.name.value)
     expect extracted.all(task => original.has(task))
   }
@@ -159,7 +159,7 @@ test "the frames where the search stopped are the first that it met on its way b
     own_start = max(tasks_around(own, frame.task.beginning.at)[0].0, 0)
     own_last = frame.task.ending?.at else own.size
 
-    found = extract(trace, frame).causes
+    found = extract(trace, Set(), frame).causes
     var met = Set<events.FrameNumber>()
     for hop in found.hops {
       :posted(post) = hop.origin else continue

@@ -26,6 +26,7 @@ data Tasks {
 data Extract {
   out: cli.File,        // where to write the new trace
   frame: FrameNumber?,  // extract this frame, and not the slowest
+  loops: List<Text>,    // treat top-level tasks with this name as message loops
 }
 
 data Pack {
@@ -34,7 +35,11 @@ data Pack {
 
 Command is cli.Cli
 Tasks is cli.Cli { thread as "--thread ID" }
-Extract is cli.Cli { out as "-o --out FILE", frame as "--frame NUMBER" }
+
+Extract is cli.Cli {
+  out as "-o --out FILE", frame as "--frame NUMBER", loops as "--loop NAME"
+}
+
 Pack is cli.Cli { out as "-o --out FILE" }
 
 // The input was read, but the command can't be done with it.
@@ -95,7 +100,8 @@ fn run(command: Command) {
     :summary(file) => print(summary.text(load(file.path())))
     :tasks(file, options) => show_tasks(load(file.path()), options.thread)
     :frames(file) => print(frames.text(load(file.path())))
-    :extract(file, options) => extract(file.path(), options.out.path(), options.frame)
+    :extract(file, options) =>
+      extract(file.path(), options.out.path(), options.frame, Set.of(options.loops))
     :pack(source, options) => pack(source.path(), options.out.path())
   }
 }
@@ -124,19 +130,19 @@ fn show_tasks(trace: Trace, only_thread: ThreadId?) {
   io.with_stdout(add => outline.write(trace, only_thread, add))
 }
 
-fn extract(path: Path, out: Path, number: FrameNumber?) {
+fn extract(path: Path, out: Path, number: FrameNumber?, loops: Set<Text>) {
   claim before io.read(source, _) { identify(source) returned _ }
 
   // What's saved is the file that the claims on `extraction.extract` are about.
   claim before io.save(_, contents, _) {
-    any extraction.extract(_, _) returned made { contents == made.file }
+    any extraction.extract(_, _, _) returned made { contents == made.file }
   }
 
   input = identify(path)
   refuse_before_reading(input, out)
   trace = load(path)
   frame = choose_frame(frames.find_all(trace), number)
-  extracted = extraction.extract(trace, frame)
+  extracted = extraction.extract(trace, loops, frame)
   report = explanation.text(trace, frame, extracted)
 
   // The report would be damage in the trace. This is asked first, since a save replaces the file.

@@ -405,3 +405,126 @@ test "however long the names are, no report adds much to them on any line" (size
     }
   })
 }
+
+const loops_script: Str = embed "../examples/loops.txt"
+
+// Runs a test's commands on a machine that has examples/loops.txt as loops.trace.
+fn with_loops(scene: fn()) {
+  scenarios.run(main, autostart: false, files: [("loops.txt", loops_script)], () => {
+    expect run_command("pack loops.txt --out loops.trace") == CommandResult {}
+    scene()
+  })
+}
+
+test "summary counts nested time once, in tasks of any thread" with scenarios {
+  with_loops(() => {
+    expect run_command("summary loops.trace") == CommandResult {
+      stdout: """
+        thread             events  losses
+        Main (thread 1)        14       0
+        Raster (thread 2)      10       0
+
+        task         total (ms)  complete  incomplete
+        MessageLoop   40.000000         1           0
+        Draw          14.000000         2           0
+        RunTask       14.000000         1           0
+        Layout        13.000000         3           1
+        Decode         6.000000         1           0
+        Tile           3.000000         1           0
+        WorkerLoop            -         0           1
+
+        """,
+    }
+  })
+}
+
+test "extract keeps the ends of each loop, and only the work in it that led to the frame"
+    with scenarios {
+  with_loops(() => {
+    expect run_command("extract loops.trace --out cut.trace --loop MessageLoop --loop WorkerLoop")
+      == CommandResult {
+        stdout: """
+          Frame 2 began on Main (thread 1) at 18.000000 ms, and took 12.000000 ms.
+          These links led to it:
+            17.000000 ms: Main (thread 1) received link 2
+                posted 2.000000 ms earlier by Decode on Raster (thread 2)
+          Wrote 15 events from 2 threads.
+
+          """,
+      }
+
+    expect run_command("tasks cut.trace") == CommandResult {
+      stdout: """
+            start (ms)  duration (ms)  task
+
+        Main (thread 1)
+              0.000000      40.000000  MessageLoop
+             17.000000      14.000000    RunTask
+             17.000000                     <- receives link 2
+             18.000000      12.000000      Draw (frame 2)
+             19.000000      10.000000        Layout
+             20.000000       4.000000          Layout
+
+        Raster (thread 2)
+              0.000000              ?  WorkerLoop [incomplete: no ending]
+             10.000000       6.000000    Decode
+             15.000000                     -> posts link 2
+
+        """,
+    }
+  })
+}
+
+test "a long task that isn't named as a loop is kept from its start" with scenarios {
+  with_loops(() => {
+    expect run_command("extract loops.trace --out cut.trace --loop MessageLoop --loop Nothing")
+      == CommandResult {
+        stdout: """
+          Frame 2 began on Main (thread 1) at 18.000000 ms, and took 12.000000 ms.
+          These links led to it:
+            4.000000 ms: Raster (thread 2) received link 1
+                posted 2.000000 ms earlier by Draw on Main (thread 1)
+            17.000000 ms: Main (thread 1) received link 2
+                posted 2.000000 ms earlier by Decode on Raster (thread 2)
+          Links weren't followed back past frame 1.
+          Wrote 21 events from 2 threads.
+
+          """,
+      }
+  })
+}
+
+test "naming a task that isn't top-level changes nothing" with scenarios {
+  with_loops(() => {
+    expect run_command("extract loops.trace --out cut.trace --loop RunTask") == CommandResult {
+      stdout: """
+        Frame 2 began on Main (thread 1) at 18.000000 ms, and took 12.000000 ms.
+        These links led to it:
+          4.000000 ms: Raster (thread 2) received link 1
+              posted 2.000000 ms earlier by Draw on Main (thread 1)
+          17.000000 ms: Main (thread 1) received link 2
+              posted 2.000000 ms earlier by Decode on Raster (thread 2)
+        Wrote 21 events from 2 threads.
+
+        """,
+    }
+
+    expect run_command("extract loops.trace --out plain.trace").exit_code == 0
+    expect read_file_bytes("cut.trace") == read_file_bytes("plain.trace")
+  })
+}
+
+test "a post directly inside a loop is by the loop, whose ends are kept" with scenarios {
+  with_example(() => {
+    poster =
+      "thread 1 Worker; packet 1 reset; 0 begin Run Loop; 1 receive 9; 2 post 1; 3 post 2; 8 end"
+    write_trace("{poster}; thread 2 Main; packet 2 reset; 4 frame 1 Draw; 4 receive 1; 6 end")
+
+    expect run_command("extract made.trace -o cut.trace --loop 'Run Loop'").stdout.lines()[1..] == [
+      "These links led to it:",
+      "  4.000000 ms: Main (thread 2) received link 1",
+      "      posted 2.000000 ms earlier by Run Loop on Worker (thread 1)",
+      "Wrote 6 events from 2 threads.",
+    ]
+  })
+}

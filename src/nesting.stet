@@ -111,12 +111,6 @@ pub spec fn is_between_tasks(events: [Event], count: Int) -> Bool {
   level(events, count) == lowest_level(events, events.size)
 }
 
-// The event at `first` is the one at `last`, or an earlier one of the same top-level task.
-pub spec fn leads_up_to(events: [Event], first: Int, last: Int) -> Bool {
-  0 <= first <= last < events.size
-    and every count in first + 1..last + 1 { not is_between_tasks(events, count) }
-}
-
 // Among the first `count` events, a task's own ending is the first one that brings the level back
 // to where it was before the task began.
 pub spec fn is_paired_rightly(events: [Event], task: Task, count: Int) -> Bool {

@@ -15,6 +15,18 @@ spec fn Causes.extends(self, earlier: Causes) -> Bool {
   }
 }
 
+// The job ends at the top level, and doesn't come back to it before that.
+spec fn Job.has_true_bounds(self, events: [Event], loops: Set<Text>) -> Bool {
+  (@end == events.size or is_at_top(events, loops, @end))
+    and every count in @start + 1..@end { not is_at_top(events, loops, count) }
+}
+
+spec fn Causes.has_true_bounds(self, trace: Trace, loops: Set<Text>) -> Bool {
+  @jobs.size == trace.stretches.size and every position, jobs in @jobs {
+    every job in jobs { job.has_true_bounds(trace.stretches[position].events, loops) }
+  }
+}
+
 spec fn Job.has_true_other_frames(self, events: [Event], wanted: FrameNumber) -> Bool {
   every other in @other_frames {
     events.get(other.at) is some(event) and begins_other_frame(event, wanted)
@@ -59,58 +71,72 @@ spec fn Causes.has_every_hop(self, trace: Trace, posts: Links) -> Bool {
   }
 }
 
-spec fn Causes.is_finished(self, trace: Trace, posts: Links, frame: Frame) -> Bool {
+spec fn Causes.is_finished(
+  self,
+  trace: Trace,
+  loops: Set<Text>,
+  posts: Links,
+  frame: Frame,
+) -> Bool {
   @is_for(trace)
+    and @has_true_bounds(trace, loops)
     and posts.is_for(trace)
     and @has_true_other_frames(trace, frame.number)
     and @has_every_hop(trace, posts)
     and (every hop in @hops { @has_visited(hop.origin) })
     and every place: Place {
-      if led_to(trace, frame, place, 0) { @has_followed(place) }
+      if led_to(trace, loops, frame, place, 0) { @has_followed(place) }
     }
 }
 
-proof fn misses_nothing(causes: Causes, trace: Trace, posts: Links, frame: Frame) {
-  require causes.is_finished(trace, posts, frame)
+proof fn misses_nothing(
+  causes: Causes,
+  trace: Trace,
+  loops: Set<Text>,
+  posts: Links,
+  frame: Frame,
+) {
+  require causes.is_finished(trace, loops, posts, frame)
   claim every work: Place {
-    if explains(trace, frame, work) { is_needed(causes.jobs[work.stretch], work.at) }
+    if explains(trace, loops, frame, work) { is_needed(causes.jobs[work.stretch], work.at) }
   }
 
   prove every last: Place {
     every link_count: Size {
-      if led_to(trace, frame, last, link_count) {
+      if led_to(trace, loops, frame, last, link_count) {
         causes.has_followed(last) or causes.has_stopped_at(last)
       }
     }
   } by {
-    reaches(causes, trace, posts, frame, last, link_count)
+    reaches(causes, trace, loops, posts, frame, last, link_count)
   }
 }
 
 proof fn reaches(
   causes: Causes,
   trace: Trace,
+  loops: Set<Text>,
   posts: Links,
   frame: Frame,
   place: Place,
   link_count: Int,
 ) {
-  require causes.is_finished(trace, posts, frame), link_count >= 0
-  require led_to(trace, frame, place, link_count)
+  require causes.is_finished(trace, loops, posts, frame), link_count >= 0
+  require led_to(trace, loops, frame, place, link_count)
   claim causes.has_followed(place) or (link_count > 0 and causes.has_stopped_at(place))
   decreases link_count
 
   if link_count > 0 {
     prove every waiter: Place {
-      if led_to(trace, frame, waiter, link_count - 1)
-          and (link_count == 1 or not follows_other_frame(trace, waiter, frame.number))
-          and waited_on(trace, waiter, place) {
+      if led_to(trace, loops, frame, waiter, link_count - 1)
+          and (link_count == 1 or not follows_other_frame(trace, loops, waiter, frame.number))
+          and waited_on(trace, loops, waiter, place) {
         causes.has_followed(place) or causes.has_stopped_at(place)
       }
     } by {
-      reaches(causes, trace, posts, frame, waiter, link_count - 1)
-      stops_only_after_other_frame(causes, trace, waiter, frame.number)
-      visits_what_was_waited_on(causes, trace, posts, frame, waiter, place)
+      reaches(causes, trace, loops, posts, frame, waiter, link_count - 1)
+      stops_only_after_other_frame(causes, trace, loops, waiter, frame.number)
+      visits_what_was_waited_on(causes, trace, loops, posts, frame, waiter, place)
     }
   }
 }
@@ -118,17 +144,19 @@ proof fn reaches(
 proof fn stops_only_after_other_frame(
   causes: Causes,
   trace: Trace,
+  loops: Set<Text>,
   place: Place,
   wanted: FrameNumber,
 ) {
-  require causes.is_for(trace), causes.has_true_other_frames(trace, wanted)
-  claim if causes.has_stopped_at(place) { follows_other_frame(trace, place, wanted) }
+  require causes.is_for(trace), causes.has_true_bounds(trace, loops)
+  require causes.has_true_other_frames(trace, wanted)
+  claim if causes.has_stopped_at(place) { follows_other_frame(trace, loops, place, wanted) }
 
   if causes.has_stopped_at(place) {
     prove every job in causes.jobs[place.stretch] {
       every other in job.other_frames {
         if job.start <= other.at < place.at < job.needed_end {
-          is_work_before(trace, Place { stretch: place.stretch, at: other.at }, place)
+          is_work_before(trace, loops, Place { stretch: place.stretch, at: other.at }, place)
         }
       }
     }
@@ -138,17 +166,18 @@ proof fn stops_only_after_other_frame(
 proof fn visits_what_was_waited_on(
   causes: Causes,
   trace: Trace,
+  loops: Set<Text>,
   posts: Links,
   frame: Frame,
   waiter: Place,
   post: Place,
 ) {
-  require causes.is_finished(trace, posts, frame)
-  require causes.has_followed(waiter), waited_on(trace, waiter, post)
+  require causes.is_finished(trace, loops, posts, frame)
+  require causes.has_followed(waiter), waited_on(trace, loops, waiter, post)
   claim causes.has_followed(post) or causes.has_stopped_at(post)
 
   prove every receipt: Place {
-    if is_work_before(trace, receipt, waiter) and is_receipt_of(trace, receipt, post) {
+    if is_work_before(trace, loops, receipt, waiter) and is_receipt_of(trace, receipt, post) {
       causes.has_followed(post) or causes.has_stopped_at(post)
     }
   } by {
