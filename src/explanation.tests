@@ -2,6 +2,7 @@ import random
 import ./decoder { Loss }
 import ./events { Action, Event, Name }
 import ./frames
+import ./helpers { Loops }
 import ./nesting
 import ./traces { Stretch }
 
@@ -51,9 +52,9 @@ fn with_losses(trace: Trace, edit rng: random.Rng) -> Trace {
 }
 
 // The report, up to its count of the events that were written.
-fn explain(trace: Trace, number: Int) -> Text {
+fn explain(trace: Trace, loops: Set<Text>, number: Int) -> Text {
   frame = frames.with_number(frames.find_all(trace), number) else panic("the trace has the frame")
-  text(trace, frame, extraction.extract(trace, Set(), frame)).cut_text("Wrote ").0
+  text(trace, frame, extraction.extract(trace, loops, frame)).cut_text("Wrote ").0
 }
 
 fn has_warning(report: Str) -> Bool {
@@ -65,9 +66,10 @@ test "an explanation that gives no warning is the one that the whole recording g
   var rng = random.new(seed)
   whole = whole_recording(edit rng)
   lossy = with_losses(whole, edit rng)
+  loops = each(Loops.all).names()
   for frame in frames.find_all(lossy) {
-    truth = explain(whole, frame.number)
-    report = explain(lossy, frame.number)
+    truth = explain(whole, loops, frame.number)
+    report = explain(lossy, loops, frame.number)
     expect not has_warning(truth)
     expect has_warning(report) or report.replace(" in what was salvaged", "") == truth
   }
@@ -77,9 +79,10 @@ test "whatever is lost, a report never denies a link that led to the frame" (see
   var rng = random.new(seed)
   whole = whole_recording(edit rng)
   lossy = with_losses(with_losses(whole, edit rng), edit rng)
+  loops = each(Loops.all).names()
   for frame in frames.find_all(lossy) {
-    if explain(lossy, frame.number).contains("No links led to it.") {
-      expect explain(whole, frame.number).contains("No links led to it.")
+    if explain(lossy, loops, frame.number).contains("No links led to it.") {
+      expect explain(whole, loops, frame.number).contains("No links led to it.")
     }
   }
 }
@@ -87,8 +90,9 @@ test "whatever is lost, a report never denies a link that led to the frame" (see
 test "a report warns of just the tasks in its extract that have no beginning" (seed: u64) {
   var rng = random.new(seed)
   lossy = with_losses(with_losses(whole_recording(edit rng), edit rng), edit rng)
+  loops = each(Loops.all).names()
   for frame in frames.find_all(lossy) {
-    extracted = extraction.extract(lossy, Set(), frame)
+    extracted = extraction.extract(lossy, loops, frame)
     cut = traces.salvage(extracted.file).trace
     expect text(lossy, frame, extracted).count("no beginning")
       == cut.stretches.count(stretch => not nesting.nest(stretch.events).lone_endings.is_empty())

@@ -1,5 +1,6 @@
 import random
 import ./events { Action, Name }
+import ./helpers { Loops }
 import ./nesting
 
 // Makes three threads with many links and some losses. Times can tie, and each task's name is
@@ -52,6 +53,19 @@ fn tasks_around(events: [Event], at: Int) -> List<(Int, Int)> {
   spans.filter(((first, last)) => first <= at <= last)
 }
 
+// Where the top-level task around an event starts, if a loop isn't counted as one.
+fn start_of_work(events: [Event], loops: Set<Text>, at: Int) -> Int {
+  var starts = tasks_around(events, at).map(((first, _)) => first)
+  if starts.first() is some(first)
+      and first >= 0
+      and events[first].action is :begin(name, none)
+      and loops.has(name.value) {
+    starts.remove(0)
+  }
+
+  max(starts.first() else at, 0)
+}
+
 fn places_of_posts(trace: Trace, link: Int) -> List<(Int, Int)> {
   var places = List<(Int, Int)>()
   for position, stretch in trace.stretches {
@@ -64,16 +78,17 @@ fn places_of_posts(trace: Trace, link: Int) -> List<(Int, Int)> {
 }
 
 // A slow version of the rules in README.md. It returns each stretch's kept events.
-fn model_cut(trace: Trace, frame: Frame) -> List<List<Event>> {
+fn model_cut(trace: Trace, loops: Set<Text>, frame: Frame) -> List<List<Event>> {
   frame_last = frame.task.ending?.at else (trace.stretches[frame.stretch].events.size - 1)
   var targets: List<(Int, Int)> = [(frame.stretch, frame_last)], kept = Set<(Int, Int)>(), done = 0
   while done < targets.size {
     (position, at) = targets[done]
     events = trace.stretches[position].events
-    around = tasks_around(events, at)
-    start = if around.is_empty() { at } else { max(around[0].0, 0) }
+    start = start_of_work(events, loops, at)
     for earlier in start..=at { kept.add((position, earlier)) }
-    for (_, last) in around { kept.add((position, last)) }
+    for (first, last) in tasks_around(events, at) {
+      kept.extend([(position, first), (position, last)])
+    }
 
     stops = done > 0
       and events[start..at].any(event => event.action is :begin(_, some(n)) and n != frame.number)
@@ -102,9 +117,10 @@ fn model_cut(trace: Trace, frame: Frame) -> List<List<Event>> {
 
 test "an extract holds just what a slow model keeps" (seed: u64) {
   trace = random_trace(seed)
+  loops = each(Loops.all).names()
   for frame in frames.find_all(trace) {
-    found = traces.salvage(extract(trace, Set(), frame).file).trace
-    expect found.stretches.map(stretch => copy stretch.events) == model_cut(trace, frame)
+    found = traces.salvage(extract(trace, loops, frame).file).trace
+    expect found.stretches.map(stretch => copy stretch.events) == model_cut(trace, loops, frame)
   }
 }
 
@@ -136,30 +152,31 @@ test "an extract has its frame, and no task in it changes its times or becomes c
   seed: u64,
 ) {
   trace = random_trace(seed)
+  loops = each(Loops.all).names()
   original = seen_tasks(trace)
   for frame in frames.find_all(trace) {
-    extracted = seen_tasks(traces.salvage(extract(trace, Set(), frame).file).trace)
+    extracted = seen_tasks(traces.salvage(extract(trace, loops, frame).file).trace)
     expect extracted.any(task => task.name == frame.task.beginning.name.value)
     expect extracted.all(task => original.has(task))
   }
 }
 
 // The numbers of the other frames that an event's top-level task began before it, in order.
-fn other_frames_before(events: [Event], at: Int, wanted: Int) -> List<Int> {
-  start = tasks_around(events, at).first().map(((first, _)) => max(first, 0)) else at
-  events[start..at].filter_map(event => {
+fn other_frames_before(events: [Event], loops: Set<Text>, at: Int, wanted: Int) -> List<Int> {
+  events[start_of_work(events, loops, at)..at].filter_map(event => {
     if event.action is :begin(_, some(number)) and number != wanted { number } else { none }
   })
 }
 
 test "the frames where the search stopped are the first that it met on its way back" (seed: u64) {
   trace = random_trace(seed)
+  loops = each(Loops.all).names()
   for frame in frames.find_all(trace) {
     own = trace.stretches[frame.stretch].events
-    own_start = max(tasks_around(own, frame.task.beginning.at)[0].0, 0)
+    own_start = start_of_work(own, loops, frame.task.beginning.at)
     own_last = frame.task.ending?.at else own.size
 
-    found = extract(trace, Set(), frame).causes
+    found = extract(trace, loops, frame).causes
     var met = Set<events.FrameNumber>()
     for hop in found.hops {
       :posted(post) = hop.origin else continue
@@ -167,7 +184,7 @@ test "the frames where the search stopped are the first that it met on its way b
 
       // The frame's own task is searched from its start.
       if stretch == frame.stretch and own_start <= at <= own_last { continue }
-      others = other_frames_before(trace.stretches[stretch].events, at, frame.number)
+      others = other_frames_before(trace.stretches[stretch].events, loops, at, frame.number)
       if others.last() is some(number) { met.add(number) }
     }
 

@@ -164,6 +164,38 @@ def check_long_chain_and_deep_nesting(size):
     assert salvage("summary", "cut.trace") == salvage("summary", "chain.trace")
 
 
+def check_message_loops(frame_count):
+    """With --loop, a frame in threads' message loops takes just the work that it would without them."""
+    for path, has_loops in ("plain.trace", False), ("looping.trace", True):
+        with open(path, "wb") as file:
+            threads = [Thread(file, thread_id) for thread_id in range(4)]
+            if has_loops:
+                for thread in threads:
+                    thread.begin(0, f"Loop{thread.id % 2}")
+            for step in range(4 * frame_count):
+                thread = threads[step % 4]
+                thread.begin(step, "Stage", step // 4 if step % 4 == 3 else None)
+                thread.add(RECEIVE, step, step)
+                thread.add(POST, step, step + 1)
+                thread.end(step + 1)
+            for thread in threads:
+                if has_loops and thread.id > 0:
+                    thread.end(4 * frame_count)
+                thread.flush()
+
+    options = ["--out", "cut.trace", "--frame", str(frame_count - 2)]
+    plain = salvage("extract", "plain.trace", *options)
+    looping = salvage("extract", "looping.trace", *options, "--loop", "Loop0", "--loop", "Loop1")
+    assert plain.endswith("Wrote 20 events from 4 threads.\n")
+    assert looping == plain.replace("Wrote 20", "Wrote 27")  # Three of the four loops end.
+
+    def loop_rows(path):
+        return [row.split() for row in salvage("summary", path).splitlines() if row.startswith("Loop")]
+
+    assert loop_rows("cut.trace") == loop_rows("looping.trace")
+
+
 random.seed(1)
 check_lossy_recording(int(sys.argv[1]) if len(sys.argv) > 1 else 20_000)
 check_long_chain_and_deep_nesting(50_000)
+check_message_loops(10_000)
