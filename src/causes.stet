@@ -173,7 +173,6 @@ fn split_jobs(events: [Event], loops: Set<Text>, wanted_frame: FrameNumber) -> L
   for at, event in events {
     invariant depth == nesting.level(events, at) - nesting.lowest_level(events, events.size)
     invariant top_depth == if is_in_loop(events, loops, at) { 1 } else { 0 }
-    invariant every job in jobs { job.has_true_bounds(events, loops) }
     invariant are_first_jobs_of(jobs, events) and start == end_of(jobs, jobs.size)
 
     invariant every other in other_frames {

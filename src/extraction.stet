@@ -166,6 +166,7 @@ fn Picked.add_job(edit self, events: [Event], job: Job, posts: Links, edit passe
   }
 
   for at in job.needed_end..job.end {
+    // So an ending that finds `passed` empty is that of a kept task, or one with no beginning.
     invariant @has_passed(events, passed, at)
 
     match events[at].action {

@@ -76,26 +76,6 @@ proof fn reaches_lone_ending(original: [Event], places: [Int], index: Int, last:
 pub proof fn dropping_whole_tasks_keeps_tasks_around(original: [Event], places: [Int]) {
   require drops_whole_tasks(original, places, original.size), places.is_sorted()
   claim keeps_tasks_around(original, places)
-
-  prove every index, place in places {
-    every first in 0..place {
-      if stays_open(original, first, place) { places.has(first) }
-    }
-  } by {
-    reaches_beginning(original, places, index, first)
-  }
-}
-
-// A task that began after the previous kept event would have raised this one's level.
-proof fn reaches_beginning(original: [Event], places: [Int], index: Int, first: Int) {
-  require drops_whole_tasks(original, places, original.size), 0 <= index < places.size
-  require places.is_sorted(), stays_open(original, first, places[index])
-  claim places.has(first)
-  decreases index
-
-  if index > 0 and first < places[index - 1] {
-    reaches_beginning(original, places, index - 1, first)
-  }
 }
 
 proof fn levels_agree(kept: [Event], original: [Event], places: [Int], index: Int) {

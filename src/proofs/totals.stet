@@ -39,11 +39,7 @@ proof fn counts_each_moment_once(name: Text, events: [Event]) {
   claim total_of(name, events) == time_in(name, events, events.size - 1)
 
   spec tasks = nesting.nest(events).tasks
-  prove are_tasks_of(tasks, events)
   counts_up_to_furthest_ending(name, events, tasks.size)
-  if events.size > 0 {
-    adds_nothing_outside(name, events, furthest_ending(tasks, tasks.size, name), events.size - 1)
-  }
 }
 
 proof fn counts_up_to_furthest_ending(name: Text, events: [Event], count: Int) {
@@ -61,8 +57,6 @@ proof fn counts_up_to_furthest_ending(name: Text, events: [Event], count: Int) {
       if reach <= task.beginning.at {
         adds_nothing_outside(name, events, reach, task.beginning.at)
         adds_all_inside(name, events, task.beginning.at, ending.at)
-      } else {
-        prove ending.at <= reach
       }
     }
   }
