@@ -1,8 +1,9 @@
 # Notes
 
 ## Open questions
-- **Should `--out` take a named pipe?** A pipe can be written only as standard output. One from `mkfifo` or
-  `>(command)` is refused with exit code 2, whatever the input is. It could be written like a device.
+- **Should `delays` mark the other frames in an extract?** A task that's kept may draw another frame, whose other
+  stages or trigger's post are left out. That frame's row can then be shorter than in the original, or change
+  between complete and incomplete. Only the extracted frame's row is sure to be the same.
 
 ## Rules that must always hold
 1. I'm never shown a name or a time that was decoded with context from before a loss.
@@ -16,6 +17,9 @@
 8. With any `--loop`, each extracted task keeps its exact times and its own beginning and ending, and an
    incomplete one stays incomplete.
 9. A name's total counts no moment of a task twice, and no incomplete task's duration.
+10. A wait's parts add up to exactly that wait, and none of it is blamed on an incomplete task.
+11. An extract made with `--delays` gives its frame the same row in `delays` as the original does, with the same
+    `--loop` names.
 
 ## Other rules
 - A task's total includes the tasks inside it. So a complete task that's inside a complete one of the same name,
@@ -27,25 +31,34 @@
 - A late packet counts as both missing and out of order. A declared gap is named only when no packets are
   counted with it.
 - A thread is shown with the name in its last reset marker, not counting those in skipped packets.
-- There's no budget for a frame: `extract` takes the slowest complete one, unless the user names another.
+- `extract` has no budget. Without `--delays` it takes the slowest complete frame, unless the user names another.
   Of equally slow frames, the earliest comes first.
-- Each stage of a frame is ranked alone, so an extract of the slowest stage leaves out a later one.
-- Tasks that share a frame number count as the same frame when links are followed. `--frame` picks the
-  slowest complete one, or else the earliest.
-- `extract` says "No links led to it in what was salvaged" if a loss could have hidden one.
+- `frames` ranks each stage of a frame alone, so without `--delays` an extract of the slowest stage leaves out a
+  later one.
+- Tasks that share a frame number count as the same frame when links are followed. Without `--delays`, `--frame`
+  picks the slowest complete one, or else the earliest.
+- `extract` says "No links led to it in what was salvaged" if a loss could have hidden one, from any stage.
 - The search stops at another frame. `extract` names the last one that the posting task began before the post.
-- A *loop* is a top-level task that isn't a frame, and has exactly a name that's given to `extract --loop`. It
+- A *loop* is a top-level task that isn't a frame, and has exactly a name that's given to `--loop`. It
   needn't have an ending. A task inside one that has no beginning isn't top-level, so it's never a loop.
 - In choosing what to keep, which links to follow and where to stop, the tasks directly inside a loop count as
   top-level, whatever their names. A post or receipt directly inside it counts as one outside every task.
 - If anything inside a loop is kept, so are the loop's beginning and its real ending, and the report counts
   them. A post directly inside a loop is still "by" the loop.
 - A `--loop` name that matches nothing changes nothing.
+- Whether a receipt is before a stage, inside it or before a task's end goes by the order of the thread's events,
+  even if their times tie. What a task received includes what the tasks inside it did.
+- The counts in the last line of `delays --budget` have no commas. With no frames, it follows the heading.
+- A wait is divided by the events between the losses on either side of its receipt. So a task with no ending
+  stops at the next loss, and a task with no beginning reaches back to any earlier moment.
+- If a thread's first event follows no loss and is in no task that lacks a beginning, the time before it is idle.
+- A receipt that led to several stages is reported once.
 - An extract leaves out every post of a link that was posted more than once, so that none looks like its origin.
 - In an extract, a loss before kept events becomes a declared gap, with no count of packets.
 - Damaged bytes are counted on standard error. Control characters in names are shown as U+FFFD.
 - `tasks` stops indenting at a depth of 40, and shows the depth as a number.
 - In a table, a cell of more than 100 columns is shown whole, and sticks out without widening the other rows.
 - `--out` replaces an existing file, all at once. If it's standard output, `extract` reports on standard error.
+- A pipe can be written only as standard output. A named one as `--out` is refused with exit code 2.
 - If the input isn't a regular file, an `--out` that has bytes is refused before anything is read. It's looked
   at again before the save, in case it was filled meanwhile, and by then damage may have been reported.
