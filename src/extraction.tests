@@ -1,81 +1,5 @@
-import random
-import ./events { Action, Name }
-import ./helpers { Loops }
+import ./helpers { Loops, places_of_posts, random_trace, start_of_work, tasks_around }
 import ./nesting
-
-// Makes three threads with many links and some losses. Times can tie, and each task's name is
-// unique.
-fn random_trace(seed: u64) -> Trace {
-  var rng = random.new(seed), time = 0, links_posted = 0
-  var threads = List.filled(3, List.filled(1, List<Event>()))
-  for step in 0..120 {
-    time += rng.below(3)
-    thread = rng.below(3)
-    name = Frozen.of("task {step}")
-    action: Action<Name> = match rng.below(24) {
-      0..=3 => :begin(name, none)
-      4..=5 => :begin(name, rng.below(8))
-      6..=12 => :end
-      13..=16 => {
-        links_posted += 1
-        :post(links_posted)
-      }
-      17 => :post(rng.below(links_posted + 1))
-      18..=22 => :receive(rng.below(links_posted + 2))
-      else => {
-        threads[thread].push([])
-        continue
-      }
-    }
-
-    threads[thread][threads[thread].size - 1].push(Event { time, action })
-  }
-
-  var stretches = List<Stretch>()
-  for thread, runs in threads {
-    for index, events in runs {
-      stretches.push(Stretch(thread, if index > 0 { Loss { missing: 1 } } else { none }, events))
-    }
-  }
-
-  Trace { thread_names: Map.of_pairs([(0, "A"), (1, "B"), (2, "C")]), stretches }
-}
-
-// Every task that's open at this event, as its first and last positions, with the outermost first.
-// A missing beginning is at -1, and a missing ending is just past the stretch.
-fn tasks_around(events: [Event], at: Int) -> List<(Int, Int)> {
-  nested = nesting.nest(events)
-  var spans = nested.lone_endings.reversed().map(ending => (-1, Int(ending.at)))
-  for task in nested.tasks {
-    spans.push((task.beginning.at, task.ending?.at else events.size))
-  }
-
-  spans.filter(((first, last)) => first <= at <= last)
-}
-
-// Where the top-level task around an event starts, if a loop isn't counted as one.
-fn start_of_work(events: [Event], loops: Set<Text>, at: Int) -> Int {
-  var starts = tasks_around(events, at).map(((first, _)) => first)
-  if starts.first() is some(first)
-      and first >= 0
-      and events[first].action is :begin(name, none)
-      and loops.has(name.value) {
-    starts.remove(0)
-  }
-
-  max(starts.first() else at, 0)
-}
-
-fn places_of_posts(trace: Trace, link: Int) -> List<(Int, Int)> {
-  var places = List<(Int, Int)>()
-  for position, stretch in trace.stretches {
-    for at, event in stretch.events {
-      if event.action is :post(posted) and posted == link { places.push((position, at)) }
-    }
-  }
-
-  places
-}
 
 // A slow version of the rules in README.md. It returns each stretch's kept events.
 fn model_cut(trace: Trace, loops: Set<Text>, frame: Frame) -> List<List<Event>> {
