@@ -155,15 +155,19 @@ fn Causes.follow(edit self, trace: Trace, posts: Links, place: Place) {
 }
 
 fn Causes.job_at(self, place: Place) -> edit Job {
-  @jobs[place.stretch][@jobs[place.stretch].partition_point(job => job.end <= place.at)]
+  @jobs[place.stretch][find_job(@jobs[place.stretch], place.at)]
 }
 
-fn split_jobs(events: [Event], loops: Set<Text>, wanted_frame: FrameNumber) -> List<Job> {
+// Returns the position of the job that has this event.
+pub fn find_job(jobs: [Job], at: Size) -> Size { jobs.partition_point(job => job.end <= at) }
+
+// Other frames are noted only if there's a frame to search from.
+pub fn split_jobs(events: [Event], loops: Set<Text>, wanted_frame: FrameNumber?) -> List<Job> {
   claim are_jobs_of(result, events)
   claim every job in result {
     job.followed_end == job.start
       and job.has_true_bounds(events, loops)
-      and job.has_true_other_frames(events, wanted_frame)
+      and if wanted_frame is some(wanted) { job.has_true_other_frames(events, wanted) }
   }
 
   var jobs = List<Job>(), start = 0, other_frames = List<OtherFrame>()
@@ -176,7 +180,9 @@ fn split_jobs(events: [Event], loops: Set<Text>, wanted_frame: FrameNumber) -> L
     invariant are_first_jobs_of(jobs, events) and start == end_of(jobs, jobs.size)
 
     invariant every other in other_frames {
-      start <= other.at < at and begins_other_frame(events[other.at], wanted_frame)
+      start <= other.at < at
+        and wanted_frame is some(wanted)
+        and begins_other_frame(events[other.at], wanted)
     }
 
     invariant start <= at and (at < events.size or start == at)
@@ -186,7 +192,7 @@ fn split_jobs(events: [Event], loops: Set<Text>, wanted_frame: FrameNumber) -> L
       :begin(name, frame) => {
         if depth == 0 and frame is none and loops.has(name.value) { top_depth = 1 }
         depth += 1
-        if frame is some(number) and number != wanted_frame {
+        if frame is some(number) and wanted_frame is some(wanted) and number != wanted {
           other_frames.push(OtherFrame { at, number })
         }
       }

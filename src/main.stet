@@ -2,6 +2,7 @@
 import cli
 import io
 import system
+import ./delays
 import ./events { FrameNumber, ThreadId }
 import ./explanation
 import ./extraction
@@ -16,11 +17,16 @@ type Command =
   | summary(trace: cli.File)           // show each thread's losses, and the total time of each task
   | tasks(trace: cli.File, Tasks)      // show each thread's nested tasks
   | frames(trace: cli.File)            // list the frames, slowest first
+  | delays(trace: cli.File, Delays)    // list the frames by the time from request to finish
   | extract(trace: cli.File, Extract)  // write one frame and the work that led to it
   | pack(script: cli.File, Pack)       // make a trace from a text script
 
 data Tasks {
   thread: ThreadId?,  // show only this thread
+}
+
+data Delays {
+  loops: List<Text>,  // treat top-level tasks with this name as message loops
 }
 
 data Extract {
@@ -35,6 +41,7 @@ data Pack {
 
 Command is cli.Cli
 Tasks is cli.Cli { thread as "--thread ID" }
+Delays is cli.Cli { loops as "--loop NAME" }
 
 Extract is cli.Cli {
   out as "-o --out FILE", frame as "--frame NUMBER", loops as "--loop NAME"
@@ -100,6 +107,8 @@ fn run(command: Command) {
     :summary(file) => print(summary.text(load(file.path())))
     :tasks(file, options) => show_tasks(load(file.path()), options.thread)
     :frames(file) => print(frames.text(load(file.path())))
+    :delays(file, options) =>
+      print(delays.text(delays.find_all(load(file.path()), Set.of(options.loops))))
     :extract(file, options) =>
       extract(file.path(), options.out.path(), options.frame, Set.of(options.loops))
     :pack(source, options) => pack(source.path(), options.out.path())

@@ -528,3 +528,40 @@ test "a post directly inside a loop is by the loop, whose ends are kept" with sc
     ]
   })
 }
+
+const late_script: Str = embed "../examples/late.txt"
+
+// Runs a test's commands on a machine that has examples/late.txt as late.trace.
+fn with_late_frame(scene: fn()) {
+  scenarios.run(main, autostart: false, files: [("late.txt", late_script)], () => {
+    expect run_command("pack late.txt --out late.trace") == CommandResult {}
+    scene()
+  })
+}
+
+test "delays lists the longest first, then by number, and the incomplete ones last" with scenarios {
+  with_late_frame(() => {
+    expect run_command("delays late.trace") == CommandResult {
+      stdout: """
+        frame  requested (ms)  delay (ms)  stages
+            2       17.000000   49.000000       2
+            0       70.000000   12.000000       1
+            1        1.000000   12.000000       1
+            3               ?  incomplete       1
+
+        """,
+    }
+
+    expect run_command("delays late.trace --loop RunTask --loop Other").stdout.lines()[3]
+      == "    2       58.000000    8.000000       2"
+  })
+}
+
+const delays_heading = "frame  requested (ms)  delay (ms)  stages\n"
+
+test "with no frames, delays prints just its heading" with scenarios {
+  with_late_frame(() => {
+    write_trace("thread 1 Main; packet 1 reset; 1 begin A; 2 end")
+    expect run_command("delays made.trace") == CommandResult { stdout: delays_heading }
+  })
+}

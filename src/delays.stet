@@ -1,0 +1,92 @@
+// Finds how long each frame took from its earliest request to the end of its last stage.
+import ./causes { Job }
+import ./events { Event, FrameNumber, LinkId, Time }
+import ./frames { Frame }
+import ./links { Links }
+import ./milliseconds
+import ./nesting { Task }
+import ./tables
+import ./traces { Trace }
+
+pub data Span { requested: Time, ended: Time }
+
+pub fn Span.duration(self) -> Int { @ended - @requested }
+
+// The stages are in the trace's order. An incomplete delay has no span.
+pub data Delay { number: FrameNumber, stages: List<Frame>, span: Span? }
+
+// `at` is the event's position in its stretch.
+data Receipt { at: Size, time: Time, link: LinkId }
+
+pub fn find_all(trace: Trace, loops: Set<Text>) -> List<Delay> {
+  posts = links.index(trace)
+  var delays = Map<FrameNumber, Delay>()
+  for stages in frames.find_all(trace).chunks_by(stage => stage.stretch) {
+    events = trace.stretches[stages[0].stretch].events
+    jobs = causes.split_jobs(events, loops, none)
+    receipts = receipts_in(events)
+    for stage in stages {
+      job = jobs[causes.find_job(jobs, stage.task.beginning.at)]
+      span = span_of(stage.task, job, receipts, posts)
+      edit delay =
+        delays.get_or_insert(stage.number, Delay { number: stage.number, stages: [], span })
+      delay.stages.push(stage)
+      delay.span = cover(delay.span, span)
+    }
+  }
+
+  delays.values()
+}
+
+fn receipts_in(events: [Event]) -> List<Receipt> {
+  var receipts = List<Receipt>()
+  for at, event in events {
+    if event.action is :receive(link) { receipts.push(Receipt { at, time: event.time, link }) }
+  }
+
+  receipts
+}
+
+// Returns none if the stage makes its frame's delay incomplete. `job` is its top-level task.
+fn span_of(stage: Task, job: Job, receipts: [Receipt], posts: Links) -> Span? {
+  ending = try stage.ending
+  next = receipts.partition_point(receipt => receipt.at < stage.beginning.at)
+  trigger = if next > 0 and receipts[next - 1].at >= job.start {
+    receipts[next - 1]
+  } else if not job.has_beginning {
+    return none
+  } else if next < receipts.size and receipts[next].at < ending.at {
+    receipts[next]
+  } else {
+    return Span { requested: stage.beginning.time, ended: ending.time }
+  }
+
+  :posted(post) = posts.origin(trigger.link, trigger.time) else return none
+  Span { requested: min(stage.beginning.time, post.time), ended: ending.time }
+}
+
+fn cover(first: Span?, second: Span?) -> Span? {
+  (some(a), some(b)) = (first, second) else return none
+  Span { requested: min(a.requested, b.requested), ended: max(a.ended, b.ended) }
+}
+
+// The longest delays come first and the incomplete ones last. The lower number wins a tie.
+fn Delay.rank(self) -> (Bool, Int, Int) {
+  if @span is some(span) { (false, -span.duration(), @number) } else { (true, 0, @number) }
+}
+
+pub fn Delay.row(self) -> List<Text> {
+  [
+    "{@number}",
+    @span.map(span => milliseconds.text(span.requested)) else "?",
+    @span.map(span => milliseconds.text(span.duration())) else "incomplete",
+    "{@stages.size}",
+  ]
+}
+
+// The report of the `delays` command.
+pub fn text(delays: [Delay]) -> Text {
+  var rows: List<List<Text>> = [["frame", "requested (ms)", "delay (ms)", "stages"]]
+  for delay in delays.sorted_by(delay => delay.rank()) { rows.push(delay.row()) }
+  tables.text(rows, [:right, :right, :right, :right])
+}
