@@ -84,9 +84,34 @@ pub fn Delay.row(self) -> List<Text> {
   ]
 }
 
+// The longest delay that's acceptable.
+pub data Budget { limit: Time }
+
+pub Budget is Shown {
+  fn text(self) -> Text { milliseconds.text(@limit) }
+}
+
+pub Budget is FromText {
+  misfit = "must be a time in milliseconds, with up to six decimals"
+
+  fn read(word: Str) -> Budget? { Budget { limit: try milliseconds.parse(word) } }
+}
+
+fn Delay.is_within(self, budget: Budget?) -> Bool {
+  @span is some(span) and budget is some(given) and span.duration() <= given.limit
+}
+
 // The report of the `delays` command.
-pub fn text(delays: [Delay]) -> Text {
+pub fn text(delays: [Delay], budget: Budget?) -> Text {
+  var shown = delays.filter(delay => not delay.is_within(budget))
+  shown.sort_by(delay => delay.rank())
+
   var rows: List<List<Text>> = [["frame", "requested (ms)", "delay (ms)", "stages"]]
-  for delay in delays.sorted_by(delay => delay.rank()) { rows.push(delay.row()) }
-  tables.text(rows, [:right, :right, :right, :right])
+  for delay in shown { rows.push(delay.row()) }
+  report = tables.text(rows, [:right, :right, :right, :right])
+  if budget is none { return report }
+
+  incomplete = shown.count(delay => delay.span is none)
+  (over, within) = (shown.size - incomplete, delays.size - shown.size)
+  "{report}Over budget: {over}. Within: {within}. Incomplete: {incomplete}.\n"
 }

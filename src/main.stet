@@ -2,7 +2,7 @@
 import cli
 import io
 import system
-import ./delays
+import ./delays { Budget }
 import ./events { FrameNumber, ThreadId }
 import ./explanation
 import ./extraction
@@ -26,6 +26,7 @@ data Tasks {
 }
 
 data Delays {
+  budget: Budget?,    // hide the delays of at most this many milliseconds
   loops: List<Text>,  // treat top-level tasks with this name as message loops
 }
 
@@ -41,7 +42,7 @@ data Pack {
 
 Command is cli.Cli
 Tasks is cli.Cli { thread as "--thread ID" }
-Delays is cli.Cli { loops as "--loop NAME" }
+Delays is cli.Cli { budget as "--budget MS", loops as "--loop NAME" }
 
 Extract is cli.Cli {
   out as "-o --out FILE", frame as "--frame NUMBER", loops as "--loop NAME"
@@ -108,7 +109,7 @@ fn run(command: Command) {
     :tasks(file, options) => show_tasks(load(file.path()), options.thread)
     :frames(file) => print(frames.text(load(file.path())))
     :delays(file, options) =>
-      print(delays.text(delays.find_all(load(file.path()), Set.of(options.loops))))
+      print(delays.text(delays.find_all(load(file.path()), Set.of(options.loops)), options.budget))
     :extract(file, options) =>
       extract(file.path(), options.out.path(), options.frame, Set.of(options.loops))
     :pack(source, options) => pack(source.path(), options.out.path())
