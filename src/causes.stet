@@ -77,21 +77,26 @@ pub fn Causes.begun_partway(self) -> List<Size> {
   positions
 }
 
-pub fn find(trace: Trace, loops: Set<Text>, posts: Links, frame: Frame) -> Causes {
-  proved require frame.is_in(trace) and posts.is_for(trace)
+pub fn find(trace: Trace, loops: Set<Text>, posts: Links, stages: [Frame]) -> Causes {
+  proved require frames.are_stages_in(stages, trace) and posts.is_for(trace)
   claim result.is_for(trace)
 
-  // The frame is needed, and so is all the work that led to it, through any number of links.
-  claim every work: Place {
-    if explains(trace, loops, frame, work) { is_needed(result.jobs[work.stretch], work.at) }
+  // Each stage is needed, and so is all the work that led to it, through any number of links.
+  claim every stage in stages {
+    every work: Place {
+      if explains(trace, loops, stage, work) { is_needed(result.jobs[work.stretch], work.at) }
+    }
   }
 
   var causes = Causes {
-    jobs: trace.stretches.map(stretch => split_jobs(stretch.events, loops, frame.number)),
+    jobs: trace.stretches.map(stretch => split_jobs(stretch.events, loops, stages[0].number)),
   }
 
-  last = frame.task.ending?.at else (trace.stretches[frame.stretch].events.size - 1)
-  causes.follow(trace, posts, Place { stretch: frame.stretch, at: last })
+  for stage in stages {
+    last = stage.task.ending?.at else (trace.stretches[stage.stretch].events.size - 1)
+    place = Place { stretch: stage.stretch, at: last }
+    if last >= causes.job_at(place).followed_end { causes.follow(trace, posts, place) }
+  }
 
   // The hops are also the queue of posts to visit. No link is followed twice, so a cycle ends.
   var visited = 0
@@ -105,7 +110,14 @@ pub fn find(trace: Trace, loops: Set<Text>, posts: Links, frame: Frame) -> Cause
     visited += 1
   }
 
-  proof misses_nothing(causes, trace, loops, posts, frame)
+  prove every stage in stages {
+    every work: Place {
+      if explains(trace, loops, stage, work) { is_needed(causes.jobs[work.stretch], work.at) }
+    }
+  } by {
+    misses_nothing(causes, trace, loops, posts, stage)
+  }
+
   causes.hops.sort_by(hop => (hop.received, hop.receiver, hop.link))
   causes
 }

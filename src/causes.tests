@@ -5,7 +5,7 @@ fn search(events: Str, loops: [Text] = []) -> (List<LinkId>, List<FrameNumber>) 
   trace =
     traces.salvage(script.pack("thread 1 Main\npacket 1 reset\n{events.replace("; ", "\n")}")).trace
   frame = frames.with_number(frames.find_all(trace), 9) else panic("the script has frame 9")
-  causes = find(trace, Set.of(loops), links.index(trace), frame)
+  causes = find(trace, Set.of(loops), links.index(trace), [frame])
   (causes.hops.map(hop => hop.link), causes.stopped_at.keys())
 }
 

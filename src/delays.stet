@@ -75,7 +75,21 @@ fn Delay.rank(self) -> (Bool, Int, Int) {
   if @span is some(span) { (false, -span.duration(), @number) } else { (true, 0, @number) }
 }
 
-pub fn Delay.row(self) -> List<Text> {
+pub fn longest(delays: [Delay]) -> Delay? {
+  first = try delays.min_by(delay => delay.rank())
+  if first.span is none { return none }
+  first
+}
+
+pub fn with_number(delays: [Delay], number: FrameNumber) -> Delay? {
+  try delays.first_where(delay => delay.number == number)
+}
+
+pub fn Delay.has_same_row_in(self, other: Trace, loops: Set<Text>) -> Bool {
+  with_number(find_all(other, loops), @number) is some(seen) and seen.row() == @row()
+}
+
+fn Delay.row(self) -> List<Text> {
   [
     "{@number}",
     @span.map(span => milliseconds.text(span.requested)) else "?",

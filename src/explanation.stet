@@ -1,14 +1,20 @@
 // The report of the `extract` command: the frame, and the links that led to it.
 import ./causes { Causes, Hop }
-import ./extraction { Extract }
+import ./delays { Delay }
+import ./extraction { Extract, Subject }
 import ./frames { Frame }
 import ./milliseconds
 import ./traces { Trace }
 import ./wording
 
-pub fn text(trace: Trace, frame: Frame, extract: Extract) -> Text {
-  var report = frame_line(trace, frame)
-  report.add(links_heading(trace, frame, extract.causes))
+pub fn text(trace: Trace, subject: Subject, extract: Extract) -> Text {
+  var report = if subject is :delay(delay) { delay_line(delay) } else { "" }
+
+  // Ties stay in the trace's order, which is by thread.
+  stages = subject.stages().sorted_by(stage => stage.task.beginning.time)
+  for stage in stages { report.add(frame_line(trace, stage)) }
+
+  report.add(links_heading(trace, stages, extract.causes))
   for hop in extract.causes.hops {
     receiver = wording.thread(trace, hop.receiver)
     report.add("  {milliseconds.text(hop.received)} ms: {receiver} received link {hop.link}\n")
@@ -31,6 +37,11 @@ pub fn text(trace: Trace, frame: Frame, extract: Extract) -> Text {
   report
 }
 
+fn delay_line(delay: Delay) -> Text {
+  length = delay.span.map(span => "{milliseconds.text(span.duration())} ms") else "incomplete"
+  "Frame {delay.number}'s delay is {length}.\n"
+}
+
 fn frame_line(trace: Trace, frame: Frame) -> Text {
   thread = wording.thread(trace, trace.stretches[frame.stretch].thread)
   start = milliseconds.text(frame.task.beginning.time)
@@ -43,13 +54,13 @@ fn frame_line(trace: Trace, frame: Frame) -> Text {
   "Frame {frame.number} began on {thread} at {start} ms, and {outcome}.\n"
 }
 
-fn links_heading(trace: Trace, frame: Frame, found: Causes) -> Str {
+fn links_heading(trace: Trace, stages: [Frame], found: Causes) -> Str {
   if not found.hops.is_empty() { return "These links led to it:\n" }
 
   // After a loss, the frame may be inside a task that left no sign, since it never ends either.
-  is_certain = frame.task.ending is not none
-    and trace.stretches[frame.stretch].loss_before is none
-    and found.begun_partway().is_empty()
+  is_certain = found.begun_partway().is_empty() and stages.all(stage => {
+    stage.task.ending is not none and trace.stretches[stage.stretch].loss_before is none
+  })
 
   if is_certain { "No links led to it.\n" } else { "No links led to it in what was salvaged.\n" }
 }

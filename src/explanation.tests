@@ -54,7 +54,7 @@ fn with_losses(trace: Trace, edit rng: random.Rng) -> Trace {
 // The report, up to its count of the events that were written.
 fn explain(trace: Trace, loops: Set<Text>, number: Int) -> Text {
   frame = frames.with_number(frames.find_all(trace), number) else panic("the trace has the frame")
-  text(trace, frame, extraction.extract(trace, loops, frame)).cut_text("Wrote ").0
+  text(trace, :frame(frame), extraction.extract(trace, loops, :frame(frame))).cut_text("Wrote ").0
 }
 
 fn has_warning(report: Str) -> Bool {
@@ -92,9 +92,9 @@ test "a report warns of just the tasks in its extract that have no beginning" (s
   lossy = with_losses(with_losses(whole_recording(edit rng), edit rng), edit rng)
   loops = each(Loops.all).names()
   for frame in frames.find_all(lossy) {
-    extracted = extraction.extract(lossy, loops, frame)
+    extracted = extraction.extract(lossy, loops, :frame(frame))
     cut = traces.salvage(extracted.file).trace
-    expect text(lossy, frame, extracted).count("no beginning")
+    expect text(lossy, :frame(frame), extracted).count("no beginning")
       == cut.stretches.count(stretch => not nesting.nest(stretch.events).lone_endings.is_empty())
   }
 }

@@ -5,11 +5,22 @@ import ./cutting_rules {
   Source, drops_whole_tasks, is_cut_from, is_kept, is_picked_from, keeps_pairs, kept_level,
 }
 import ./decoder { Loss }
+import ./delays { Delay }
 import ./events { Event }
 import ./frames { Frame }
 import ./links { Links, Place, is_only_post, link_posted_at }
 import ./nesting { level }
 import ./traces { Stretch, Trace }
+
+// What an extract explains: one task that draws a frame, or the delay of all of a frame's stages.
+pub type Subject = frame(Frame) | delay(Delay)
+
+pub fn Subject.stages(self) -> List<Frame> {
+  match self {
+    :frame(frame) => [frame]
+    :delay(delay) => delay.stages
+  }
+}
 
 pub data Extract {
   file: List<u8>,
@@ -20,38 +31,54 @@ pub data Extract {
 }
 
 // `loops` has the names of the top-level tasks that only run other tasks.
-pub fn extract(trace: Trace, loops: Set<Text>, frame: Frame) -> Extract {
-  proved require frame.is_in(trace)
+pub fn extract(trace: Trace, loops: Set<Text>, subject: Subject) -> Extract {
+  proved require frames.are_stages_in(subject.stages(), trace)
 
   // Whoever reads the file gets a faithful cut of the original.
   // - That the bytes read back as the chosen events is checked below, on every call.
   claim is_cut_from(traces.salvage(result.file).trace.stretches, trace.stretches, result.sources)
 
-  // They find the frame there, with the same number, start and end.
-  claim any seen in frames.find_all(traces.salvage(result.file).trace) {
-    seen.number == frame.number and cutting_rules.looks_the_same(seen.task, frame.task)
+  // They find each stage there, with the same number, start and end.
+  claim every stage in subject.stages() {
+    any seen in frames.find_all(traces.salvage(result.file).trace) {
+      seen.number == stage.number and cutting_rules.looks_the_same(seen.task, stage.task)
+    }
   }
 
-  // It holds all of the frame and the work that led to it, apart from posts of repeated links.
-  claim every work: Place {
-    if explains(trace, loops, frame, work) {
-      is_kept(result.sources, work.stretch, work.at)
-        or (link_posted_at(trace, work) is some(link) and not is_only_post(trace, work, link))
+  // It holds all of each stage and the work that led to it, apart from posts of repeated links.
+  claim every stage in subject.stages() {
+    every work: Place {
+      if explains(trace, loops, stage, work) {
+        is_kept(result.sources, work.stretch, work.at)
+          or (link_posted_at(trace, work) is some(link) and not is_only_post(trace, work, link))
+      }
     }
   }
 
   posts = links.index(trace)
-  found = causes.find(trace, loops, posts, frame)
+  stages = subject.stages()
+  found = causes.find(trace, loops, posts, stages)
   Cut { stretches, sources } = cut(trace, found, posts)
   file = Trace { thread_names: trace.thread_names, stretches }.encode()
 
   // Times are written as offsets, so one slip in the writer would shift every later event.
-  if traces.salvage(file).trace.stretches != stretches {
+  read_back = traces.salvage(file).trace
+  if read_back.stretches != stretches {
     panic("the extracted trace doesn't read back as it was written")
   }
 
-  proof causal_rules.frame_explains_itself(trace, loops, frame)
-  proof cutting_rules.frame_is_found(traces.salvage(file).trace, trace, sources, frame)
+  if subject is :delay(delay) and not delay.has_same_row_in(read_back, loops) {
+    panic("the extracted trace gives its frame another delay")
+  }
+
+  prove every stage in stages {
+    any seen in frames.find_all(read_back) {
+      seen.number == stage.number and cutting_rules.looks_the_same(seen.task, stage.task)
+    }
+  } by {
+    causal_rules.frame_explains_itself(trace, loops, stage)
+    cutting_rules.frame_is_found(read_back, trace, sources, stage)
+  }
 
   Extract {
     file,

@@ -2,9 +2,13 @@ import ./helpers { Loops, places_of_posts, random_trace, start_of_work, tasks_ar
 import ./nesting
 
 // A slow version of the rules in README.md. It returns each stretch's kept events.
-fn model_cut(trace: Trace, loops: Set<Text>, frame: Frame) -> List<List<Event>> {
-  frame_last = frame.task.ending?.at else (trace.stretches[frame.stretch].events.size - 1)
-  var targets: List<(Int, Int)> = [(frame.stretch, frame_last)], kept = Set<(Int, Int)>(), done = 0
+fn model_cut(trace: Trace, loops: Set<Text>, subject: Subject) -> List<List<Event>> {
+  stages = subject.stages()
+  var targets: List<(Int, Int)> = stages.map(stage => {
+    (stage.stretch, stage.task.ending?.at else (trace.stretches[stage.stretch].events.size - 1))
+  })
+
+  var kept = Set<(Int, Int)>(), done = 0
   while done < targets.size {
     (position, at) = targets[done]
     events = trace.stretches[position].events
@@ -14,8 +18,10 @@ fn model_cut(trace: Trace, loops: Set<Text>, frame: Frame) -> List<List<Event>> 
       kept.extend([(position, first), (position, last)])
     }
 
-    stops = done > 0
-      and events[start..at].any(event => event.action is :begin(_, some(n)) and n != frame.number)
+    stops = done >= stages.size
+      and events[start..at].any(
+        event => event.action is :begin(_, some(n)) and n != stages[0].number
+      )
     done += 1
     if stops { continue }
     for event in events[start..at + 1] {
@@ -43,8 +49,22 @@ test "an extract holds just what a slow model keeps" (seed: u64) {
   trace = random_trace(seed)
   loops = each(Loops.all).names()
   for frame in frames.find_all(trace) {
-    found = traces.salvage(extract(trace, loops, frame).file).trace
-    expect found.stretches.map(stretch => copy stretch.events) == model_cut(trace, loops, frame)
+    found = traces.salvage(extract(trace, loops, :frame(frame)).file).trace
+    expect found.stretches.map(stretch => copy stretch.events)
+      == model_cut(trace, loops, :frame(frame))
+  }
+}
+
+test "so does an extract of a delay, which gives its frame the same delay and stages" (seed: u64) {
+  trace = random_trace(seed)
+  loops = each(Loops.all).names()
+  for delay in delays.find_all(trace, loops) {
+    found = traces.salvage(extract(trace, loops, :delay(delay)).file).trace
+    expect found.stretches.map(stretch => copy stretch.events)
+      == model_cut(trace, loops, :delay(delay))
+    expect delays.with_number(delays.find_all(found, loops), delay.number) is some(seen)
+      and seen.span == delay.span
+      and seen.stages.size == delay.stages.size
   }
 }
 
@@ -79,7 +99,7 @@ test "an extract has its frame, and no task in it changes its times or becomes c
   loops = each(Loops.all).names()
   original = seen_tasks(trace)
   for frame in frames.find_all(trace) {
-    extracted = seen_tasks(traces.salvage(extract(trace, loops, frame).file).trace)
+    extracted = seen_tasks(traces.salvage(extract(trace, loops, :frame(frame)).file).trace)
     expect extracted.any(task => task.name == frame.task.beginning.name.value)
     expect extracted.all(task => original.has(task))
   }
@@ -100,7 +120,7 @@ test "the frames where the search stopped are the first that it met on its way b
     own_start = start_of_work(own, loops, frame.task.beginning.at)
     own_last = frame.task.ending?.at else own.size
 
-    found = extract(trace, loops, frame).causes
+    found = extract(trace, loops, :frame(frame)).causes
     var met = Set<events.FrameNumber>()
     for hop in found.hops {
       :posted(post) = hop.origin else continue

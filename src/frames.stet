@@ -16,6 +16,12 @@ pub spec fn Frame.is_in(self, trace: Trace) -> Bool {
     and nesting.is_paired_rightly(stretch.events, @task, stretch.events.size)
 }
 
+// These are some of the stages of one frame.
+pub spec fn are_stages_in(stages: [Frame], trace: Trace) -> Bool {
+  stages.size > 0
+    and every stage in stages { stage.is_in(trace) and stage.number == stages[0].number }
+}
+
 // An incomplete frame lasts to the end of its stretch.
 pub spec fn Frame.last_position(self, trace: Trace) -> Int {
   if @task.ending is some(ending) { return ending.at }

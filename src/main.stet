@@ -2,10 +2,10 @@
 import cli
 import io
 import system
-import ./delays { Budget }
+import ./delays { Budget, Delay }
 import ./events { FrameNumber, ThreadId }
 import ./explanation
-import ./extraction
+import ./extraction { Subject }
 import ./frames { Frame }
 import ./outline
 import ./script
@@ -33,6 +33,7 @@ data Delays {
 data Extract {
   out: cli.File,        // where to write the new trace
   frame: FrameNumber?,  // extract this frame, and not the slowest
+  delays: Bool,         // go by delay, keep every stage, and show what held the frame up
   loops: List<Text>,    // treat top-level tasks with this name as message loops
 }
 
@@ -111,7 +112,7 @@ fn run(command: Command) {
     :delays(file, options) =>
       print(delays.text(delays.find_all(load(file.path()), Set.of(options.loops)), options.budget))
     :extract(file, options) =>
-      extract(file.path(), options.out.path(), options.frame, Set.of(options.loops))
+      extract(file.path(), options.out.path(), options.frame, options.delays, Set.of(options.loops))
     :pack(source, options) => pack(source.path(), options.out.path())
   }
 }
@@ -140,7 +141,7 @@ fn show_tasks(trace: Trace, only_thread: ThreadId?) {
   io.with_stdout(add => outline.write(trace, only_thread, add))
 }
 
-fn extract(path: Path, out: Path, number: FrameNumber?, loops: Set<Text>) {
+fn extract(path: Path, out: Path, number: FrameNumber?, is_by_delay: Bool, loops: Set<Text>) {
   claim before io.read(source, _) { identify(source) returned _ }
 
   // What's saved is the file that the claims on `extraction.extract` are about.
@@ -151,9 +152,14 @@ fn extract(path: Path, out: Path, number: FrameNumber?, loops: Set<Text>) {
   input = identify(path)
   refuse_before_reading(input, out)
   trace = load(path)
-  frame = choose_frame(frames.find_all(trace), number)
-  extracted = extraction.extract(trace, loops, frame)
-  report = explanation.text(trace, frame, extracted)
+  subject: Subject = if is_by_delay {
+    :delay(choose_delay(delays.find_all(trace, loops), number))
+  } else {
+    :frame(choose_frame(frames.find_all(trace), number))
+  }
+
+  extracted = extraction.extract(trace, loops, subject)
+  report = explanation.text(trace, subject, extracted)
 
   // The report would be damage in the trace. This is asked first, since a save replaces the file.
   is_sharing_output = is_standard_output(out)
@@ -165,12 +171,25 @@ fn is_standard_output(path: Path) -> Bool { io.is_same_file(path, "/dev/stdout")
 
 fn choose_frame(candidates: [Frame], number: FrameNumber?) -> Frame {
   if number is some(wanted) {
-    frames.with_number(candidates, wanted)
-      else fail Refusal { message: "the trace has no frame {wanted}" }
+    frames.with_number(candidates, wanted) else fail no_such_frame(wanted)
   } else {
-    frames.slowest(candidates) else fail Refusal { message: "the trace has no complete frame" }
+    frames.slowest(candidates) else fail no_complete_frame()
   }
 }
+
+fn choose_delay(candidates: [Delay], number: FrameNumber?) -> Delay {
+  if number is some(wanted) {
+    delays.with_number(candidates, wanted) else fail no_such_frame(wanted)
+  } else {
+    delays.longest(candidates) else fail no_complete_frame()
+  }
+}
+
+fn no_such_frame(number: FrameNumber) -> Refusal {
+  Refusal { message: "the trace has no frame {number}" }
+}
+
+fn no_complete_frame() -> Refusal { Refusal { message: "the trace has no complete frame" } }
 
 fn pack(path: Path, out: Path) {
   claim before io.read_text(source, _) { identify(source) returned _ }

@@ -592,3 +592,48 @@ test "a budget has to be written like a script's times" with scenarios {
       == failure(2, "--budget must be a time in milliseconds, with up to six decimals (see --help)")
   })
 }
+
+test "extract --delays takes the longest delay, and keeps it as it was" with scenarios {
+  with_late_frame(() => {
+    expect run_command("extract late.trace --out cut.trace --delays").stdout.lines()[..3] == [
+      "Frame 2's delay is 49.000000 ms.",
+      "Frame 2 began on Main (thread 2) at 58.000000 ms, and took 3.000000 ms.",
+      "Frame 2 began on Compositor (thread 3) at 63.000000 ms, and took 3.000000 ms.",
+    ]
+
+    expect run_command("delays cut.trace")
+      == CommandResult { stdout: "{delays_heading}    2       17.000000   49.000000       2\n" }
+  })
+}
+
+test "extract --delays refuses an unknown frame, and takes an incomplete one only by number"
+    with scenarios {
+  with_late_frame(() => {
+    write_trace("thread 1 Main; packet 1 reset; 1 frame 1 Draw; 1 receive 7; 2 end")
+    expect run_command("extract made.trace -o cut.trace --delays")
+      == failure(1, "the trace has no complete frame")
+    expect run_command("extract made.trace -o cut.trace --delays --frame 2")
+      == failure(1, "the trace has no frame 2")
+    expect read_file_bytes("cut.trace") is none
+    expect run_command("extract made.trace -o cut.trace --delays --frame 1").stdout
+      .starts_with("Frame 1's delay is incomplete.\n")
+  })
+}
+
+test "stages are reported by start, then by thread, then in the trace's order" with scenarios {
+  with_late_frame(() => {
+    (loss, doubt) = each(("", ""), ("packet 2 lost; packet 2 reset; ", " in what was salvaged"))
+    second = "thread 2 B; packet 2 reset; 1 frame 1 F; 2 end; {loss}3 frame 1 F; 9 end"
+    write_trace("{second}; thread 1 A; packet 1 reset; 3 frame 1 F; 3 frame 1 F; 4 end; 5 end")
+
+    expect run_command("extract made.trace -o cut.trace --delays").stdout.lines() == [
+      "Frame 1's delay is 8.000000 ms.",
+      "Frame 1 began on B (thread 2) at 1.000000 ms, and took 1.000000 ms.",
+      "Frame 1 began on A (thread 1) at 3.000000 ms, and took 2.000000 ms.",
+      "Frame 1 began on A (thread 1) at 3.000000 ms, and took 1.000000 ms.",
+      "Frame 1 began on B (thread 2) at 3.000000 ms, and took 6.000000 ms.",
+      "No links led to it{doubt}.",
+      "Wrote 8 events from 2 threads.",
+    ]
+  })
+}
