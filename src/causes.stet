@@ -18,8 +18,9 @@ pub type Job {
   pub readonly start: Size,
   pub readonly end: Size,
   pub readonly has_beginning: Bool,  // If not, the task began before its stretch.
-  pub readonly needed_end: Size,  // The events from `start` to here led to the frame.
-  followed_end: Size,  // The links received from `start` to here have been followed.
+  pub readonly has_ending: Bool,
+  pub readonly needed_end: Size,   // The events from `start` to here led to the frame.
+  followed_end: Size,              // The links received from `start` to here have been followed.
   other_frames: List<OtherFrame>,  // These begin in the job with another number, and are in order.
 }
   claim @start < @end and @start <= @followed_end <= @needed_end <= @end
@@ -27,8 +28,8 @@ pub type Job {
 
 data OtherFrame { at: Size, number: FrameNumber }
 
-// A link that the frame waited on, directly or through other links.
-pub data Hop { link: LinkId, receiver: ThreadId, received: Time, origin: Origin }
+// A link that the frame waited on, directly or through other links. `place` is the receipt's.
+pub data Hop { link: LinkId, place: Place, receiver: ThreadId, received: Time, origin: Origin }
 
 pub data Causes {
   jobs: List<List<Job>>,  // Each stretch has a list, and each of its events is in one job.
@@ -162,7 +163,8 @@ fn Causes.follow(edit self, trace: Trace, posts: Links, place: Place) {
     event = stretch.events[at]
     :receive(link) = event.action else continue
     origin = posts.origin(link, event.time)
-    @hops.push(Hop { link, receiver: stretch.thread, received: event.time, origin })
+    receipt = Place { stretch: place.stretch, at }
+    @hops.push(Hop { link, place: receipt, receiver: stretch.thread, received: event.time, origin })
   }
 }
 
@@ -218,6 +220,7 @@ pub fn split_jobs(events: [Event], loops: Set<Text>, wanted_frame: FrameNumber?)
         start,
         end: at + 1,
         has_beginning: start > 0 or open_at_first == 0,
+        has_ending: depth == top_depth,
         needed_end: start,
         followed_end: start,
         other_frames,

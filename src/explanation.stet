@@ -1,4 +1,5 @@
 // The report of the `extract` command: the frame, and the links that led to it.
+import ./activities { Activity }
 import ./causes { Causes, Hop }
 import ./delays { Delay }
 import ./extraction { Extract, Subject }
@@ -19,6 +20,10 @@ pub fn text(trace: Trace, subject: Subject, extract: Extract) -> Text {
     receiver = wording.thread(trace, hop.receiver)
     report.add("  {milliseconds.text(hop.received)} ms: {receiver} received link {hop.link}\n")
     report.add("      {origin_text(trace, hop)}\n")
+    parts = extract.waits.get(hop.place) else continue
+    for part in parts {
+      report.add("        {milliseconds.text(part.duration)} ms {activity_text(part.activity)}\n")
+    }
   }
 
   for number in extract.causes.stopped_at.keys().sorted() {
@@ -75,5 +80,14 @@ fn origin_text(trace: Trace, hop: Hop) -> Text {
     :missing => "not followed: its post isn't in the trace"
     :ambiguous => "not followed: it was posted more than once"
     :posted_later => "not followed: it was posted after it was received"
+  }
+}
+
+fn activity_text(activity: Activity) -> Text {
+  match activity {
+    :task(outer, some(inner)) => "in {wording.name(outer.value)} > {wording.name(inner.value)}"
+    :task(outer, none) => "in {wording.name(outer.value)}"
+    :idle => "idle"
+    :unknown => "unknown"
   }
 }

@@ -11,6 +11,7 @@ import ./frames { Frame }
 import ./links { Links, Place, is_only_post, link_posted_at }
 import ./nesting { level }
 import ./traces { Stretch, Trace }
+import ./waits { Part }
 
 // What an extract explains: one task that draws a frame, or the delay of all of a frame's stages.
 pub type Subject = frame(Frame) | delay(Delay)
@@ -27,6 +28,7 @@ pub data Extract {
   event_count: Int,
   thread_count: Int,
   causes: Causes,
+  waits: Map<Place, List<Part>>,  // These are by receipt, and are found only for a delay.
   sources: ProofOnly<List<Source>>,
 }
 
@@ -85,6 +87,7 @@ pub fn extract(trace: Trace, loops: Set<Text>, subject: Subject) -> Extract {
     event_count: stretches.sum(stretch => stretch.events.size),
     thread_count: stretches.chunks_by(stretch => stretch.thread).size,
     causes: found,
+    waits: if subject is :delay(_) { waits.divide_all(trace, found) } else { Map() },
     sources,
   }
 }

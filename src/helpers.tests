@@ -1,4 +1,5 @@
 import random
+import ./activities { Activity }
 import ./decoder { Loss }
 import ./events { Action, Event, Name }
 import ./nesting
@@ -69,17 +70,42 @@ pub fn tasks_around(events: [Event], at: Int) -> List<(Int, Int)> {
   spans.filter(((first, last)) => first <= at <= last)
 }
 
-// Where the top-level task around an event starts, if a loop isn't counted as one.
-pub fn start_of_work(events: [Event], loops: Set<Text>, at: Int) -> Int {
-  var starts = tasks_around(events, at).map(((first, _)) => first)
-  if starts.first() is some(first)
+// The same, if a loop isn't counted as a task.
+fn work_around(events: [Event], loops: Set<Text>, at: Int) -> List<(Int, Int)> {
+  var spans = tasks_around(events, at)
+  if spans.first() is some((first, _))
       and first >= 0
       and events[first].action is :begin(name, none)
       and loops.has(name.value) {
-    starts.remove(0)
+    spans.remove(0)
   }
 
-  max(starts.first() else at, 0)
+  spans
+}
+
+// Where the top-level task around an event starts.
+pub fn start_of_work(events: [Event], loops: Set<Text>, at: Int) -> Int {
+  if work_around(events, loops, at).first() is some((first, _)) { max(first, 0) } else { at }
+}
+
+// `blamed` is the first and last position of the top-level task that's given the time.
+pub data Verdict { activity: Activity, blamed: (Int, Int)? = none }
+
+// Judges the nanosecond that starts at `time`, which has to be before the stretch's last event.
+pub fn judge_moment(stretch: Stretch, loops: Set<Text>, time: Int) -> Verdict {
+  events = stretch.events
+  next = events.count(event => event.time <= time)
+  if next == 0 and stretch.loss_before is not none { return Verdict { activity: :unknown } }
+
+  open = work_around(events, loops, next).filter(((first, _)) => first < next)
+  top = open.first() else return Verdict { activity: :idle }
+  if top.0 < 0 or top.1 == events.size { return Verdict { activity: :unknown } }
+
+  names = open.map(((first, _)) => {
+    if events[first].action is :begin(name, _) { name } else { panic("a task begins there") }
+  })
+
+  Verdict { activity: :task(names[0], names.get(1)), blamed: top }
 }
 
 pub fn places_of_posts(trace: Trace, link: Int) -> List<(Int, Int)> {

@@ -637,3 +637,34 @@ test "stages are reported by start, then by thread, then in the trace's order" w
     ]
   })
 }
+
+// The parts of the wait for a link that's posted at 1 ms, and received by a frame at 20 ms.
+fn wait_behind(work: Str) -> List<Text> {
+  poster = "thread 1 A; packet 1 reset; 1 post 1"
+  write_trace("{poster}; thread 2 B; packet 2 reset; {work}; 20 frame 1 F; 20 receive 1; 21 end")
+  run_command("extract made.trace -o cut.trace --delays").stdout
+    .lines()
+    .filter_map(line => line.strip_prefix("        ").map(part => "{part}"))
+}
+
+test "parts with the same names share a line, and ties go by their first moment" with scenarios {
+  with_late_frame(() => {
+    instant = "2 begin A; 2 end"
+    nested = "8 begin Z; 9 begin Y; 10 begin X; 11 end; 12 end; 12 end"
+    expect wait_behind("{instant}; 3 begin Z; 4 end; 4 begin A; 6 end; {nested}")
+      == ["3.000000 ms in Z > Y", "2.000000 ms in Z", "2.000000 ms in A", "12.000000 ms idle"]
+  })
+}
+
+test "a task with no beginning makes all the time before its ending unknown" with scenarios {
+  with_late_frame(() => {
+    expect wait_behind("3 begin A; 4 end; 6 end") == ["14.000000 ms idle", "5.000000 ms unknown"]
+  })
+}
+
+test "a part's names can't control the terminal" with scenarios {
+  with_late_frame(() => {
+    expect wait_behind("0 begin A\u{1b}; 0 begin B\u{202e}; 20 end; 20 end")
+      == ["19.000000 ms in A\u{fffd} > B\u{fffd}"]
+  })
+}
