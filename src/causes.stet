@@ -168,6 +168,42 @@ fn Causes.follow(edit self, trace: Trace, posts: Links, place: Place) {
   }
 }
 
+// Marks the blockers as needed, without following their links. A blocker is a complete job that ran
+// on a receiver's thread during its wait. The receiver's own job is needed up to the receipt
+// already.
+pub fn Causes.add_blockers(edit self, trace: Trace) {
+  for position, hops in @hops.group_by(hop => hop.place.stretch) {
+    mark_blockers(edit @jobs[position], trace.stretches[position].events, hops)
+  }
+}
+
+// Waits can overlap, so this goes through the jobs once for all of them.
+fn mark_blockers(edit jobs: List<Job>, events: [Event], hops: [Hop]) {
+  posted = earliest_posts(jobs, hops)
+  var waiting_since = Int.max_value()
+  for index in reverse 0..jobs.size {
+    edit job = jobs[index]
+    if job.has_beginning and max(waiting_since, events[job.start].time) < events[job.end - 1].time {
+      job.needed_end = job.end
+    }
+
+    waiting_since = min(waiting_since, posted[index])
+  }
+}
+
+// For each job, the time of the earliest post that it waited on, or the largest time if it has
+// none.
+fn earliest_posts(jobs: [Job], hops: [Hop]) -> List<Int> {
+  var times = List.filled(jobs.size, Int.max_value())
+  for hop in hops {
+    :posted(post) = hop.origin else continue
+    edit earliest = times[find_job(jobs, hop.place.at)]
+    earliest = min(earliest, post.time)
+  }
+
+  times
+}
+
 fn Causes.job_at(self, place: Place) -> edit Job {
   @jobs[place.stretch][find_job(@jobs[place.stretch], place.at)]
 }

@@ -59,7 +59,9 @@ pub fn extract(trace: Trace, loops: Set<Text>, subject: Subject) -> Extract {
 
   posts = links.index(trace)
   stages = subject.stages()
-  found = causes.find(trace, loops, posts, stages)
+  var found = causes.find(trace, loops, posts, stages)
+  if subject is :delay(_) { found.add_blockers(trace) }
+
   Cut { stretches, sources } = cut(trace, found, posts)
   file = Trace { thread_names: trace.thread_names, stretches }.encode()
 

@@ -1,5 +1,17 @@
-import ./helpers { Loops, places_of_posts, random_trace, start_of_work, tasks_around }
+import ./helpers { Loops, judge_moment, places_of_posts, random_trace, start_of_work, tasks_around }
 import ./nesting
+
+// The positions that are kept for the tasks that are given any of a wait.
+fn model_blockers(stretch: Stretch, loops: Set<Text>, posted: Int, receipt: Int) -> Set<Int> {
+  var kept = Set<Int>()
+  for time in posted..stretch.events[receipt].time {
+    (start, end) = judge_moment(stretch, loops, time).blamed else continue
+    for at in start..=min(end, receipt) { kept.add(at) }
+    for (first, last) in tasks_around(stretch.events, start) { kept.extend([first, last]) }
+  }
+
+  kept
+}
 
 // A slow version of the rules in README.md. It returns each stretch's kept events.
 fn model_cut(trace: Trace, loops: Set<Text>, subject: Subject) -> List<List<Event>> {
@@ -24,10 +36,17 @@ fn model_cut(trace: Trace, loops: Set<Text>, subject: Subject) -> List<List<Even
       )
     done += 1
     if stops { continue }
-    for event in events[start..at + 1] {
-      :receive(link) = event.action else continue
+    for receipt in start..=at {
+      :receive(link) = events[receipt].action else continue
       [place] = places_of_posts(trace, link) else continue
-      if trace.stretches[place.0].events[place.1].time <= event.time { targets.push_unique(place) }
+      posted = trace.stretches[place.0].events[place.1].time
+      if posted > events[receipt].time { continue }
+      targets.push_unique(place)
+      if subject is :delay(_) {
+        for blocking in model_blockers(trace.stretches[position], loops, posted, receipt) {
+          kept.add((position, blocking))
+        }
+      }
     }
   }
 

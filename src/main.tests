@@ -593,14 +593,31 @@ test "a budget has to be written like a script's times" with scenarios {
   })
 }
 
-test "extract --delays takes the longest delay, and keeps it as it was" with scenarios {
+test "extract --delays explains the longest delay, and keeps the tasks that held it up"
+    with scenarios {
   with_late_frame(() => {
-    expect run_command("extract late.trace --out cut.trace --delays").stdout.lines()[..3] == [
-      "Frame 2's delay is 49.000000 ms.",
-      "Frame 2 began on Main (thread 2) at 58.000000 ms, and took 3.000000 ms.",
-      "Frame 2 began on Compositor (thread 3) at 63.000000 ms, and took 3.000000 ms.",
-    ]
+    expect run_command("extract late.trace --out cut.trace --delays") == CommandResult {
+      stdout: """
+        Frame 2's delay is 49.000000 ms.
+        Frame 2 began on Main (thread 2) at 58.000000 ms, and took 3.000000 ms.
+        Frame 2 began on Compositor (thread 3) at 63.000000 ms, and took 3.000000 ms.
+        These links led to it:
+          57.000000 ms: Main (thread 2) received link 2
+              posted 40.000000 ms earlier by Vsync on Browser (thread 1)
+                35.000000 ms in RunTask > Timer
+                2.000000 ms in RunTask
+                3.000000 ms idle
+          64.000000 ms: Compositor (thread 3) received link 4
+              posted 4.000000 ms earlier by Draw on Main (thread 2)
+                2.000000 ms in Upload
+                1.000000 ms in Swap
+                1.000000 ms idle
+        Wrote 25 events from 3 threads.
 
+        """,
+    }
+
+    expect run_command("tasks cut.trace").stdout.contains("GC")
     expect run_command("delays cut.trace")
       == CommandResult { stdout: "{delays_heading}    2       17.000000   49.000000       2\n" }
   })
@@ -666,5 +683,46 @@ test "a part's names can't control the terminal" with scenarios {
   with_late_frame(() => {
     expect wait_behind("0 begin A\u{1b}; 0 begin B\u{202e}; 20 end; 20 end")
       == ["19.000000 ms in A\u{fffd} > B\u{fffd}"]
+  })
+}
+
+const late_with_loss_script: Str = embed "../examples/late_with_loss.txt"
+
+test "a wait is unknown where a loss hid it, but not in a loop that has no ending" with scenarios {
+  with_late_frame(() => {
+    write_trace(late_with_loss_script)
+    expect run_command("extract made.trace --out cut.trace --delays --loop Loop") == CommandResult {
+      stdout: """
+        Frame 5's delay is 25.000000 ms.
+        Frame 5 began on Main (thread 2) at 31.000000 ms, and took 4.000000 ms.
+        These links led to it:
+          15.000000 ms: Raster (thread 3) received link 1
+              posted 5.000000 ms earlier on Browser (thread 1)
+                4.000000 ms in Tile
+                1.000000 ms idle
+          30.000000 ms: Main (thread 2) received link 1
+              posted 20.000000 ms earlier on Browser (thread 1)
+                2.000000 ms in Style
+                2.000000 ms in Layout
+                2.000000 ms idle
+                14.000000 ms unknown
+          31.000000 ms: Main (thread 2) received link 2
+              posted 0.000000 ms earlier by Decode on Raster (thread 3)
+        Wrote 18 events from 3 threads.
+
+        """,
+    }
+
+    expect run_command("extract made.trace --out cut.trace --delays --frame 4") == CommandResult {
+      stdout: """
+        Frame 4's delay is incomplete.
+        Frame 4 began on Main (thread 2) at 41.000000 ms, and took 8.000000 ms.
+        These links led to it:
+          40.000000 ms: Main (thread 2) received link 7
+              not followed: its post isn't in the trace
+        Wrote 5 events from 1 thread.
+
+        """,
+    }
   })
 }
