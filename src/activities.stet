@@ -1,14 +1,16 @@
 // Says what a thread was doing between one event and the next.
 import ./causes { Job }
-import ./events { Name }
+import ./events { Name, Time }
 import ./traces { Stretch }
 
 // `outer` is a top-level task, and `inner` is the open task directly inside it.
 pub type Activity = task(outer: Name, inner: Name?) | idle | unknown
 
-// Returns the activity just before each event. The first one covers all earlier time.
-pub fn find_all(stretch: Stretch, jobs: [Job]) -> List<Activity> {
-  var found = List<Activity>()
+pub data Part { activity: Activity, duration: Time }
+
+// Returns the part of the thread's time that leads up to each event. The first one starts at 0.
+pub fn find_all(stretch: Stretch, jobs: [Job]) -> List<Part> {
+  var found = List<Part>(), clock: Time = 0
   for job in jobs {
     var open = List<Name>()
     for at in job.start..job.end {
@@ -16,8 +18,12 @@ pub fn find_all(stretch: Stretch, jobs: [Job]) -> List<Activity> {
         or (at > job.start and not job.has_ending)
         or (at == 0 and stretch.loss_before is not none)
 
-      found.push(if is_unknown { :unknown } else { inside(open) })
-      match stretch.events[at].action {
+      activity = if is_unknown { Activity.unknown } else { inside(open) }
+      event = stretch.events[at]
+      found.push(Part { activity, duration: event.time - clock })
+      clock = event.time
+
+      match event.action {
         :begin(name, _) => open.push(name)
         :end => _ = open.pop()
         :post(_) | :receive(_) => {}

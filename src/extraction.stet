@@ -1,4 +1,5 @@
 // Cuts a frame and its causes out of a trace, as a file that stands alone.
+import ./activities { Part }
 import ./causal_rules { explains }
 import ./causes { Causes, Job, are_jobs_of, is_needed }
 import ./cutting_rules {
@@ -11,7 +12,7 @@ import ./frames { Frame }
 import ./links { Links, Place, is_only_post, link_posted_at }
 import ./nesting { level }
 import ./traces { Stretch, Trace }
-import ./waits { Part }
+import ./waits
 
 // What an extract explains: one task that draws a frame, or the delay of all of a frame's stages.
 pub type Subject = frame(Frame) | delay(Delay)

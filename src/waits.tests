@@ -1,3 +1,4 @@
+import ./activities { Activity }
 import ./delays
 import ./extraction
 import ./helpers { Loops, judge_moment, random_trace }

@@ -139,6 +139,12 @@ def check_lossy_recording(frame_count):
     extra_lines = cut_lines - set(salvage("tasks", "lossy.trace").splitlines())
     assert extra_lines <= {"  -- loss: the writer left out events --"}, extra_lines
 
+    rows = [line.split() for line in salvage("delays", "lossy.trace").splitlines()]
+    assert rows[-1][2] == "incomplete"
+    for row in rows[1], rows[-1]:
+        salvage("extract", "lossy.trace", "--out", "cut.trace", "--delays", "--frame", row[0])
+        assert row in [line.split() for line in salvage("delays", "cut.trace").splitlines()]
+
 
 def check_long_chain_and_deep_nesting(size):
     """Each of many threads waits on the one before, and the last has a deeply nested frame."""
@@ -195,7 +201,43 @@ def check_message_loops(frame_count):
     assert loop_rows("cut.trace") == loop_rows("looping.trace")
 
 
+def check_backlog(frame_count):
+    """Every frame is requested at the start, and waits behind all of the earlier ones."""
+    for path, has_one_number in ("backlog.trace", False), ("stages.trace", True):
+        with open(path, "wb") as file:
+            poster, drawer = Thread(file, 0), Thread(file, 1)
+            drawer.begin(0, "Loop")
+            for frame in range(frame_count):
+                poster.add(POST, 0, frame)
+                drawer.begin(4 * frame, "Run")
+                drawer.add(RECEIVE, 4 * frame, frame)
+                drawer.begin(4 * frame + 1, "Draw", 0 if has_one_number else frame)
+                drawer.end(4 * frame + 3)
+                drawer.end(4 * frame + 3)
+            poster.flush()
+            drawer.flush()
+
+    last = frame_count - 1
+    for options in [], ["--loop", "Loop"]:
+        lines = salvage("delays", "backlog.trace", "--budget", "0.000007", *options).splitlines()
+        assert [line.split() for line in lines[1:-1]] == [
+            [str(frame), "0.000000", milliseconds(4 * frame + 3), "1"] for frame in range(last, 1, -1)
+        ]
+        assert lines[-1] == f"Over budget: {frame_count - 2}. Within: 2. Incomplete: 0."
+
+    for path, waits in ("backlog.trace", [last]), ("stages.trace", range(frame_count)):
+        report = salvage("extract", path, "--out", "cut.trace", "--delays", "--loop", "Loop")
+        assert [line[8:] for line in report.splitlines() if line.startswith(" " * 8)] == [
+            f"{milliseconds(share * ahead)} ms {activity}"
+            for ahead in waits
+            if ahead > 0
+            for share, activity in [(2, "in Run > Draw"), (1, "in Run"), (1, "idle")]
+        ]
+        assert report.endswith(f"Wrote {5 * frame_count + len(waits) + 1:,} events from 2 threads.\n")
+
+
 random.seed(1)
 check_lossy_recording(int(sys.argv[1]) if len(sys.argv) > 1 else 20_000)
 check_long_chain_and_deep_nesting(50_000)
 check_message_loops(10_000)
+check_backlog(150_000)
