@@ -66,7 +66,7 @@ fn model_request(trace: Trace, loops: Set<Text>, stage: Frame) -> Time? {
 }
 
 test "each frame has the delay that a slow model gives it" (seed: u64) {
-  trace = random_trace(seed)
+  trace = random_trace(seed, has_stray_endings: each(true, false))
   loops = each(Loops.all).names()
   var expected = List<Delay>()
   for number, stages in frames.find_all(trace).group_by(stage => stage.number) {

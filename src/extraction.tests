@@ -75,7 +75,7 @@ test "an extract holds just what a slow model keeps" (seed: u64) {
 }
 
 test "so does an extract of a delay, which gives its frame the same delay and stages" (seed: u64) {
-  trace = random_trace(seed)
+  trace = random_trace(seed, has_stray_endings: each(true, false))
   loops = each(Loops.all).names()
   for delay in delays.find_all(trace, loops) {
     found = traces.salvage(extract(trace, loops, :delay(delay)).file).trace

@@ -21,8 +21,9 @@ pub fn Loops.names(self) -> Set<Text> {
 }
 
 // Makes three threads with many links and some losses. Times can tie, and each task's name is
-// unique.
-pub fn random_trace(seed: u64) -> Trace {
+// unique. Stray endings, which have no beginning, leave much of a thread's time in incomplete
+// tasks.
+pub fn random_trace(seed: u64, has_stray_endings: Bool = true) -> Trace {
   var rng = random.new(seed), time = 0, links_posted = 0
   var threads = List.filled(3, List.filled(1, List<Event>()))
   for step in 0..120 {
@@ -45,7 +46,9 @@ pub fn random_trace(seed: u64) -> Trace {
       }
     }
 
-    threads[thread][threads[thread].size - 1].push(Event { time, action })
+    edit run = threads[thread][threads[thread].size - 1]
+    run.push(Event { time, action })
+    if not has_stray_endings and not nesting.nest(run).lone_endings.is_empty() { _ = run.pop() }
   }
 
   var stretches = List<Stretch>()

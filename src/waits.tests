@@ -18,7 +18,7 @@ fn model_parts(trace: Trace, loops: Set<Text>, posted: Time, receipt: Place) -> 
 }
 
 test "each wait has the parts that a slow model gives it, and they add up to it" (seed: u64) {
-  trace = random_trace(seed)
+  trace = random_trace(seed, has_stray_endings: each(true, false))
   loops = each(Loops.all).names()
   for delay in delays.find_all(trace, loops) {
     extracted = extraction.extract(trace, loops, :delay(delay))
