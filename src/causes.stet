@@ -66,6 +66,13 @@ pub spec fn is_needed(jobs: [Job], at: Int) -> Bool {
   }
 }
 
+pub spec fn needs_as_much(jobs: [Job], earlier: [Job]) -> Bool {
+  jobs.size == earlier.size and every index, job in jobs {
+    was = earlier[index]
+    job.start == was.start and job.end == was.end and job.needed_end >= was.needed_end
+  }
+}
+
 // Returns the stretches that begin partway through a task that led to the frame.
 pub fn Causes.begun_partway(self) -> List<Size> {
   var positions = List<Size>()
@@ -93,11 +100,7 @@ pub fn find(trace: Trace, loops: Set<Text>, posts: Links, stages: [Frame]) -> Ca
     jobs: trace.stretches.map(stretch => split_jobs(stretch.events, loops, stages[0].number)),
   }
 
-  for stage in stages {
-    last = stage.task.ending?.at else (trace.stretches[stage.stretch].events.size - 1)
-    place = Place { stretch: stage.stretch, at: last }
-    if last >= causes.job_at(place).followed_end { causes.follow(trace, posts, place) }
-  }
+  causes.follow_stages(trace, posts, stages)
 
   // The hops are also the queue of posts to visit. No link is followed twice, so a cycle ends.
   var visited = 0
@@ -111,16 +114,27 @@ pub fn find(trace: Trace, loops: Set<Text>, posts: Links, stages: [Frame]) -> Ca
     visited += 1
   }
 
-  prove every stage in stages {
-    every work: Place {
-      if explains(trace, loops, stage, work) { is_needed(causes.jobs[work.stretch], work.at) }
-    }
-  } by {
-    misses_nothing(causes, trace, loops, posts, stage)
-  }
-
+  proof misses_nothing_of_stages(causes, trace, loops, posts, stages)
   causes.hops.sort_by(hop => (hop.received, hop.receiver, hop.link))
   causes
+}
+
+fn Causes.follow_stages(edit self, trace: Trace, posts: Links, stages: [Frame]) {
+  proved require frames.are_stages_in(stages, trace)
+  proved require @is_for(trace) and @has_every_hop(trace, posts)
+  claim @extends(old self) and @is_for(trace) and @has_every_hop(trace, posts)
+  claim every stage in stages { @has_followed_stage(trace, stage) }
+
+  for index, stage in stages {
+    invariant @extends(old self) and @is_for(trace) and @has_every_hop(trace, posts)
+    invariant every done in 0..index { @has_followed_stage(trace, stages[done]) }
+
+    last = stage.task.ending?.at else (trace.stretches[stage.stretch].events.size - 1)
+    place = Place { stretch: stage.stretch, at: last }
+
+    // A stage that's inside another has been followed already.
+    if last >= @job_at(place).followed_end { @follow(trace, posts, place) }
+  }
 }
 
 fn Causes.visit_post(edit self, trace: Trace, posts: Links, place: Place) {
@@ -172,16 +186,27 @@ fn Causes.follow(edit self, trace: Trace, posts: Links, place: Place) {
 // on a receiver's thread during its wait. The receiver's own job is needed up to the receipt
 // already.
 pub fn Causes.add_blockers(edit self, trace: Trace) {
+  proved require @is_for(trace)
+  claim @is_for(trace) and @hops == old @hops
+  claim every position, jobs in @jobs { needs_as_much(jobs, (old @jobs)[position]) }
+
   for position, hops in @hops.group_by(hop => hop.place.stretch) {
+    invariant @is_for(trace)
+    invariant every other, jobs in @jobs { needs_as_much(jobs, (old @jobs)[other]) }
+
     mark_blockers(edit @jobs[position], trace.stretches[position].events, hops)
   }
 }
 
 // Waits can overlap, so this goes through the jobs once for all of them.
 fn mark_blockers(edit jobs: List<Job>, events: [Event], hops: [Hop]) {
+  claim needs_as_much(jobs, old jobs)
+
   posted = earliest_posts(jobs, hops)
   var waiting_since = Int.max_value()
   for index in reverse 0..jobs.size {
+    invariant needs_as_much(jobs, old jobs)
+
     edit job = jobs[index]
     if job.has_beginning and max(waiting_since, events[job.start].time) < events[job.end - 1].time {
       job.needed_end = job.end

@@ -109,3 +109,11 @@ pub spec fn looks_the_same(task: Task, was: Task) -> Bool {
     and task.beginning.time == was.beginning.time
     and task.ending?.time == was.ending?.time
 }
+
+pub spec fn has_stages(found: [Frame], stages: [Frame]) -> Bool {
+  every stage in stages {
+    any seen in found {
+      seen.number == stage.number and looks_the_same(seen.task, stage.task)
+    }
+  }
+}

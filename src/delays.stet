@@ -19,20 +19,23 @@ pub data Delay { number: FrameNumber, stages: List<Frame>, span: Span? }
 data Receipt { at: Size, time: Time, link: LinkId }
 
 pub fn find_all(trace: Trace, loops: Set<Text>) -> List<Delay> {
+  claim every delay in result { frames.are_stages_in(delay.stages, trace) }
+
   posts = links.index(trace)
+  jobs = trace.stretches.map(stretch => causes.split_jobs(stretch.events, loops, none))
+  receipts = trace.stretches.map(stretch => receipts_in(stretch.events))
+
   var delays = Map<FrameNumber, Delay>()
-  for stages in frames.find_all(trace).chunks_by(stage => stage.stretch) {
-    events = trace.stretches[stages[0].stretch].events
-    jobs = causes.split_jobs(events, loops, none)
-    receipts = receipts_in(events)
-    for stage in stages {
-      job = jobs[causes.find_job(jobs, stage.task.beginning.at)]
-      span = span_of(stage.task, job, receipts, posts)
-      edit delay =
-        delays.get_or_insert(stage.number, Delay { number: stage.number, stages: [], span })
-      delay.stages.push(stage)
-      delay.span = cover(delay.span, span)
+  for stage in frames.find_all(trace) {
+    invariant every number, known in delays {
+      frames.are_stages_in(known.stages, trace) and known.stages[0].number == number
     }
+
+    span = span_of(stage.task, jobs[stage.stretch], receipts[stage.stretch], posts)
+    edit delay =
+      delays.get_or_insert(stage.number, Delay { number: stage.number, stages: [], span })
+    delay.stages.push(stage)
+    delay.span = cover(delay.span, span)
   }
 
   delays.values()
@@ -47,9 +50,10 @@ fn receipts_in(events: [Event]) -> List<Receipt> {
   receipts
 }
 
-// Returns none if the stage makes its frame's delay incomplete. `job` is its top-level task.
-fn span_of(stage: Task, job: Job, receipts: [Receipt], posts: Links) -> Span? {
+// Returns none if the stage makes its frame's delay incomplete.
+fn span_of(stage: Task, jobs: [Job], receipts: [Receipt], posts: Links) -> Span? {
   ending = try stage.ending
+  job = jobs[causes.find_job(jobs, stage.beginning.at)]
   next = receipts.partition_point(receipt => receipt.at < stage.beginning.at)
   trigger = if next > 0 and receipts[next - 1].at >= job.start {
     receipts[next - 1]
@@ -76,17 +80,26 @@ fn Delay.rank(self) -> (Bool, Int, Int) {
 }
 
 pub fn longest(delays: [Delay]) -> Delay? {
+  claim (result is not none) == delays.any(delay => delay.span is not none)
+  claim if result is some(chosen) {
+    delays.has(chosen) and chosen.span is some(own) and every delay in delays {
+      if delay.span is some(span) {
+        span.duration() < own.duration()
+          or (span.duration() == own.duration() and chosen.number <= delay.number)
+      }
+    }
+  }
+
   first = try delays.min_by(delay => delay.rank())
   if first.span is none { return none }
   first
 }
 
 pub fn with_number(delays: [Delay], number: FrameNumber) -> Delay? {
-  try delays.first_where(delay => delay.number == number)
-}
+  claim (result is not none) == delays.any(delay => delay.number == number)
+  claim if result is some(chosen) { delays.has(chosen) and chosen.number == number }
 
-pub fn Delay.has_same_row_in(self, other: Trace, loops: Set<Text>) -> Bool {
-  with_number(find_all(other, loops), @number) is some(seen) and seen.row() == @row()
+  try delays.first_where(delay => delay.number == number)
 }
 
 fn Delay.row(self) -> List<Text> {

@@ -42,10 +42,8 @@ pub fn extract(trace: Trace, loops: Set<Text>, subject: Subject) -> Extract {
   claim is_cut_from(traces.salvage(result.file).trace.stretches, trace.stretches, result.sources)
 
   // They find each stage there, with the same number, start and end.
-  claim every stage in subject.stages() {
-    any seen in frames.find_all(traces.salvage(result.file).trace) {
-      seen.number == stage.number and cutting_rules.looks_the_same(seen.task, stage.task)
-    }
+  claim if frames.find_all(traces.salvage(result.file).trace) returns seen {
+    cutting_rules.has_stages(seen, subject.stages())
   }
 
   // It holds all of each stage and the work that led to it, apart from posts of repeated links.
@@ -60,30 +58,23 @@ pub fn extract(trace: Trace, loops: Set<Text>, subject: Subject) -> Extract {
 
   posts = links.index(trace)
   stages = subject.stages()
-  var found = causes.find(trace, loops, posts, stages)
-  if subject is :delay(_) { found.add_blockers(trace) }
-
+  found = find_needed(trace, loops, posts, stages, subject is :delay(_))
   Cut { stretches, sources } = cut(trace, found, posts)
-  file = Trace { thread_names: trace.thread_names, stretches }.encode()
+  kept = Trace { thread_names: trace.thread_names, stretches }
+  file = kept.encode()
 
   // Times are written as offsets, so one slip in the writer would shift every later event.
-  read_back = traces.salvage(file).trace
-  if read_back.stretches != stretches {
+  if traces.salvage(file).trace.stretches != kept.stretches {
     panic("the extracted trace doesn't read back as it was written")
   }
 
-  if subject is :delay(delay) and not delay.has_same_row_in(read_back, loops) {
-    panic("the extracted trace gives its frame another delay")
+  if subject is :delay(delay) { check_delay(kept, loops, delay) }
+
+  prove every stage in stages { is_kept(sources, stage.stretch, stage.task.beginning.at) } by {
+    causal_rules.frame_explains_itself(trace, loops, stage)
   }
 
-  prove every stage in stages {
-    any seen in frames.find_all(read_back) {
-      seen.number == stage.number and cutting_rules.looks_the_same(seen.task, stage.task)
-    }
-  } by {
-    causal_rules.frame_explains_itself(trace, loops, stage)
-    cutting_rules.frame_is_found(read_back, trace, sources, stage)
-  }
+  proof cutting_rules.stages_are_found(traces.salvage(file).trace, trace, sources, stages)
 
   Extract {
     file,
@@ -93,6 +84,35 @@ pub fn extract(trace: Trace, loops: Set<Text>, subject: Subject) -> Extract {
     waits: if subject is :delay(_) { waits.divide_all(trace, found) } else { Map() },
     sources,
   }
+}
+
+// The frame has to have the same row in `delays` as it had in the original.
+fn check_delay(kept: Trace, loops: Set<Text>, delay: Delay) {
+  is_same = delays.with_number(delays.find_all(kept, loops), delay.number) is some(seen)
+    and seen.span == delay.span
+    and seen.stages.size == delay.stages.size
+
+  if not is_same { panic("the extracted trace gives its frame another delay") }
+}
+
+fn find_needed(
+  trace: Trace,
+  loops: Set<Text>,
+  posts: Links,
+  stages: [Frame],
+  needs_blockers: Bool,
+) -> Causes {
+  proved require frames.are_stages_in(stages, trace) and posts.is_for(trace)
+  claim result.is_for(trace)
+  claim every stage in stages {
+    every work: Place {
+      if explains(trace, loops, stage, work) { is_needed(result.jobs[work.stretch], work.at) }
+    }
+  }
+
+  var found = causes.find(trace, loops, posts, stages)
+  if needs_blockers { found.add_blockers(trace) }
+  found
 }
 
 data Cut { stretches: List<Stretch> = [], sources: ProofOnly<List<Source>> = proof_only([]) }

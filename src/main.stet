@@ -152,12 +152,7 @@ fn extract(path: Path, out: Path, number: FrameNumber?, is_by_delay: Bool, loops
   input = identify(path)
   refuse_before_reading(input, out)
   trace = load(path)
-  subject: Subject = if is_by_delay {
-    :delay(choose_delay(delays.find_all(trace, loops), number))
-  } else {
-    :frame(choose_frame(frames.find_all(trace), number))
-  }
-
+  subject = choose_subject(trace, loops, number, is_by_delay)
   extracted = extraction.extract(trace, loops, subject)
   report = explanation.text(trace, subject, extracted)
 
@@ -168,6 +163,21 @@ fn extract(path: Path, out: Path, number: FrameNumber?, is_by_delay: Bool, loops
 }
 
 fn is_standard_output(path: Path) -> Bool { io.is_same_file(path, "/dev/stdout") }
+
+fn choose_subject(
+  trace: Trace,
+  loops: Set<Text>,
+  number: FrameNumber?,
+  is_by_delay: Bool,
+) -> Subject {
+  claim if succeeds { frames.are_stages_in(result.stages(), trace) }
+
+  if is_by_delay {
+    :delay(choose_delay(delays.find_all(trace, loops), number))
+  } else {
+    :frame(choose_frame(frames.find_all(trace), number))
+  }
+}
 
 fn choose_frame(candidates: [Frame], number: FrameNumber?) -> Frame {
   if number is some(wanted) {

@@ -46,6 +46,11 @@ spec fn Causes.has_followed(self, place: Place) -> Bool {
     and any job in jobs { job.start <= place.at < job.followed_end }
 }
 
+spec fn Causes.has_followed_stage(self, trace: Trace, stage: Frame) -> Bool {
+  Size.of(stage.last_position(trace)) is some(at)
+    and @has_followed(Place { stretch: stage.stretch, at })
+}
+
 spec fn Causes.has_stopped_at(self, place: Place) -> Bool {
   @jobs.get(place.stretch) is some(jobs) and any job in jobs {
     any other in job.other_frames { job.start <= other.at < place.at < job.needed_end }
@@ -71,6 +76,21 @@ spec fn Causes.has_every_hop(self, trace: Trace, posts: Links) -> Bool {
   }
 }
 
+spec fn Causes.has_empty_queue(
+  self,
+  trace: Trace,
+  loops: Set<Text>,
+  posts: Links,
+  wanted: FrameNumber,
+) -> Bool {
+  @is_for(trace)
+    and @has_true_bounds(trace, loops)
+    and posts.is_for(trace)
+    and @has_true_other_frames(trace, wanted)
+    and @has_every_hop(trace, posts)
+    and (every hop in @hops { @has_visited(hop.origin) })
+}
+
 spec fn Causes.is_finished(
   self,
   trace: Trace,
@@ -78,15 +98,28 @@ spec fn Causes.is_finished(
   posts: Links,
   frame: Frame,
 ) -> Bool {
-  @is_for(trace)
-    and @has_true_bounds(trace, loops)
-    and posts.is_for(trace)
-    and @has_true_other_frames(trace, frame.number)
-    and @has_every_hop(trace, posts)
-    and (every hop in @hops { @has_visited(hop.origin) })
-    and every place: Place {
-      if led_to(trace, loops, frame, place, 0) { @has_followed(place) }
+  @has_empty_queue(trace, loops, posts, frame.number) and every place: Place {
+    if led_to(trace, loops, frame, place, 0) { @has_followed(place) }
+  }
+}
+
+proof fn misses_nothing_of_stages(
+  causes: Causes,
+  trace: Trace,
+  loops: Set<Text>,
+  posts: Links,
+  stages: [Frame],
+) {
+  require frames.are_stages_in(stages, trace)
+  require causes.has_empty_queue(trace, loops, posts, stages[0].number)
+  require every stage in stages { causes.has_followed_stage(trace, stage) }
+  claim every stage in stages {
+    every work: Place {
+      if explains(trace, loops, stage, work) { is_needed(causes.jobs[work.stretch], work.at) }
     }
+  } by {
+    misses_nothing(causes, trace, loops, posts, stage)
+  }
 }
 
 proof fn misses_nothing(

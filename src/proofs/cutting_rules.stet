@@ -139,3 +139,19 @@ pub proof fn frame_is_found(cut: Trace, trace: Trace, sources: [Source], frame: 
     }
   }
 }
+
+pub proof fn stages_are_found(cut: Trace, trace: Trace, sources: [Source], stages: [Frame]) {
+  require is_cut_from(cut.stretches, trace.stretches, sources), frames.are_stages_in(stages, trace)
+  require every stage in stages { is_kept(sources, stage.stretch, stage.task.beginning.at) }
+  claim if frames.find_all(cut) returns found { has_stages(found, stages) }
+
+  prove every stage in stages {
+    if frames.find_all(cut) returns found {
+      any seen in found {
+        seen.number == stage.number and looks_the_same(seen.task, stage.task)
+      }
+    }
+  } by {
+    frame_is_found(cut, trace, sources, stage)
+  }
+}
