@@ -1,7 +1,8 @@
 // Says what a thread was doing between one event and the next.
-import ./causes { Job }
+import ./causes
 import ./events { Name, Time }
 import ./traces { Stretch }
+import ./waiting_rules { are_first_parts_of, are_parts_of, clock_after, open_names }
 
 // `outer` is a top-level task, and `inner` is the open task directly inside it.
 pub type Activity = task(outer: Name, inner: Name?) | idle | unknown
@@ -9,11 +10,21 @@ pub type Activity = task(outer: Name, inner: Name?) | idle | unknown
 pub data Part { activity: Activity, duration: Time }
 
 // Returns the part of the thread's time that leads up to each event. The first one starts at 0.
-pub fn find_all(stretch: Stretch, jobs: [Job]) -> List<Part> {
+pub fn find_all(stretch: Stretch, loops: Set<Text>) -> List<Part> {
+  claim are_parts_of(result, stretch, loops)
+
+  jobs = causes.split_jobs(stretch.events, loops, none)
   var found = List<Part>(), clock: Time = 0
-  for job in jobs {
+  for index, job in jobs {
+    invariant found.size == causes.end_of(jobs, index) and are_first_parts_of(found, stretch, loops)
+    invariant clock == clock_after(stretch.events, found.size)
+
     var open = List<Name>()
     for at in job.start..job.end {
+      invariant found.size == at and are_first_parts_of(found, stretch, loops)
+      invariant clock == clock_after(stretch.events, at)
+      invariant at == job.end or open == open_names(stretch.events, loops, at)
+
       is_unknown = not job.has_beginning
         or (at > job.start and not job.has_ending)
         or (at == 0 and stretch.loss_before is not none)

@@ -31,6 +31,14 @@ data OtherFrame { at: Size, number: FrameNumber }
 // A link that the frame waited on, directly or through other links. `place` is the receipt's.
 pub data Hop { link: LinkId, place: Place, receiver: ThreadId, received: Time, origin: Origin }
 
+// Each hop is a receipt that's in the trace, with that receipt's origin.
+pub spec fn are_hops_in(hops: [Hop], trace: Trace, posts: Links) -> Bool {
+  every hop in hops {
+    event_at(trace, hop.place) == Event { time: hop.received, action: :receive(hop.link) }
+      and hop.origin == posts.origin(hop.link, hop.received)
+  }
+}
+
 pub data Causes {
   jobs: List<List<Job>>,  // Each stretch has a list, and each of its events is in one job.
   hops: List<Hop> = [],  // These are in the order that they were received.
@@ -87,7 +95,7 @@ pub fn Causes.begun_partway(self) -> List<Size> {
 
 pub fn find(trace: Trace, loops: Set<Text>, posts: Links, stages: [Frame]) -> Causes {
   proved require frames.are_stages_in(stages, trace) and posts.is_for(trace)
-  claim result.is_for(trace)
+  claim result.is_for(trace) and are_hops_in(result.hops, trace, posts)
 
   // Each stage is needed, and so is all the work that led to it, through any number of links.
   claim every stage in stages {
@@ -172,6 +180,7 @@ fn Causes.follow(edit self, trace: Trace, posts: Links, place: Place) {
 
   stretch = trace.stretches[place.stretch]
   for at in first..place.at + 1 {
+    invariant are_hops_in(@hops, trace, posts)
     invariant every done in first..at { has_hop_for(@hops, stretch.events[done], posts) }
 
     event = stretch.events[at]
@@ -260,6 +269,7 @@ pub fn split_jobs(events: [Event], loops: Set<Text>, wanted_frame: FrameNumber?)
         and begins_other_frame(events[other.at], wanted)
     }
 
+    invariant start == 0 or start == events.size or is_at_top(events, loops, start)
     invariant start <= at and (at < events.size or start == at)
     invariant every count in start + 1..at + 1 { not is_at_top(events, loops, count) }
 

@@ -16,11 +16,11 @@ pub fn text(trace: Trace, subject: Subject, extract: Extract) -> Text {
   for stage in stages { report.add(frame_line(trace, stage)) }
 
   report.add(links_heading(trace, stages, extract.causes))
-  for hop in extract.causes.hops {
+  for index, hop in extract.causes.hops {
     receiver = wording.thread(trace, hop.receiver)
     report.add("  {milliseconds.text(hop.received)} ms: {receiver} received link {hop.link}\n")
     report.add("      {origin_text(trace, hop)}\n")
-    parts = extract.waits.get(hop.place) else continue
+    parts = extract.waits.get(index) else continue
     for part in parts {
       report.add("        {milliseconds.text(part.duration)} ms {activity_text(part.activity)}\n")
     }

@@ -29,7 +29,7 @@ pub data Extract {
   event_count: Int,
   thread_count: Int,
   causes: Causes,
-  waits: Map<Place, List<Part>>,  // These are by receipt, and are found only for a delay.
+  waits: List<List<Part>>,  // For a delay, each hop has one. Otherwise this is empty.
   sources: ProofOnly<List<Source>>,
 }
 
@@ -53,6 +53,13 @@ pub fn extract(trace: Trace, loops: Set<Text>, subject: Subject) -> Extract {
         is_kept(result.sources, work.stretch, work.at)
           or (link_posted_at(trace, work) is some(link) and not is_only_post(trace, work, link))
       }
+    }
+  }
+
+  // Each wait's parts add up to it, and the time in an incomplete task is unknown.
+  claim if subject is :delay(_) {
+    result.waits.size == result.causes.hops.size and every index, hop in result.causes.hops {
+      waits.is_wait_of(result.waits[index], hop, trace, loops)
     }
   }
 
@@ -81,7 +88,7 @@ pub fn extract(trace: Trace, loops: Set<Text>, subject: Subject) -> Extract {
     event_count: stretches.sum(stretch => stretch.events.size),
     thread_count: stretches.chunks_by(stretch => stretch.thread).size,
     causes: found,
-    waits: if subject is :delay(_) { waits.divide_all(trace, found) } else { Map() },
+    waits: if subject is :delay(_) { waits.divide_all(trace, loops, found.hops) } else { [] },
     sources,
   }
 }

@@ -2,9 +2,10 @@ import ./activities { Activity }
 import ./delays
 import ./extraction
 import ./helpers { Loops, judge_moment, random_trace }
+import ./links
 
 // A slow version of the rules in README.md, which looks at each nanosecond alone.
-fn model_parts(trace: Trace, loops: Set<Text>, posted: Time, receipt: Place) -> List<Part> {
+fn model_parts(trace: Trace, loops: Set<Text>, posted: Time, receipt: links.Place) -> List<Part> {
   stretch = trace.stretches[receipt.stretch]
   var totals = Map<Activity, Int>()
   for time in posted..stretch.events[receipt.at].time {
@@ -22,13 +23,13 @@ test "each wait has the parts that a slow model gives it, and they add up to it"
   loops = each(Loops.all).names()
   for delay in delays.find_all(trace, loops) {
     extracted = extraction.extract(trace, loops, :delay(delay))
-    for hop in extracted.causes.hops {
-      parts = extracted.waits.get(hop.place)
+    for index, hop in extracted.causes.hops {
+      parts = extracted.waits[index]
       if hop.origin is :posted(post) {
         expect parts == model_parts(trace, loops, post.time, hop.place)
-        expect parts?.sum(part => part.duration) == hop.received - post.time
+        expect parts.sum(part => part.duration) == hop.received - post.time
       } else {
-        expect parts is none
+        expect parts.is_empty()
       }
     }
   }

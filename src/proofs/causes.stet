@@ -8,6 +8,8 @@ spec fn Causes.extends(self, earlier: Causes) -> Bool {
       was = earlier.jobs[position][index]
       job.start == was.start
         and job.end == was.end
+        and job.has_beginning == was.has_beginning
+        and job.has_ending == was.has_ending
         and job.other_frames == was.other_frames
         and job.needed_end >= was.needed_end
         and job.followed_end >= was.followed_end
@@ -15,9 +17,12 @@ spec fn Causes.extends(self, earlier: Causes) -> Bool {
   }
 }
 
-// The job ends at the top level, and doesn't come back to it before that.
+// The job runs from the top level back to it, unless its stretch cuts it short.
 spec fn Job.has_true_bounds(self, events: [Event], loops: Set<Text>) -> Bool {
-  (@end == events.size or is_at_top(events, loops, @end))
+  @has_beginning == is_at_top(events, loops, @start)
+    and @has_ending == is_at_top(events, loops, @end)
+    and (@start == 0 or @has_beginning)
+    and (@end == events.size or @has_ending)
     and every count in @start + 1..@end { not is_at_top(events, loops, count) }
 }
 
@@ -67,9 +72,9 @@ spec fn has_hop_for(hops: [Hop], event: Event, posts: Links) -> Bool {
   }
 }
 
-// Each link that's received in the followed part of a job is in the queue.
+// Each link that's received in the followed part of a job is in the queue, and none is made up.
 spec fn Causes.has_every_hop(self, trace: Trace, posts: Links) -> Bool {
-  every place: Place {
+  are_hops_in(@hops, trace, posts) and every place: Place {
     if @has_followed(place) and event_at(trace, place) is some(event) {
       has_hop_for(@hops, event, posts)
     }
