@@ -1,5 +1,8 @@
 // Finds how long each frame took from its earliest request to the end of its last stage.
+part proofs/delays
+
 import ./causes { Job }
+import ./delay_rules { is_receipt, is_span_of, stage_span, task_span, top_level_start }
 import ./events { Event, FrameNumber, LinkId, Time }
 import ./frames { Frame }
 import ./links { Links }
@@ -21,17 +24,48 @@ data Receipt { at: Size, time: Time, link: LinkId }
 pub fn find_all(trace: Trace, loops: Set<Text>) -> List<Delay> {
   claim every delay in result { frames.are_stages_in(delay.stages, trace) }
 
+  // Each frame number has a delay, with all the stages that have it, and the span that they give.
+  claim if frames.find_all(trace) returns all {
+    (every stage in all {
+      any delay in result { delay.number == stage.number }
+    })
+      and every delay in result {
+        delay.stages == all.filter(stage => stage.number == delay.number)
+      }
+  }
+
+  claim if links.index(trace) returns index {
+    every delay in result { is_span_of(delay.span, delay.stages, trace, loops, index) }
+  }
+
   posts = links.index(trace)
   jobs = trace.stretches.map(stretch => causes.split_jobs(stretch.events, loops, none))
   receipts = trace.stretches.map(stretch => receipts_in(stretch.events))
 
   var delays = Map<FrameNumber, Delay>()
-  for stage in frames.find_all(trace) {
+  stages = frames.find_all(trace)
+  for at, stage in stages {
+    invariant every done in 0..at { delays.has(stages[done].number) }
     invariant every number, known in delays {
-      frames.are_stages_in(known.stages, trace) and known.stages[0].number == number
+      frames.are_stages_in(known.stages, trace)
+        and known.stages[0].number == number
+        and known.number == number
+        and known.stages == stages[..at].filter(done => done.number == number)
     }
 
+    invariant every _, known in delays { is_span_of(known.span, known.stages, trace, loops, posts) }
+
     span = span_of(stage.task, jobs[stage.stretch], receipts[stage.stretch], posts)
+    proof span_is_right(
+      trace.stretches[stage.stretch].events,
+      loops,
+      stage.task,
+      jobs[stage.stretch],
+      receipts[stage.stretch],
+      posts,
+    )
+    prove span == stage_span(trace, loops, posts, stage)
+
     edit delay =
       delays.get_or_insert(stage.number, Delay { number: stage.number, stages: [], span })
     delay.stages.push(stage)
@@ -42,8 +76,12 @@ pub fn find_all(trace: Trace, loops: Set<Text>) -> List<Delay> {
 }
 
 fn receipts_in(events: [Event]) -> List<Receipt> {
+  claim are_receipts_of(result, events, events.size)
+
   var receipts = List<Receipt>()
   for at, event in events {
+    invariant are_receipts_of(receipts, events, at)
+
     if event.action is :receive(link) { receipts.push(Receipt { at, time: event.time, link }) }
   }
 

@@ -18,7 +18,7 @@ spec fn Causes.extends(self, earlier: Causes) -> Bool {
 }
 
 // The job runs from the top level back to it, unless its stretch cuts it short.
-spec fn Job.has_true_bounds(self, events: [Event], loops: Set<Text>) -> Bool {
+pub spec fn Job.has_true_bounds(self, events: [Event], loops: Set<Text>) -> Bool {
   @has_beginning == is_at_top(events, loops, @start)
     and @has_ending == is_at_top(events, loops, @end)
     and (@start == 0 or @has_beginning)
