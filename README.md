@@ -58,9 +58,54 @@ partway through a loop that later ends, `--loop` does nothing for the part that 
 A link isn't followed if its post is lost, is later than its receipt, or isn't the only one. The report says
 so, and also says if a task that's kept has no beginning, since the links that it received may be lost.
 
+## Late frames
+A frame can draw quickly and still be late. `delays` ranks the frames by the time from request to finish:
+
+    tmp/salvage pack examples/late.txt --out tmp/late.trace
+    tmp/salvage delays tmp/late.trace --budget 12    # --budget hides complete delays of at most 12 ms
+
+    frame  requested (ms)  delay (ms)  stages
+        2       17.000000   49.000000       2
+        3               ?  incomplete       1
+    Over budget: 1. Within: 2. Incomplete: 1.
+
+It takes `--loop` as `extract` does, and a loop itself doesn't count as a task here.
+- A frame's *stages* are all the tasks with its number.
+- A stage's *trigger* is the last link that its top-level task received before the stage began, or else the first
+  received inside the stage. The stage is *requested* at its beginning, or at its trigger's post if that's earlier.
+- The *delay* runs from the earliest request to the stages' latest ending. The lower frame number wins a tie.
+- It's *incomplete* if any stage has no ending, has a trigger whose post is missing, repeated or later than the
+  receipt, or is inside a top-level task with no beginning that shows no receipt before the stage.
+
+`extract --delays` takes the frame with the longest complete delay, or the one that `--frame` names. It keeps
+every stage, follows links back from each, and divides each *wait* from a post to its receipt:
+
+    tmp/salvage extract tmp/late.trace --out tmp/slow.trace --delays
+
+    Frame 2's delay is 49.000000 ms.
+    ...
+      57.000000 ms: Main (thread 2) received link 2
+          posted 40.000000 ms earlier by Vsync on Browser (thread 1)
+            35.000000 ms in RunTask > Timer
+            2.000000 ms in RunTask
+            3.000000 ms idle
+
+On the receiving thread, each moment is the first of these that fits:
+1. `unknown`, if it's inside an incomplete top-level task, or earlier than the first event after the thread's
+   last loss before the receipt.
+2. `in A > B`, where A is the open top-level task and B the open task directly inside it, or just `in A`.
+3. `idle`.
+
+The extract also keeps each top-level task that's given any time, from its start to its end or the receipt,
+whichever comes first. That doesn't cause its links to be followed. In the extract, the chosen frame has the same
+row in `delays` as before, given the same `--loop` names. Other frames that are kept along the way may not.
+
+There are two limits. A stage whose beginning was lost isn't counted. And work that left no sign, or that an
+earlier extract dropped, can look idle.
+
 ## What's proved, and what's tested
 The proofs are for every input, and cover the calls that return: none rules out a panic. They compare the
-code with the rules in src/decoding_rules.stet, src/causal_rules.stet and src/cutting_rules.stet.
+code with the rules in the files src/*_rules.stet.
 
 **Salvaging.** These start from a file's valid packets.
 - Each event's time is the last reset marker's plus the offsets since, and its name is the latest one defined
@@ -89,11 +134,23 @@ Only tested: how ties are broken, and which frame the command line asks for.
 - No task that's kept gains, loses or changes its beginning or its ending. If anything inside a task is
   kept, so is the task.
 - The frame is there, with its number, start and end. So is all that "What an extract holds" lists, apart from
-  the posts of a link that was posted more than once.
+  the posts of a link that was posted more than once. With `--delays`, that goes for every stage.
 
 These are proved of the chosen events. That the saved bytes hold them is checked on every run, by reading the
 bytes back before they're saved. Only tested: that an extract holds nothing more than that list (so that
-`--loop` makes it smaller), that it leaves out repeated posts, and its threads' names.
+`--loop` makes it smaller), that `--delays` adds just the tasks that are given time in a wait, that it leaves out
+repeated posts, and its threads' names.
+
+**Delays.** These hold with any `--loop` names.
+- Every frame number has a delay, with all of its stages that have a beginning. Its request, its length and
+  whether it's incomplete are as "Late frames" says.
+- The longest delay is complete, no complete one is longer, and the lower number wins a tie.
+- A wait's parts add up to exactly that wait. Each task name or pair of names, `idle` and `unknown` gets exactly
+  the time that the three rules give it.
+- Time inside an incomplete task, other than a loop, is `unknown`, and so is never blamed on a task.
+
+That an extract gives its frame the same row in `delays` is checked on every run, before it's saved. Only tested:
+the order of the rows and of a wait's parts, that none is repeated and no part is empty, and `--budget`.
 
 **Files.** A file is saved only after the system has said that it's neither the file that has the input's name
 now, nor the one that had it just before it was read. Unless that was a regular file, the system must also have
