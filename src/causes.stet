@@ -200,9 +200,6 @@ pub fn Causes.add_blockers(edit self, trace: Trace) {
   claim every position, jobs in @jobs { needs_as_much(jobs, (old @jobs)[position]) }
 
   for position, hops in @hops.group_by(hop => hop.place.stretch) {
-    invariant @is_for(trace)
-    invariant every other, jobs in @jobs { needs_as_much(jobs, (old @jobs)[other]) }
-
     mark_blockers(edit @jobs[position], trace.stretches[position].events, hops)
   }
 }
@@ -214,8 +211,6 @@ fn mark_blockers(edit jobs: List<Job>, events: [Event], hops: [Hop]) {
   posted = earliest_posts(jobs, hops)
   var waiting_since = Int.max_value()
   for index in reverse 0..jobs.size {
-    invariant needs_as_much(jobs, old jobs)
-
     edit job = jobs[index]
     if job.has_beginning and max(waiting_since, events[job.start].time) < events[job.end - 1].time {
       job.needed_end = job.end

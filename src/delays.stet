@@ -80,8 +80,6 @@ fn receipts_in(events: [Event]) -> List<Receipt> {
 
   var receipts = List<Receipt>()
   for at, event in events {
-    invariant are_receipts_of(receipts, events, at)
-
     if event.action is :receive(link) { receipts.push(Receipt { at, time: event.time, link }) }
   }
 

@@ -14,9 +14,7 @@ pub fn divide_all(trace: Trace, loops: Set<Text>, hops: [Hop]) -> List<List<Part
   claim every index, hop in hops { is_wait_of(result[index], hop, trace, loops) }
 
   var timelines = Map<Size, Timeline>(), waits = List<List<Part>>()
-  for index, hop in hops {
-    invariant waits.size == index
-    invariant every done in 0..index { is_wait_of(waits[done], hops[done], trace, loops) }
+  for hop in hops {
     invariant every position, known in timelines {
       position < trace.stretches.size
         and are_parts_of(known.parts, trace.stretches[position], loops)

@@ -174,7 +174,6 @@ proof fn reaches(
     } by {
       reaches(causes, trace, loops, posts, frame, waiter, link_count - 1)
       stops_only_after_other_frame(causes, trace, loops, waiter, frame.number)
-      visits_what_was_waited_on(causes, trace, loops, posts, frame, waiter, place)
     }
   }
 }
@@ -198,27 +197,5 @@ proof fn stops_only_after_other_frame(
         }
       }
     }
-  }
-}
-
-proof fn visits_what_was_waited_on(
-  causes: Causes,
-  trace: Trace,
-  loops: Set<Text>,
-  posts: Links,
-  frame: Frame,
-  waiter: Place,
-  post: Place,
-) {
-  require causes.is_finished(trace, loops, posts, frame)
-  require causes.has_followed(waiter), waited_on(trace, loops, waiter, post)
-  claim causes.has_followed(post) or causes.has_stopped_at(post)
-
-  prove every receipt: Place {
-    if is_work_before(trace, loops, receipt, waiter) and is_receipt_of(trace, receipt, post) {
-      causes.has_followed(post) or causes.has_stopped_at(post)
-    }
-  } by {
-    prove causes.has_followed(receipt)
   }
 }

@@ -31,6 +31,7 @@ proof fn span_is_right(
     span == task_span(events, loops, posts, stage)
   }
 
+  // The job that has the stage's beginning is its top-level task.
   spec first = stage.beginning.at
   spec index = causes.find_job(jobs, first)
   prove index < jobs.size and jobs[index].start <= first < jobs[index].end

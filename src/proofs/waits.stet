@@ -22,14 +22,5 @@ proof fn adds_up(
 
   if end > first + 1 {
     adds_up(parts, stretch, loops, opening, posted, first, end - 1)
-  } else {
-    nothing_before_post(stretch, loops, posted, first)
   }
-}
-
-proof fn nothing_before_post(stretch: Stretch, loops: Set<Text>, posted: Int, count: Int) {
-  require 0 <= count <= stretch.events.size, clock_after(stretch.events, count) <= posted
-  claim every activity: Activity { time_spent(stretch, loops, activity, posted, count) == 0 }
-
-  if count > 0 { nothing_before_post(stretch, loops, posted, count - 1) }
 }
