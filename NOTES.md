@@ -1,9 +1,9 @@
 # Notes
 
 ## Open questions
-- **Should `delays` mark the other frames in an extract?** A task that's kept may draw another frame, whose other
-  stages or trigger's post are left out. That frame's row can then be shorter than in the original, or change
-  between complete and incomplete. Only the extracted frame's row is sure to be the same.
+- **Should `--min-duration` leave out a short task that holds the frame, or a link that led to it?** The ticket says
+  each short task, but that would break rules 6 and 11, which it doesn't name. The extract could lose its frame, or
+  the request that made it late. So for now those tasks stay, as "Other rules" says.
 
 ## Rules that must always hold
 1. I'm never shown a name or a time that was decoded with context from before a loss.
@@ -12,14 +12,15 @@
 4. A task with no beginning or no ending is marked incomplete, and adds nothing to any total.
 5. Every event in an extracted trace has the exact time that it had in the original.
 6. An extracted trace stands alone, holds the frame and the work that led to it, and never makes an
-   incomplete task look complete.
+   incomplete task look complete. `--min-duration` thins that work, but never takes out the frame or a link that
+   led to it.
 7. My original trace is never overwritten, even when I pipe it in.
 8. With any `--loop`, each extracted task keeps its exact times and its own beginning and ending, and an
    incomplete one stays incomplete.
 9. A name's total counts no moment of a task twice, and no incomplete task's duration.
 10. A wait's parts add up to exactly that wait, and none of it is blamed on an incomplete task.
 11. An extract made with `--delays` gives its frame the same row in `delays` as the original does, with the same
-    `--loop` names.
+    `--loop` names and any `--min-duration`.
 
 ## Other rules
 - A task's total includes the tasks inside it. So a complete task that's inside a complete one of the same name,
@@ -53,6 +54,12 @@
   stops at the next loss, and a task with no beginning reaches back to any earlier moment.
 - If a thread's first event follows no loss and is in no task that lacks a beginning, the time before it is idle.
 - A receipt that led to several stages is reported once.
+- `--min-duration` leaves out each complete task that took less than it in the original, with all that's inside.
+  But a short task stays if it is or holds the chosen frame (with `--delays`, any stage), or the receipt of a link
+  that the report lists, or the post that the link was followed to.
+- A short task that stays keeps the posts and receipts directly inside it. Each task inside it is judged alone.
+- `--min-duration` only takes short tasks out of the extract that would be written without it. So a loop that isn't
+  short stays, even if all that was kept inside it is left out.
 - An extract leaves out every post of a link that was posted more than once, so that none looks like its origin.
 - In an extract, a loss before kept events becomes a declared gap, with no count of packets.
 - Damaged bytes are counted on standard error. Control characters in names are shown as U+FFFD.
