@@ -6,7 +6,7 @@ import ./delay_rules { is_receipt, is_span_of, stage_span, task_span, top_level_
 import ./events { Event, FrameNumber, LinkId, Time }
 import ./frames { Frame }
 import ./links { Links }
-import ./milliseconds
+import ./milliseconds { Threshold }
 import ./nesting { Task }
 import ./tables
 import ./traces { Trace }
@@ -147,25 +147,12 @@ fn Delay.row(self) -> List<Text> {
   ]
 }
 
-// The longest delay that's acceptable.
-pub data Budget { limit: Time }
-
-pub Budget is Shown {
-  fn text(self) -> Text { milliseconds.text(@limit) }
-}
-
-pub Budget is FromText {
-  misfit = "must be a time in milliseconds, with up to six decimals"
-
-  fn read(word: Str) -> Budget? { Budget { limit: try milliseconds.parse(word) } }
-}
-
-fn Delay.is_within(self, budget: Budget?) -> Bool {
-  @span is some(span) and budget is some(given) and span.duration() <= given.limit
+fn Delay.is_within(self, budget: Threshold?) -> Bool {
+  @span is some(span) and budget is some(given) and span.duration() <= given.nanoseconds
 }
 
 // The report of the `delays` command.
-pub fn text(delays: [Delay], budget: Budget?) -> Text {
+pub fn text(delays: [Delay], budget: Threshold?) -> Text {
   var shown = delays.filter(delay => not delay.is_within(budget))
   shown.sort_by(delay => delay.rank())
 

@@ -2,11 +2,12 @@
 import cli
 import io
 import system
-import ./delays { Budget, Delay }
+import ./delays { Delay }
 import ./events { FrameNumber, ThreadId }
 import ./explanation
 import ./extraction { Subject }
 import ./frames { Frame }
+import ./milliseconds { Threshold }
 import ./outline
 import ./script
 import ./summary
@@ -26,8 +27,8 @@ data Tasks {
 }
 
 data Delays {
-  budget: Budget?,    // hide the delays of at most this many milliseconds
-  loops: List<Text>,  // treat top-level tasks with this name as message loops
+  budget: Threshold?,  // hide the delays of at most this many milliseconds
+  loops: List<Text>,   // treat top-level tasks with this name as message loops
 }
 
 data Extract {

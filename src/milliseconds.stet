@@ -17,6 +17,19 @@ pub fn parse(word: Str) -> Time? {
   Time.of(try "{whole}{fraction.pad_end(decimals, '0')}".parse_digits(10))
 }
 
+// A duration from the command line, for others to be compared with.
+pub data Threshold { nanoseconds: Time }
+
+pub Threshold is Shown {
+  fn text(self) -> Text { text(@nanoseconds) }
+}
+
+pub Threshold is FromText {
+  misfit = "must be a time in milliseconds, with up to six decimals"
+
+  fn read(word: Str) -> Threshold? { Threshold { nanoseconds: try parse(word) } }
+}
+
 test parse {
   "16"                   => 16_000_000
   "0.5"                  => 500_000
