@@ -7,10 +7,11 @@ import ./cutting_rules {
 }
 import ./decoder { Loss }
 import ./delays { Delay }
-import ./events { Event }
+import ./events { Event, Time }
 import ./frames { Frame }
 import ./links { Links, Place, is_only_post, link_posted_at }
 import ./nesting { level }
+import ./thinning { Thinning }
 import ./traces { Stretch, Trace }
 import ./waits
 
@@ -34,7 +35,12 @@ pub data Extract {
 }
 
 // `loops` has the names of the top-level tasks that only run other tasks.
-pub fn extract(trace: Trace, loops: Set<Text>, subject: Subject) -> Extract {
+pub fn extract(
+  trace: Trace,
+  loops: Set<Text>,
+  subject: Subject,
+  min_duration: Time = 0,
+) -> Extract {
   proved require frames.are_stages_in(subject.stages(), trace)
 
   // Whoever reads the file gets a faithful cut of the original.
@@ -66,7 +72,7 @@ pub fn extract(trace: Trace, loops: Set<Text>, subject: Subject) -> Extract {
   posts = links.index(trace)
   stages = subject.stages()
   found = find_needed(trace, loops, posts, stages, subject is :delay(_))
-  Cut { stretches, sources } = cut(trace, found, posts)
+  Cut { stretches, sources } = cut(trace, found, posts, Thinning(min_duration, stages, found.hops))
   kept = Trace { thread_names: trace.thread_names, stretches }
   file = kept.encode()
 
@@ -124,7 +130,7 @@ fn find_needed(
 
 data Cut { stretches: List<Stretch> = [], sources: ProofOnly<List<Source>> = proof_only([]) }
 
-fn cut(trace: Trace, found: Causes, posts: Links) -> Cut {
+fn cut(trace: Trace, found: Causes, posts: Links, thinned: Thinning) -> Cut {
   proved require found.is_for(trace)
   claim is_cut_from(result.stretches, trace.stretches, result.sources)
   claim every position, stretch in trace.stretches {
@@ -139,7 +145,8 @@ fn cut(trace: Trace, found: Causes, posts: Links) -> Cut {
   for position, stretch in trace.stretches {
     invariant every source in kept.sources { source.stretch < position }
 
-    Picked { events, places } = pick(stretch.events, found.jobs[position], posts)
+    left_out = thinned.mark(position, stretch.events)
+    Picked { events, places } = pick(stretch.events, found.jobs[position], posts, left_out)
     if events.is_empty() { continue }
 
     // Each loss stays as a gap, or a beginning before it could be paired with an ending after it.
@@ -175,8 +182,9 @@ spec fn Picked.has_passed(self, events: [Event], passed: [Size], at: Int) -> Boo
     }
 }
 
-// Keeps the needed events, and whichever ends the tasks around them have.
-fn pick(events: [Event], jobs: [Job], posts: Links) -> Picked {
+// Keeps the needed events, and whichever ends the tasks around them have. But it keeps nothing of a
+// task whose beginning is marked in `left_out`.
+fn pick(events: [Event], jobs: [Job], posts: Links, left_out: [Bool]) -> Picked {
   proved require are_jobs_of(jobs, events)
   claim is_picked_from(result.events, events, result.places)
   claim keeps_pairs(result.events, events, result.places)
@@ -194,7 +202,7 @@ fn pick(events: [Event], jobs: [Job], posts: Links) -> Picked {
       if is_needed(jobs, at) and not is_ambiguous_post(events[at], posts) { picked.places.has(at) }
     }
 
-    picked.add_job(events, job, posts, edit passed)
+    picked.add_job(events, job, posts, left_out, edit passed)
   }
 
   proof cutting_rules.dropping_whole_tasks_keeps_pairs(picked.events, events, picked.places)
@@ -204,7 +212,14 @@ fn pick(events: [Event], jobs: [Job], posts: Links) -> Picked {
 }
 
 // Adds the needed part of a job, and the endings of the tasks that have something kept in them.
-fn Picked.add_job(edit self, events: [Event], job: Job, posts: Links, edit passed: List<Size>) {
+fn Picked.add_job(
+  edit self,
+  events: [Event],
+  job: Job,
+  posts: Links,
+  left_out: [Bool],
+  edit passed: List<Size>,
+) {
   proved require job.end <= events.size and @has_passed(events, passed, job.start)
   claim @has_passed(events, passed, job.end) and (old @places).is_prefix_of(@places)
   claim every at in job.start..job.needed_end {
@@ -212,40 +227,57 @@ fn Picked.add_job(edit self, events: [Event], job: Job, posts: Links, edit passe
   }
 
   if job.needed_end > job.start {
-    @add_beginnings(events, replace(edit passed, []), proof_only(job.start))
+    @add_beginnings(events, left_out, edit passed, proof_only(job.start))
   }
 
   for at in job.start..job.needed_end {
-    invariant @is_done_up_to(events, at) and (old @places).is_prefix_of(@places)
-    invariant @dropped_depth(events, at) == passed.size
+    invariant @has_passed(events, passed, at) and (old @places).is_prefix_of(@places)
     invariant every done in job.start..at {
       is_ambiguous_post(events[done], posts) or @places.has(done)
     }
 
-    if not is_ambiguous_post(events[at], posts) { @add(events, at) }
+    if left_out[at] or not passed.is_empty() {
+      @pass(events, at, edit passed)
+    } else if not is_ambiguous_post(events[at], posts) {
+      @add(events, at)
+    }
   }
 
   for at in job.needed_end..job.end {
-    // So an ending that finds `passed` empty is that of a kept task, or one with no beginning.
     invariant @has_passed(events, passed, at)
 
-    match events[at].action {
-      :begin(_, _) => passed.push(at)
-      :end => if passed.pop() is none and not @events.is_empty() { @add(events, at) }
-      :post(_) | :receive(_) => {}
-    }
+    @pass(events, at, edit passed)
   }
 }
 
-// Goes back for the beginnings of the tasks around the event at `at`.
-fn Picked.add_beginnings(edit self, events: [Event], passed: [Size], at: ProofOnly<Int>) {
+// Goes back for the beginnings of the tasks around the event at `at`, up to one that's left out.
+fn Picked.add_beginnings(
+  edit self,
+  events: [Event],
+  left_out: [Bool],
+  edit passed: List<Size>,
+  at: ProofOnly<Int>,
+) {
   proved require @has_passed(events, passed, at)
-  claim @has_passed(events, [], at) and (old @places).is_prefix_of(@places)
+  claim @has_passed(events, passed, at) and (old @places).is_prefix_of(@places)
 
-  for depth, first in passed {
-    invariant @has_passed(events, passed[depth..], at) and (old @places).is_prefix_of(@places)
+  while passed.first() is some(first) and not left_out[first] {
+    invariant @has_passed(events, passed, at) and (old @places).is_prefix_of(@places)
 
-    @add(events, first)
+    @add(events, passed.remove(0))
+  }
+}
+
+// Goes past an event, unless it's an ending that finds `passed` empty. That is the ending of a kept
+// task, or of one with no beginning.
+fn Picked.pass(edit self, events: [Event], at: Size, edit passed: List<Size>) {
+  proved require at < events.size and @has_passed(events, passed, at)
+  claim @has_passed(events, passed, at + 1) and (old @places).is_prefix_of(@places)
+
+  match events[at].action {
+    :begin(_, _) => passed.push(at)
+    :end => if passed.pop() is none and not @events.is_empty() { @add(events, at) }
+    :post(_) | :receive(_) => {}
   }
 }
 

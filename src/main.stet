@@ -32,10 +32,11 @@ data Delays {
 }
 
 data Extract {
-  out: cli.File,        // where to write the new trace
-  frame: FrameNumber?,  // extract this frame, and not the slowest
-  delays: Bool,         // go by delay, keep every stage, and show what held the frame up
-  loops: List<Text>,    // treat top-level tasks with this name as message loops
+  out: cli.File,             // where to write the new trace
+  frame: FrameNumber?,       // extract this frame, and not the slowest
+  delays: Bool,              // go by delay, keep every stage, and show what held the frame up
+  loops: List<Text>,         // treat top-level tasks with this name as message loops
+  min_duration: Threshold?,  // leave out the tasks that took less than this many milliseconds
 }
 
 data Pack {
@@ -47,7 +48,10 @@ Tasks is cli.Cli { thread as "--thread ID" }
 Delays is cli.Cli { budget as "--budget MS", loops as "--loop NAME" }
 
 Extract is cli.Cli {
-  out as "-o --out FILE", frame as "--frame NUMBER", loops as "--loop NAME"
+  out as "-o --out FILE",
+  frame as "--frame NUMBER",
+  loops as "--loop NAME",
+  min_duration as "--min-duration MS"
 }
 
 Pack is cli.Cli { out as "-o --out FILE" }
@@ -112,8 +116,7 @@ fn run(command: Command) {
     :frames(file) => print(frames.text(load(file.path())))
     :delays(file, options) =>
       print(delays.text(delays.find_all(load(file.path()), Set.of(options.loops)), options.budget))
-    :extract(file, options) =>
-      extract(file.path(), options.out.path(), options.frame, options.delays, Set.of(options.loops))
+    :extract(file, options) => extract(file.path(), options.out.path(), options)
     :pack(source, options) => pack(source.path(), options.out.path())
   }
 }
@@ -142,19 +145,20 @@ fn show_tasks(trace: Trace, only_thread: ThreadId?) {
   io.with_stdout(add => outline.write(trace, only_thread, add))
 }
 
-fn extract(path: Path, out: Path, number: FrameNumber?, is_by_delay: Bool, loops: Set<Text>) {
+fn extract(path: Path, out: Path, options: Extract) {
   claim before io.read(source, _) { identify(source) returned _ }
 
   // What's saved is the file that the claims on `extraction.extract` are about.
   claim before io.save(_, contents, _) {
-    any extraction.extract(_, _, _) returned made { contents == made.file }
+    any extraction.extract(_, _, _, _) returned made { contents == made.file }
   }
 
   input = identify(path)
   refuse_before_reading(input, out)
   trace = load(path)
-  subject = choose_subject(trace, loops, number, is_by_delay)
-  extracted = extraction.extract(trace, loops, subject)
+  loops = Set.of(options.loops)
+  subject = choose_subject(trace, loops, options.frame, options.delays)
+  extracted = extraction.extract(trace, loops, subject, options.min_duration?.nanoseconds else 0)
   report = explanation.text(trace, subject, extracted)
 
   // The report would be damage in the trace. This is asked first, since a save replaces the file.
