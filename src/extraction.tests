@@ -1,5 +1,14 @@
+import ./explanation
 import ./helpers { Loops, judge_moment, places_of_posts, random_trace, start_of_work, tasks_around }
 import ./nesting
+
+// These suit the drawn traces, whose events are a few nanoseconds apart.
+table Minimum | duration: Time {
+  instants    | 1
+  some_tasks  | 4
+  most_tasks  | 12
+  every_task  | Int.max_value()
+}
 
 // The positions that are kept for the tasks that are given any of a wait.
 fn model_blockers(stretch: Stretch, loops: Set<Text>, posted: Int, receipt: Int) -> Set<Int> {
@@ -13,13 +22,29 @@ fn model_blockers(stretch: Stretch, loops: Set<Text>, posted: Int, receipt: Int)
   kept
 }
 
+// Whether the event is in a complete task that's too short, and holds none of the spared positions.
+fn is_in_short_task(events: [Event], at: Int, min_duration: Int, spared: [Int]) -> Bool {
+  tasks_around(events, at).any(((first, last)) => {
+    first >= 0
+      and last < events.size
+      and events[last].time - events[first].time < min_duration
+      and not spared.any(inside => first <= inside <= last)
+  })
+}
+
 // A slow version of the rules in README.md. It returns each stretch's kept events.
-fn model_cut(trace: Trace, loops: Set<Text>, subject: Subject) -> List<List<Event>> {
+fn model_cut(
+  trace: Trace,
+  loops: Set<Text>,
+  subject: Subject,
+  min_duration: Int = 0,
+) -> List<List<Event>> {
   stages = subject.stages()
   var targets: List<(Int, Int)> = stages.map(stage => {
     (stage.stretch, stage.task.ending?.at else (trace.stretches[stage.stretch].events.size - 1))
   })
 
+  var spared: List<(Int, Int)> = stages.map(stage => (stage.stretch, stage.task.beginning.at))
   var kept = Set<(Int, Int)>(), done = 0
   while done < targets.size {
     (position, at) = targets[done]
@@ -38,10 +63,12 @@ fn model_cut(trace: Trace, loops: Set<Text>, subject: Subject) -> List<List<Even
     if stops { continue }
     for receipt in start..=at {
       :receive(link) = events[receipt].action else continue
+      spared.push((position, receipt))
       [place] = places_of_posts(trace, link) else continue
       posted = trace.stretches[place.0].events[place.1].time
       if posted > events[receipt].time { continue }
       targets.push_unique(place)
+      spared.push(place)
       if subject is :delay(_) {
         for blocking in model_blockers(trace.stretches[position], loops, posted, receipt) {
           kept.add((position, blocking))
@@ -52,10 +79,12 @@ fn model_cut(trace: Trace, loops: Set<Text>, subject: Subject) -> List<List<Even
 
   var result = List<List<Event>>()
   for position, stretch in trace.stretches {
+    spared_here = spared.filter(place => place.0 == position).map(place => place.1)
     var events = List<Event>()
     for at, event in stretch.events {
       is_ambiguous = event.action is :post(link) and places_of_posts(trace, link).size > 1
-      if kept.has((position, at)) and not is_ambiguous { events.push(event) }
+      if not kept.has((position, at)) or is_ambiguous { continue }
+      if not is_in_short_task(stretch.events, at, min_duration, spared_here) { events.push(event) }
     }
 
     if not events.is_empty() { result.push(events) }
@@ -84,6 +113,21 @@ test "so does an extract of a delay, which gives its frame the same delay and st
     expect delays.with_number(delays.find_all(found, loops), delay.number) is some(seen)
       and seen.span == delay.span
       and seen.stages.size == delay.stages.size
+  }
+}
+
+fn subjects_in(trace: Trace, loops: Set<Text>) -> List<Subject> {
+  frames.find_all(trace).map(frame => Subject.frame(frame))
+    + delays.find_all(trace, loops).map(delay => Subject.delay(delay))
+}
+
+test "so does an extract with a minimum duration" (seed: u64, minimum: Minimum) {
+  trace = random_trace(seed, has_stray_endings: each(true, false))
+  loops = each(Loops.all).names()
+  for subject in subjects_in(trace, loops) {
+    found = traces.salvage(extract(trace, loops, subject, minimum.duration).file).trace
+    expect found.stretches.map(stretch => copy stretch.events)
+      == model_cut(trace, loops, subject, minimum.duration)
   }
 }
 
@@ -121,6 +165,37 @@ test "an extract has its frame, and no task in it changes its times or becomes c
     extracted = seen_tasks(traces.salvage(extract(trace, loops, :frame(frame)).file).trace)
     expect extracted.any(task => task.name == frame.task.beginning.name.value)
     expect extracted.all(task => original.has(task))
+  }
+}
+
+test "no minimum duration changes a task's times, a frame's delay or the report's account" (
+  seed: u64,
+  minimum: Minimum,
+) {
+  trace = random_trace(seed, has_stray_endings: each(true, false))
+  loops = each(Loops.all).names()
+  for subject in subjects_in(trace, loops) {
+    whole = extract(trace, loops, subject)
+    thinned = extract(trace, loops, subject, minimum.duration)
+    expect explanation.text(trace, subject, thinned).cut_text("Wrote ").0
+      == explanation.text(trace, subject, whole).cut_text("Wrote ").0
+
+    found = traces.salvage(thinned.file).trace
+    (before, after) = (seen_tasks(traces.salvage(whole.file).trace), seen_tasks(found))
+    expect after.all(task => before.has(task))
+    expect before.all(task => {
+      after.has(task)
+        or (task.start is some(start) and task.end is some(end) and end - start < minimum.duration)
+    })
+
+    for stage in subject.stages() {
+      expect after.any(task => task.name == stage.task.beginning.name.value)
+    }
+
+    :delay(delay) = subject else continue
+    expect delays.with_number(delays.find_all(found, loops), delay.number) is some(seen)
+      and seen.span == delay.span
+      and seen.stages.size == delay.stages.size
   }
 }
 

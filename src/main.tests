@@ -838,3 +838,57 @@ test "a minimum duration of 0 leaves nothing out" with scenarios {
     expect run_command("tasks cut.trace").stdout.contains("Measure")
   })
 }
+
+test "however short they are, the frame and the tasks that hold its links stay" with scenarios {
+  with_noise(() => {
+    command = "extract noisy.trace -o cut.trace --min-duration 100"
+    expect run_command("{command} {each("--frame 1", "--delays")}").stdout
+      .ends_with("Wrote 8 events from 2 threads.\n")
+    expect run_command("tasks cut.trace") == CommandResult {
+      stdout: """
+            start (ms)  duration (ms)  task
+
+        Browser (thread 1)
+              0.000000       3.000000  Vsync
+              2.000000                   -> posts link 1
+
+        Main (thread 2)
+             11.000000       9.000000  RunTask
+             11.000000                   <- receives link 1
+             12.000000       8.000000    Draw (frame 1)
+
+        """,
+    }
+
+    expect run_command("delays cut.trace")
+      == CommandResult { stdout: "{delays_heading}    1        2.000000   18.000000       1\n" }
+  })
+}
+
+test "an incomplete delay stays incomplete when its trigger is in a short task" with scenarios {
+  with_noise(() => {
+    write_trace("thread 1 A; packet 1 reset; 1 frame 1 F; 2 begin B; 2 receive 7; 2 end; 9 end")
+    expect run_command("extract made.trace -o cut.trace --delays --frame 1 --min-duration 1").stdout
+      .ends_with("Wrote 5 events from 1 thread.\n")
+    expect run_command("delays cut.trace")
+      == CommandResult { stdout: "{delays_heading}    1               ?  incomplete       1\n" }
+  })
+}
+
+test "a loop is left out if it's short, and not for having only short tasks" with scenarios {
+  with_noise(() => {
+    short = "2 begin Loop; 2 begin A; 2.5 end; 2.5 end"
+    long = "3 begin Loop; 3 begin B; 3.5 end; 4 end"
+    frame = "5 frame 1 F; 5 receive 1; 9 end"
+    write_trace("thread 1 Main; packet 1 reset; 1 post 1; {short}; {long}; {frame}")
+    expect run_command(
+      "extract made.trace -o cut.trace --delays --loop Loop --min-duration 1"
+    ).exit_code == 0
+    expect run_command("tasks cut.trace").stdout.lines()[3..] == [
+      "      1.000000                 -> posts link 1",
+      "      3.000000       1.000000  Loop",
+      "      5.000000       4.000000  F (frame 1)",
+      "      5.000000                   <- receives link 1",
+    ]
+  })
+}
