@@ -236,8 +236,42 @@ def check_backlog(frame_count):
         assert report.endswith(f"Wrote {5 * frame_count + len(waits) + 1:,} events from 2 threads.\n")
 
 
+def check_short_tasks(size):
+    """A deeply nested frame has many short tasks, of which every tenth receives a link."""
+    for path, has_noise in ("noisy.trace", True), ("quiet.trace", False):
+        with open(path, "wb") as file:
+            poster, drawer = Thread(file, 0), Thread(file, 1)
+            time = 2**60
+            for depth in range(size):
+                drawer.begin(time, "Nested", 1 if depth == 0 else None)
+            for node in range(size):
+                has_link, duration = node % 10 == 0, 1000 if node % 7 == 0 else 999
+                if has_link:
+                    poster.begin(time, "Request")
+                    poster.add(POST, time, node)
+                    poster.end(time)
+                if has_noise or has_link or duration == 1000:
+                    drawer.begin(time, "Node")
+                    if has_link:
+                        drawer.add(RECEIVE, time, node)
+                    if has_noise:
+                        drawer.begin(time + 1, "Match")
+                        drawer.end(time + 2)
+                    drawer.end(time + duration)
+                time += duration
+            for _ in range(size):
+                drawer.end(time)
+            poster.flush()
+            drawer.flush()
+
+    for options in [], ["--delays"]:
+        salvage("extract", "noisy.trace", "--out", "cut.trace", "--min-duration", "0.001", *options)
+        assert salvage("tasks", "cut.trace") == salvage("tasks", "quiet.trace")
+
+
 random.seed(1)
 check_lossy_recording(int(sys.argv[1]) if len(sys.argv) > 1 else 20_000)
 check_long_chain_and_deep_nesting(50_000)
 check_message_loops(10_000)
 check_backlog(150_000)
+check_short_tasks(100_000)
