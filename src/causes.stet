@@ -74,6 +74,17 @@ pub spec fn is_needed(jobs: [Job], at: Int) -> Bool {
   }
 }
 
+// Each hop's receipt is needed, and so is the post that it was followed to.
+pub spec fn Causes.needs_hops(self) -> Bool {
+  every hop in @hops {
+    @needs(hop.place) and if hop.origin is :posted(post) { @needs(post.place) }
+  }
+}
+
+spec fn Causes.needs(self, place: Place) -> Bool {
+  @jobs.get(place.stretch) is some(jobs) and is_needed(jobs, place.at)
+}
+
 pub spec fn needs_as_much(jobs: [Job], earlier: [Job]) -> Bool {
   jobs.size == earlier.size and every index, job in jobs {
     was = earlier[index]
@@ -104,6 +115,9 @@ pub fn find(trace: Trace, loops: Set<Text>, posts: Links, stages: [Frame]) -> Ca
     }
   }
 
+  // So are both ends of each link.
+  claim result.needs_hops()
+
   var causes = Causes {
     jobs: trace.stretches.map(stretch => split_jobs(stretch.events, loops, stages[0].number)),
   }
@@ -123,6 +137,7 @@ pub fn find(trace: Trace, loops: Set<Text>, posts: Links, stages: [Frame]) -> Ca
   }
 
   proof misses_nothing_of_stages(causes, trace, loops, posts, stages)
+  proof visited_hops_are_needed(causes, trace, posts)
   causes.hops.sort_by(hop => (hop.received, hop.receiver, hop.link))
   causes
 }
@@ -180,7 +195,7 @@ fn Causes.follow(edit self, trace: Trace, posts: Links, place: Place) {
 
   stretch = trace.stretches[place.stretch]
   for at in first..place.at + 1 {
-    invariant are_hops_in(@hops, trace, posts)
+    invariant are_hops_in(@hops, trace, posts) and every hop in @hops { @has_followed(hop.place) }
     invariant every done in first..at { has_hop_for(@hops, stretch.events[done], posts) }
 
     event = stretch.events[at]

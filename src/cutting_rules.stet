@@ -72,7 +72,12 @@ pub spec fn stays_open(events: [Event], first: Int, end: Int) -> Bool {
     and every count in first + 1..end + 1 { level(events, count) > level(events, first) }
 }
 
-spec fn is_pair(events: [Event], first: Int, last: Int) -> Bool {
+// The event is the one at `first`, or else it's inside the task that begins there, or ends it.
+pub spec fn is_in_task(events: [Event], first: Int, at: Int) -> Bool {
+  at == first or stays_open(events, first, at)
+}
+
+pub spec fn is_pair(events: [Event], first: Int, last: Int) -> Bool {
   stays_open(events, first, last)
     and last < events.size
     and level(events, last + 1) == level(events, first)

@@ -1,9 +1,12 @@
 // Cuts a frame and its causes out of a trace, as a file that stands alone.
+part proofs/extraction
+
 import ./activities { Part }
 import ./causal_rules { explains }
-import ./causes { Causes, Job, are_jobs_of, is_needed }
+import ./causes { Causes, Hop, Job, are_jobs_of, is_needed }
 import ./cutting_rules {
-  Source, drops_whole_tasks, is_cut_from, is_kept, is_picked_from, keeps_pairs, kept_level,
+  Source, drops_whole_tasks, is_cut_from, is_in_task, is_kept, is_picked_from, keeps_pairs,
+  kept_level,
 }
 import ./decoder { Loss }
 import ./delays { Delay }
@@ -12,6 +15,7 @@ import ./frames { Frame }
 import ./links { Links, Place, is_only_post, link_posted_at }
 import ./nesting { level }
 import ./thinning { Thinning }
+import ./thinning_rules { Rule }
 import ./traces { Stretch, Trace }
 import ./waits
 
@@ -52,15 +56,35 @@ pub fn extract(
     cutting_rules.has_stages(seen, subject.stages())
   }
 
-  // It holds all of each stage and the work that led to it, apart from posts of repeated links.
+  // It holds all of each stage and the work that led to it, apart from posts of repeated links, and
+  // the short tasks that are left out.
   claim every stage in subject.stages() {
     every work: Place {
       if explains(trace, loops, stage, work) {
         is_kept(result.sources, work.stretch, work.at)
           or (link_posted_at(trace, work) is some(link) and not is_only_post(trace, work, link))
+          or Rule { min_duration, stages: subject.stages(), hops: result.causes.hops }.leaves_out(
+            work.stretch,
+            trace.stretches[work.stretch].events,
+            work.at,
+          )
       }
     }
   }
+
+  // Nothing of those short tasks is written.
+  claim every position, stretch in trace.stretches {
+    every at in 0..stretch.events.size {
+      if Rule { min_duration, stages: subject.stages(), hops: result.causes.hops }.leaves_out(
+        position, stretch.events, at,
+      ) {
+        not is_kept(result.sources, position, at)
+      }
+    }
+  }
+
+  // Whatever the minimum, each link in the report has its receipt, and its post if it was followed.
+  claim every hop in result.causes.hops { has_link(result.sources, hop) }
 
   // Each wait's parts add up to it, and the time in an incomplete task is unknown.
   claim if subject is :delay(_) {
@@ -83,8 +107,14 @@ pub fn extract(
 
   if subject is :delay(delay) { check_delay(kept, loops, delay) }
 
+  spec rule = Rule { min_duration, stages, hops: found.hops }
   prove every stage in stages { is_kept(sources, stage.stretch, stage.task.beginning.at) } by {
     causal_rules.frame_explains_itself(trace, loops, stage)
+    stage_is_kept(trace, found, posts, rule, sources, stage)
+  }
+
+  prove every hop in found.hops { has_link(sources, hop) } by {
+    link_is_kept(trace, found, posts, rule, sources, hop)
   }
 
   proof cutting_rules.stages_are_found(traces.salvage(file).trace, trace, sources, stages)
@@ -97,6 +127,11 @@ pub fn extract(
     waits: if subject is :delay(_) { waits.divide_all(trace, loops, found.hops) } else { [] },
     sources,
   }
+}
+
+spec fn has_link(sources: [Source], hop: Hop) -> Bool {
+  is_kept(sources, hop.place.stretch, hop.place.at)
+    and if hop.origin is :posted(post) { is_kept(sources, post.place.stretch, post.place.at) }
 }
 
 // The frame has to have the same row in `delays` as it had in the original.
@@ -117,6 +152,8 @@ fn find_needed(
 ) -> Causes {
   proved require frames.are_stages_in(stages, trace) and posts.is_for(trace)
   claim result.is_for(trace)
+    and result.needs_hops()
+    and causes.are_hops_in(result.hops, trace, posts)
   claim every stage in stages {
     every work: Place {
       if explains(trace, loops, stage, work) { is_needed(result.jobs[work.stretch], work.at) }
@@ -130,14 +167,29 @@ fn find_needed(
 
 data Cut { stretches: List<Stretch> = [], sources: ProofOnly<List<Source>> = proof_only([]) }
 
+spec fn has_needed(
+  sources: [Source],
+  trace: Trace,
+  found: Causes,
+  posts: Links,
+  rule: Rule,
+) -> Bool {
+  found.is_for(trace) and every position, stretch in trace.stretches {
+    every at, event in stretch.events {
+      if is_needed(found.jobs[position], at) and not is_ambiguous_post(event, posts) {
+        is_kept(sources, position, at) or rule.leaves_out(position, stretch.events, at)
+      }
+    }
+  }
+}
+
 fn cut(trace: Trace, found: Causes, posts: Links, thinned: Thinning) -> Cut {
   proved require found.is_for(trace)
   claim is_cut_from(result.stretches, trace.stretches, result.sources)
-  claim every position, stretch in trace.stretches {
-    every at, event in stretch.events {
-      if is_needed(found.jobs[position], at) and not is_ambiguous_post(event, posts) {
-        is_kept(result.sources, position, at)
-      }
+  claim has_needed(result.sources, trace, found, posts, thinned.rule)
+  claim every source in result.sources {
+    every at in source.places {
+      not thinned.rule.leaves_out(source.stretch, trace.stretches[source.stretch].events, at)
     }
   }
 
@@ -182,24 +234,45 @@ spec fn Picked.has_passed(self, events: [Event], passed: [Size], at: Int) -> Boo
     }
 }
 
+// Only beginnings are marked.
+spec fn are_marks_of(left_out: [Bool], events: [Event]) -> Bool {
+  left_out.size == events.size and every at, is_marked in left_out {
+    if is_marked { events[at].action is :begin(_, _) }
+  }
+}
+
+spec fn is_in_marked_task(events: [Event], left_out: [Bool], at: Int) -> Bool {
+  any first in 0..left_out.size { left_out[first] and is_in_task(events, first, at) }
+}
+
+spec fn Picked.has_no_mark(self, left_out: [Bool]) -> Bool {
+  every place in @places { left_out.get(place) == false }
+}
+
 // Keeps the needed events, and whichever ends the tasks around them have. But it keeps nothing of a
 // task whose beginning is marked in `left_out`.
 fn pick(events: [Event], jobs: [Job], posts: Links, left_out: [Bool]) -> Picked {
-  proved require are_jobs_of(jobs, events)
+  proved require are_jobs_of(jobs, events) and are_marks_of(left_out, events)
+  claim result.has_no_mark(left_out)
   claim is_picked_from(result.events, events, result.places)
   claim keeps_pairs(result.events, events, result.places)
   claim cutting_rules.keeps_lone_endings(events, result.places)
   claim cutting_rules.keeps_tasks_around(events, result.places)
   claim every at, event in events {
-    if is_needed(jobs, at) and not is_ambiguous_post(event, posts) { result.places.has(at) }
+    if is_needed(jobs, at) and not is_ambiguous_post(event, posts) {
+      result.places.has(at) or is_in_marked_task(events, left_out, at)
+    }
   }
 
   var picked = Picked {}
   var passed = List<Size>()  // These begin the open tasks that have nothing kept in them yet.
   for index, job in jobs {
     invariant picked.has_passed(events, passed, causes.end_of(jobs, index))
+      and picked.has_no_mark(left_out)
     invariant every at in 0..causes.end_of(jobs, index) {
-      if is_needed(jobs, at) and not is_ambiguous_post(events[at], posts) { picked.places.has(at) }
+      if is_needed(jobs, at) and not is_ambiguous_post(events[at], posts) {
+        picked.places.has(at) or is_in_marked_task(events, left_out, at)
+      }
     }
 
     picked.add_job(events, job, posts, left_out, edit passed)
@@ -221,9 +294,13 @@ fn Picked.add_job(
   edit passed: List<Size>,
 ) {
   proved require job.end <= events.size and @has_passed(events, passed, job.start)
+  proved require are_marks_of(left_out, events) and @has_no_mark(left_out)
   claim @has_passed(events, passed, job.end) and (old @places).is_prefix_of(@places)
+  claim @has_no_mark(left_out)
   claim every at in job.start..job.needed_end {
-    is_ambiguous_post(events[at], posts) or @places.has(at)
+    is_ambiguous_post(events[at], posts)
+      or @places.has(at)
+      or is_in_marked_task(events, left_out, at)
   }
 
   if job.needed_end > job.start {
@@ -232,8 +309,12 @@ fn Picked.add_job(
 
   for at in job.start..job.needed_end {
     invariant @has_passed(events, passed, at) and (old @places).is_prefix_of(@places)
+    invariant @has_no_mark(left_out)
+    invariant if at < job.needed_end and passed.first() is some(first) { left_out[first] }
     invariant every done in job.start..at {
-      is_ambiguous_post(events[done], posts) or @places.has(done)
+      is_ambiguous_post(events[done], posts)
+        or @places.has(done)
+        or is_in_marked_task(events, left_out, done)
     }
 
     if left_out[at] or not passed.is_empty() {
@@ -244,7 +325,7 @@ fn Picked.add_job(
   }
 
   for at in job.needed_end..job.end {
-    invariant @has_passed(events, passed, at)
+    invariant @has_passed(events, passed, at) and @has_no_mark(left_out)
 
     @pass(events, at, edit passed)
   }
@@ -259,10 +340,13 @@ fn Picked.add_beginnings(
   at: ProofOnly<Int>,
 ) {
   proved require @has_passed(events, passed, at)
+  proved require @has_no_mark(left_out)
   claim @has_passed(events, passed, at) and (old @places).is_prefix_of(@places)
+  claim @has_no_mark(left_out) and if passed.first() is some(first) { left_out.get(first) == true }
 
   while passed.first() is some(first) and not left_out[first] {
     invariant @has_passed(events, passed, at) and (old @places).is_prefix_of(@places)
+    invariant @has_no_mark(left_out)
 
     @add(events, passed.remove(0))
   }

@@ -74,11 +74,13 @@ spec fn has_hop_for(hops: [Hop], event: Event, posts: Links) -> Bool {
 
 // Each link that's received in the followed part of a job is in the queue, and none is made up.
 spec fn Causes.has_every_hop(self, trace: Trace, posts: Links) -> Bool {
-  are_hops_in(@hops, trace, posts) and every place: Place {
-    if @has_followed(place) and event_at(trace, place) is some(event) {
-      has_hop_for(@hops, event, posts)
+  are_hops_in(@hops, trace, posts)
+    and (every hop in @hops { @has_followed(hop.place) })
+    and every place: Place {
+      if @has_followed(place) and event_at(trace, place) is some(event) {
+        has_hop_for(@hops, event, posts)
+      }
     }
-  }
 }
 
 spec fn Causes.has_empty_queue(
@@ -106,6 +108,12 @@ spec fn Causes.is_finished(
   @has_empty_queue(trace, loops, posts, frame.number) and every place: Place {
     if led_to(trace, loops, frame, place, 0) { @has_followed(place) }
   }
+}
+
+proof fn visited_hops_are_needed(causes: Causes, trace: Trace, posts: Links) {
+  require causes.is_for(trace), causes.has_every_hop(trace, posts)
+  require every hop in causes.hops { causes.has_visited(hop.origin) }
+  claim causes.needs_hops()
 }
 
 proof fn misses_nothing_of_stages(
