@@ -346,7 +346,6 @@ fn Picked.add_beginnings(
 
   while passed.first() is some(first) and not left_out[first] {
     invariant @has_passed(events, passed, at) and (old @places).is_prefix_of(@places)
-    invariant @has_no_mark(left_out)
 
     @add(events, passed.remove(0))
   }

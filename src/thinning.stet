@@ -57,7 +57,6 @@ pub fn Thinning.mark(self, stretch: Size, events: [Event]) -> List<Bool> {
 
   tasks = nesting.nest(events).tasks
   for index, task in tasks {
-    invariant marks.size == events.size
     invariant every first, is_marked in marks {
       if is_marked { @rule.drops_task(stretch, events, first) }
     }

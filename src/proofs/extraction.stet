@@ -31,7 +31,6 @@ proof fn link_is_kept(
 
   anchor_stays(rule, hop.place.stretch, trace.stretches[hop.place.stretch].events, hop.place.at)
   if hop.origin is :posted(post) {
-    links.origin_is_only_post(posts, trace, post.place, hop.link, hop.received)
     anchor_stays(
       rule,
       post.place.stretch,
