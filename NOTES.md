@@ -3,7 +3,7 @@
 ## Open questions
 - **Should `--min-duration` leave out a short task that holds the frame, or a link that led to it?** The ticket says
   each short task, but that would break rules 6 and 11, which it doesn't name. The extract could lose its frame, or
-  the request that made it late. So for now those tasks stay, as "Other rules" says.
+  the request that made it late. So for now those tasks stay, as README.md says.
 
 ## Rules that must always hold
 1. I'm never shown a name or a time that was decoded with context from before a loss.
@@ -54,10 +54,8 @@
   stops at the next loss, and a task with no beginning reaches back to any earlier moment.
 - If a thread's first event follows no loss and is in no task that lacks a beginning, the time before it is idle.
 - A receipt that led to several stages is reported once.
-- `--min-duration` leaves out each complete task that took less than it in the original, with all that's inside.
-  But a short task stays if it is or holds the chosen frame (with `--delays`, any stage), or the receipt of a link
-  that the report lists, or the post that the link was followed to.
-- A short task that stays keeps the posts and receipts directly inside it. Each task inside it is judged alone.
+- A short task that stays despite `--min-duration` keeps the posts and receipts directly inside it. Each task
+  inside it is judged alone.
 - `--min-duration` only takes short tasks out of the extract that would be written without it. So a loop that isn't
   short stays, even if all that was kept inside it is left out.
 - An extract leaves out every post of a link that was posted more than once, so that none looks like its origin.

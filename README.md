@@ -43,6 +43,8 @@ name, an empty file, a device, or a pipe on standard output.
   That task's links are followed in turn, unless it began another frame before the post.
 - The real ending of each task that's kept, so that durations don't change.
 
+`--min-duration` then takes short tasks out of that (see "Leaving out short tasks").
+
 If a thread runs inside one long task, that would be all of its earlier work. So name such tasks with `--loop`:
 
     tmp/salvage pack examples/loops.txt --out tmp/loops.trace
@@ -103,6 +105,25 @@ row in `delays` as before, given the same `--loop` names. Other frames that are 
 There are two limits. A stage whose beginning was lost isn't counted. And work that left no sign, or that an
 earlier extract dropped, can look idle.
 
+## Leaving out short tasks
+`extract --min-duration MS` leaves out each task that took less than MS, at any depth, with everything inside it:
+
+    tmp/salvage pack examples/noisy.txt --out tmp/noisy.trace
+    tmp/salvage extract tmp/noisy.trace --out tmp/slow.trace --min-duration 0.5
+
+MS is written as for `--budget`, and a task that took exactly MS stays. What counts is a task's whole duration in
+the original. An incomplete task is never short, though a complete one inside it can be.
+
+So that the extract still shows the frame and what led to it, a short task stays if it is or holds:
+- the chosen frame, or with `--delays` any of its stages, or
+- the receipt of a link that the report lists, or the post that the link was followed to.
+
+The option works with `--frame`, `--delays` and `--loop`, and doesn't change which frame is chosen. The report is
+still worked out from the whole original, so a wait's parts may name a task that was left out. Only the report's
+last line changes, which counts what was written.
+
+In the extract, the time of a task that's left out looks like its parent's own time, or like idle time.
+
 ## What's proved, and what's tested
 The proofs are for every input, and cover the calls that return: none rules out a panic. They compare the
 code with the rules in the files src/*_rules.stet.
@@ -128,18 +149,22 @@ Only tested: finding and parsing packets in the bytes, detecting damage, and cou
 
 Only tested: how ties are broken, and which frame the command line asks for.
 
-**Extracts.** These hold with any `--loop` names.
+**Extracts.** These hold with any `--loop` names and any `--min-duration`.
 - Each event is one of the original's, on the same thread and at the same time. None is repeated or reordered.
 - Runs are never joined or split, and one follows a gap just when its original followed a loss.
 - No task that's kept gains, loses or changes its beginning or its ending. If anything inside a task is
   kept, so is the task.
 - The frame is there, with its number, start and end. So is all that "What an extract holds" lists, apart from
-  the posts of a link that was posted more than once. With `--delays`, that goes for every stage.
+  the posts of a link that was posted more than once, and the tasks that "Leaving out short tasks" says are left
+  out. With `--delays`, that goes for every stage.
+- Nothing of those tasks is written. With a minimum of 0 there are none.
+- Each link that the report lists has its receipt there, and its post if it was followed.
 
 These are proved of the chosen events. That the saved bytes hold them is checked on every run, by reading the
 bytes back before they're saved. Only tested: that an extract holds nothing more than that list (so that
 `--loop` makes it smaller), that `--delays` adds just the tasks that are given time in a wait, that it leaves out
-repeated posts, and its threads' names.
+repeated posts, its threads' names, that the report lists just the links that led to the frame, and reading
+`--min-duration` from the command line.
 
 **Delays.** These hold with any `--loop` names.
 - Every frame number has a delay, with all of its stages that have a beginning. Its request, its length and
