@@ -126,7 +126,14 @@ In the extract, the time of a task that's left out looks like its parent's own t
 
 ## What's proved, and what's tested
 The proofs are for every input, and cover the calls that return: none rules out a panic. They compare the
-code with the rules in the files src/*_rules.stet.
+code with the rules in the files src/*_rules.stet. A *stretch* is a thread's events from one loss to the next.
+
+Two limits apply throughout:
+- The proofs are about the events that were salvaged, and not about what the browser really did. After a loss,
+  a delay can be too short or too long without being marked incomplete, and a busy thread can look idle.
+  REVIEWS.md has examples.
+- It's only tested that the command line's options reach the proved code as they were given, and that the frame
+  which is extracted is the one that they ask for.
 
 **Salvaging.** These start from a file's valid packets.
 - Each event's time is the last reset marker's plus the offsets since, and its name is the latest one defined
@@ -134,12 +141,12 @@ code with the rules in the files src/*_rules.stet.
 - A packet is skipped just when FORMAT.md says so, and decoding resumes at the next reset marker that's
   neither late nor malformed.
 - A thread's events, its name and where its losses fall come from its own packets alone.
-- Events that follow a loss start a new run of events. Within a run, times never go back.
+- Events that follow a loss start a new stretch. Within a stretch, times never go back.
 
 Only tested: finding and parsing packets in the bytes, detecting damage, and counting the packets that a loss cost.
 
 **Tasks and frames.**
-- Within a run, each beginning is paired with its own ending if that's there, and otherwise with none. No
+- Within a stretch, each beginning is paired with its own ending if that's there, and otherwise with none. No
   duration is negative.
 - A name's total is the sum of the durations of its complete tasks that aren't inside another of them. That's
   exactly the time that each thread spent in the name's complete tasks, with no moment counted twice.
@@ -147,41 +154,49 @@ Only tested: finding and parsing packets in the bytes, detecting damage, and cou
 - Every frame that has a beginning is found, and no other. The slowest is complete, and no complete frame took
   longer.
 
-Only tested: how ties are broken, and which frame the command line asks for.
+Only tested: how ties are broken.
 
 **Extracts.** These hold with any `--loop` names and any `--min-duration`.
 - Each event is one of the original's, on the same thread and at the same time. None is repeated or reordered.
-- Runs are never joined or split, and one follows a gap just when its original followed a loss.
+- Stretches are never joined or split. One follows a gap just when it followed a loss in the original.
 - No task that's kept gains, loses or changes its beginning or its ending. If anything inside a task is
   kept, so is the task.
-- The frame is there, with its number, start and end. So is all that "What an extract holds" lists, apart from
-  the posts of a link that was posted more than once, and the tasks that "Leaving out short tasks" says are left
-  out. With `--delays`, that goes for every stage.
-- Nothing of those tasks is written. With a minimum of 0 there are none.
+- The frame is there, with its number, start and end. With `--delays`, so is every stage.
+- So is all the work that "What an extract holds" lists, apart from the short tasks that are left out and the
+  posts of a link that was posted more than once.
 - Each link that the report lists has its receipt there, and its post if it was followed.
+- Nothing is written of a task that took less than `--min-duration`, unless it is or holds the frame (with
+  `--delays`, any stage) or one of those receipts or posts. A minimum of 0 leaves nothing out.
 
 These are proved of the chosen events. That the saved bytes hold them is checked on every run, by reading the
-bytes back before they're saved. Only tested: that an extract holds nothing more than that list (so that
-`--loop` makes it smaller), that `--delays` adds just the tasks that are given time in a wait, that it leaves out
-repeated posts, its threads' names, that the report lists just the links that led to the frame, and reading
-`--min-duration` from the command line.
+bytes back before they're saved.
+
+Only tested:
+- that the report lists every link that led to the frame, and no other. `--min-duration` relies on that list to
+  keep those links.
+- that `--delays` adds the tasks that are given time in a wait.
+- that an extract holds nothing else, so that `--loop` makes it smaller and repeated posts are left out.
+- the threads' names.
 
 **Delays.** These hold with any `--loop` names.
 - Every frame number has a delay, with all of its stages that have a beginning. Its request, its length and
   whether it's incomplete are as "Late frames" says.
 - The longest delay is complete, no complete one is longer, and the lower number wins a tie.
-- A wait's parts add up to exactly that wait. Each task name or pair of names, `idle` and `unknown` gets exactly
-  the time that the three rules give it.
-- Time inside an incomplete task, other than a loop, is `unknown`, and so is never blamed on a task.
+- A wait's parts add up to exactly that wait. Each part gets exactly the time that the three rules in
+  "Late frames" give it.
+- Time inside an incomplete task, other than a loop, is `unknown`, if the task's beginning or ending is in the
+  receipt's stretch. A task with neither end there isn't seen, so its time looks idle or goes to the tasks inside it.
 
 That an extract gives its frame the same row in `delays` is checked on every run, before it's saved. Only tested:
 the order of the rows and of a wait's parts, that none is repeated and no part is empty, and `--budget`.
 
-**Files.** A file is saved only after the system has said that it's neither the file that has the input's name
-now, nor the one that had it just before it was read. Unless that was a regular file, the system must also have
-said that what's replaced isn't a regular file with bytes in it. Only tested: that this sees through links and
-renames, and that other outputs are still written. Another program could still move the input there, or fill the
-file, during the save itself.
+**Files.** Nothing is saved until the system has said that:
+- `--out` isn't the input: neither the file that has the input's name now, nor the one that had it just before
+  it was read.
+- `--out` isn't a regular file with bytes in it, if the input was a pipe or anything else but a regular file.
+
+Only tested: that this sees through links and renames, and that other outputs are still written. Another program
+could still move the input to `--out`, or fill that file, during the save itself.
 
 **Reports.** All that's printed is only tested, including that names can't control the terminal.
 
