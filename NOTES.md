@@ -1,10 +1,5 @@
 # Notes
 
-## Open questions
-- **Should `--min-duration` leave out a short task that holds the frame, or a link that led to it?** The ticket says
-  each short task, but that would break rules 6 and 11, which it doesn't name. The extract could lose its frame, or
-  the request that made it late. So for now those tasks stay, as README.md says.
-
 ## Rules that must always hold
 1. I'm never shown a name or a time that was decoded with context from before a loss.
 2. A loss costs only its own thread's packets, and only up to that thread's next reset marker.
