@@ -892,3 +892,52 @@ test "a loop is left out if it's short, and not for having only short tasks" wit
     ]
   })
 }
+
+// Frame 1 took 90 ms, but its second stage lost its beginning. Frame 6 lost its ending.
+const lossy_frames: Str = """
+  thread 1 Main; thread 2 Gpu; packet 1 reset; 0 frame 1 Draw; 1 post 1; 2 end
+  88 frame 2 Draw; 89 end; 90 frame 4 Draw; 91 end; 92 frame 5 Draw; 95 end
+  100 frame 6 Draw; 101 begin Layout; 601 end; packet 1 lost; 602 end
+  packet 2 reset lost; 3 frame 1 Swap; 3 receive 1; packet 2 reset; 90 end
+  """
+
+// Runs a test's commands on a machine that has this script as made.trace.
+fn with_trace(lines: Str, scene: fn()) {
+  scenarios.run(main, autostart: false, () => {
+    write_trace(lines)
+    scene()
+  })
+}
+
+test "delays names the frames that a loss puts in doubt, even if the budget hides them"
+    with scenarios {
+  with_trace(lossy_frames, () => {
+    expect run_command("delays made.trace --budget 16") == CommandResult {
+      stdout: """
+        frame  requested (ms)  delay (ms)  stages
+            6               ?  incomplete       1
+        Over budget: 0. Within: 4. Incomplete: 1.
+
+        """,
+      stderr: "salvage: a loss may have changed the delay of frames 1-2, 4\n",
+    }
+  })
+}
+
+test "extract --delays says if its own frame is in doubt" with scenarios {
+  with_trace(lossy_frames, () => {
+    expect run_command("extract made.trace --out cut.trace --delays --frame 1") == CommandResult {
+      stdout: """
+        Frame 1's delay is 2.000000 ms.
+        Frame 1 began on Main (thread 1) at 0.000000 ms, and took 2.000000 ms.
+        No links led to it.
+        Wrote 3 events from 1 thread.
+
+        """,
+      stderr: "salvage: a loss may have changed the delay of frame 1\n",
+    }
+
+    others = each("--delays --frame 5", "--delays --frame 6", "--frame 1")
+    expect run_command("extract made.trace --out cut.trace {others}").stderr == ""
+  })
+}
