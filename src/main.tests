@@ -5,6 +5,8 @@ import server/scenarios {
   CommandResult, check_all_or_nothing, read_file, read_file_bytes, run_command, write_file,
 }
 
+import ./recordings { Recording }
+
 const scroll_script: Str = embed "../examples/scroll.txt"
 
 // Runs a test's commands on a machine that has the example as scroll.txt and scroll.trace.
@@ -939,5 +941,24 @@ test "extract --delays says if its own frame is in doubt" with scenarios {
 
     others = each("--delays --frame 5", "--delays --frame 6", "--frame 1")
     expect run_command("extract made.trace --out cut.trace {others}").stderr == ""
+  })
+}
+
+fn with_recording(recording: Recording, scene: fn()) {
+  scenarios.run(main, autostart: false, () => {
+    write_file("made.trace", recording.file())
+    scene()
+  })
+}
+
+test "every complete delay that's in doubt is named, and no other" (seed: u64) with scenarios {
+  recording = Recording.draw(seed)
+  all = delays.find_all(recording.trace(), Set())
+  with_recording(recording, () => {
+    expect run_command("delays made.trace --budget 0.000002").stderr == recording.doubt_warning(all)
+    for delay in all.first_items(3) {
+      expect run_command("extract made.trace -o cut.trace --delays --frame {delay.number}").stderr
+        == recording.doubt_warning([delay])
+    }
   })
 }

@@ -1,0 +1,96 @@
+// Drawn recordings with losses, and a slow model of the warnings that README.md gives them.
+import random
+import ./delays { Delay }
+import ./encoder { Encoder }
+import ./events { Action, Event, Name, Time }
+import ./traces { Trace }
+
+// A loss comes between each of a thread's runs and the next. Any run can be empty.
+pub data Recording { threads: List<List<List<Event>>> }
+
+const task_names: List<Text> = ["A", "B", "C"]
+
+// Most tasks are short and complete, so that a loss is near some frames and not others. Times often
+// tie, and a thread's clock can go back across a loss.
+pub fn Recording.draw(seed: u64) -> Recording {
+  var rng = random.new(seed), time = 10
+  var threads = List.filled(3, List.filled(1, List<Event>()))
+  var depths = [0; 3], lags = [0; 3]
+  for step in 0..rng.below(80) {
+    time += rng.below(2)
+    thread = rng.below(3)
+    name = Frozen.of(task_names[rng.below(task_names.size)])
+    is_closing = depths[thread] > 0 and rng.below(2) == 0
+    action: Action<Name> = match if is_closing { 0 } else { rng.below(20) } {
+      0 => :end
+      1..=4 => :begin(name, none)
+      5..=13 => :begin(name, step / 4 + rng.below(2))
+      14..=16 => :post(step / 6)
+      17 => :receive(max(step / 6 - 1, 0))
+      else => {
+        threads[thread].push([])
+        lags[thread] = if rng.below(4) == 0 { rng.below(10) } else { 0 }
+        continue
+      }
+    }
+
+    if action is :begin(_, _) { depths[thread] += 1 }
+    if action is :end and depths[thread] > 0 { depths[thread] -= 1 }
+    edit run = threads[thread][threads[thread].size - 1]
+    run.push(Event { time: time - lags[thread], action })
+  }
+
+  Recording { threads }
+}
+
+pub fn Recording.file(self) -> List<u8> {
+  var file = List<u8>()
+  for thread, runs in @threads {
+    var encoder = Encoder.new(thread, "T")
+    for index, run in runs {
+      file.append(encoder.encode(run, if index > 0 { :reset_after_gap } else { :reset }).encode())
+    }
+  }
+
+  file
+}
+
+pub fn Recording.trace(self) -> Trace { traces.salvage(@file()).trace }
+
+fn Recording.is_lost_at(self, moment: Time) -> Bool {
+  for runs in @threads {
+    for split in 1..runs.size {
+      before = runs[..split].flat_map(run => run).last()?.time else Int.min_value()
+      after = runs[split..].flat_map(run => run).first()?.time else Int.max_value()
+      if before <= moment <= after or after <= moment <= before { return true }
+    }
+  }
+
+  false
+}
+
+fn Recording.is_in_doubt(self, delay: Delay) -> Bool {
+  span = delay.span else return false
+  for moment in span.requested..=span.ended {
+    if @is_lost_at(moment) { return true }
+  }
+
+  false
+}
+
+pub fn Recording.doubt_warning(self, shown: [Delay]) -> Text {
+  numbers = shown.filter(delay => @is_in_doubt(delay)).map(delay => Int(delay.number)).sorted()
+  if numbers.is_empty() { return "" }
+
+  var list = ""
+  for number in numbers {
+    if not numbers.has(number - 1) {
+      list.add(", {number}")
+    } else if not numbers.has(number + 1) {
+      list.add("-{number}")
+    }
+  }
+
+  noun = if numbers.size == 1 { "frame" } else { "frames" }
+  "salvage: a loss may have changed the delay of {noun} {list.trim_prefix(", ")}\n"
+}
