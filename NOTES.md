@@ -16,6 +16,7 @@
 10. A wait's parts add up to exactly that wait, and none of it is blamed on an incomplete task.
 11. An extract made with `--delays` gives its frame the same row in `delays` as the original does, with the same
     `--loop` names and any `--min-duration`.
+12. Every complete delay that's in doubt is named, and no other.
 
 ## Other rules
 - A task's total includes the tasks inside it. So a complete task that's inside a complete one of the same name,
@@ -45,6 +46,10 @@
 - Whether a receipt is before a stage, inside it or before a task's end goes by the order of the thread's events,
   even if their times tie. What a task received includes what the tasks inside it did.
 - The counts in the last line of `delays --budget` have no commas. With no frames, it follows the heading.
+- If a thread's clock goes back across a loss, the loss still covers the time between the events on either side.
+- An extract keeps only the losses that come before its own events, and those can cover more time in it. So it may
+  not have the same delays in doubt as the original.
+- Warnings come before the report, and `extract` gives them only once it has saved.
 - A wait is divided by the events between the losses on either side of its receipt. So a task with no ending
   stops at the next loss, and a task with no beginning reaches back to any earlier moment.
 - If a thread's first event follows no loss and is in no task that lacks a beginning, the time before it is idle.

@@ -124,6 +124,20 @@ last line changes, which counts what was written.
 
 In the extract, the time of a task that's left out looks like its parent's own time, or like idle time.
 
+## Warnings
+`delays` and `extract` warn when their answer may mislead. Each warning is one line on standard error, and changes
+neither the report, the exit code nor what's saved. A run that fails may not warn.
+
+**A delay that's in doubt.** A loss covers the time between its thread's last event before it and first event after
+it, with no limit on a side that has no event. A complete delay is *in doubt* if, from request to finish, it shares a
+moment with a loss on any thread. Both spans include their ends.
+
+`delays` names every such frame, even those that `--budget` hides, and `extract --delays` the chosen frame alone:
+
+    salvage: a loss may have changed the delay of frames 1-2, 4
+
+A delay without a warning can still be wrong, as when a thread's last packets are lost, which nothing reveals.
+
 ## What's proved, and what's tested
 The proofs are for every input, and cover the calls that return: none rules out a panic. They compare the
 code with the rules in the files src/*_rules.stet. A *stretch* is a thread's events from one loss to the next.

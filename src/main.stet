@@ -12,6 +12,7 @@ import ./outline
 import ./script
 import ./summary
 import ./traces { Trace }
+import ./warnings
 
 // Rebuilds tasks from a browser trace that has lost packets, and cuts out a slow frame.
 type Command =
@@ -114,8 +115,7 @@ fn run(command: Command) {
     :summary(file) => print(summary.text(load(file.path())))
     :tasks(file, options) => show_tasks(load(file.path()), options.thread)
     :frames(file) => print(frames.text(load(file.path())))
-    :delays(file, options) =>
-      print(delays.text(delays.find_all(load(file.path()), Set.of(options.loops)), options.budget))
+    :delays(file, options) => show_delays(load(file.path()), options)
     :extract(file, options) => extract(file.path(), options.out.path(), options)
     :pack(source, options) => pack(source.path(), options.out.path())
   }
@@ -127,9 +127,7 @@ fn load(path: Path) -> Trace {
 
   // Damage to a thread's last packets leaves no other sign.
   if salvaged.damaged_bytes > 0 {
-    io.print_error(
-      "salvage: ignored {salvaged.damaged_bytes.with_noun("damaged byte", "damaged bytes")}"
-    )
+    warn("ignored {salvaged.damaged_bytes.with_noun("damaged byte", "damaged bytes")}")
   }
 
   salvaged.trace
@@ -137,12 +135,22 @@ fn load(path: Path) -> Trace {
 
 fn print(report: Str) { io.with_stdout(add => add(report)) }
 
+fn warn(message: Str) { io.print_error("salvage: {message}") }
+
 fn show_tasks(trace: Trace, only_thread: ThreadId?) {
   if only_thread is some(id) and not trace.stretches.any(stretch => stretch.thread == id) {
     fail Refusal { message: "the trace has no thread {id}" }
   }
 
   io.with_stdout(add => outline.write(trace, only_thread, add))
+}
+
+fn show_delays(trace: Trace, options: Delays) {
+  found = delays.find_all(trace, Set.of(options.loops))
+
+  // Warnings come first, since a reader such as `head` can end the program partway through a table.
+  if warnings.delays_in_doubt(trace, found) is some(line) { warn(line) }
+  print(delays.text(found, options.budget))
 }
 
 fn extract(path: Path, out: Path, options: Extract) {
@@ -164,6 +172,11 @@ fn extract(path: Path, out: Path, options: Extract) {
   // The report would be damage in the trace. This is asked first, since a save replaces the file.
   is_sharing_output = is_standard_output(out)
   save(input, out, extracted.file)
+
+  if subject is :delay(delay) and warnings.delays_in_doubt(trace, [delay]) is some(line) {
+    warn(line)
+  }
+
   if is_sharing_output { io.print_error(report.trim_suffix("\n")) } else { print(report) }
 }
 

@@ -713,6 +713,7 @@ test "a wait is unknown where a loss hid it, but not in a loop that has no endin
         Wrote 18 events from 3 threads.
 
         """,
+      stderr: "salvage: a loss may have changed the delay of frame 5\n",
     }
 
     expect run_command("extract made.trace --out cut.trace --delays --frame 4") == CommandResult {

@@ -1,0 +1,44 @@
+// Finds the time that a trace's losses cover, on any thread.
+import ./delays { Span }
+import ./events { Time }
+import ./traces { Stretch, Trace }
+
+// This includes both its ends.
+data Period { first: Time, last: Time }
+
+// The periods can overlap, but both their ends are in order, so they can be searched.
+pub type Losses { periods: List<Period> }
+
+pub fn index(trace: Trace) -> Losses {
+  var periods = List<Period>()
+  for position, stretch in trace.stretches {
+    if stretch.loss_before is not none { periods.push(period_before(trace.stretches, position)) }
+  }
+
+  periods.sort_by(period => period.first)
+
+  // A period that's inside an earlier one can run to that one's end, and cover nothing new.
+  for at in 1..periods.size {
+    periods[at].last = max(periods[at].last, periods[at - 1].last)
+  }
+
+  Losses { periods }
+}
+
+// Only a thread's last stretch can be empty, so the events around a loss are in its neighbors.
+fn period_before(stretches: [Stretch], position: Size) -> Period {
+  stretch = stretches[position]
+  is_first = position == 0 or stretches[position - 1].thread != stretch.thread
+  previous = if is_first { none } else { stretches[position - 1].events.last()?.time }
+
+  // On a side that has no event, the loss reaches as far as any time can.
+  (before, after) = (previous else 0, stretch.events.first()?.time else Int.max_value())
+
+  // A clock can go back across a loss.
+  Period { first: min(before, after), last: max(before, after) }
+}
+
+pub fn Losses.touch(self, span: Span) -> Bool {
+  begun = @periods.partition_point(period => period.first <= span.ended)
+  begun > 0 and @periods[begun - 1].last >= span.requested
+}
