@@ -963,3 +963,21 @@ test "every complete delay that's in doubt is named, and no other" (seed: u64) w
     }
   })
 }
+
+test "extract says that it passed over a slower frame that's incomplete" with scenarios {
+  with_trace(lossy_frames, () => {
+    expect run_command("extract made.trace --out cut.trace") == CommandResult {
+      stdout: """
+        Frame 5 began on Main (thread 1) at 92.000000 ms, and took 3.000000 ms.
+        No links led to it.
+        Wrote 2 events from 1 thread.
+
+        """,
+      stderr: slower_frame_6,
+    }
+
+    expect run_command("extract made.trace --out cut.trace --delays").stderr == slower_frame_6
+  })
+}
+
+const slower_frame_6: Str = "salvage: frame 6 is incomplete, but took at least 501.000000 ms\n"
