@@ -981,3 +981,20 @@ test "extract says that it passed over a slower frame that's incomplete" with sc
 }
 
 const slower_frame_6: Str = "salvage: frame 6 is incomplete, but took at least 501.000000 ms\n"
+
+test "the slowest incomplete frame is named just if its own events show that it's slower" (
+  seed: u64,
+) with scenarios {
+  recording = Recording.draw(seed)
+  all = delays.find_all(recording.trace(), Set())
+  with_recording(recording, () => {
+    if recording.slower_frame_warning() is some(expected) {
+      expect run_command("extract made.trace -o cut.trace").stderr == expected
+    }
+
+    if delays.longest(all) is some(chosen) {
+      expect run_command("extract made.trace -o cut.trace --delays").stderr
+        == recording.doubt_warning([chosen]) + recording.slower_delay_warning(all, chosen)
+    }
+  })
+}

@@ -3,6 +3,7 @@ import random
 import ./delays { Delay }
 import ./encoder { Encoder }
 import ./events { Action, Event, Name, Time }
+import ./milliseconds
 import ./traces { Trace }
 
 // A loss comes between each of a thread's runs and the next. Any run can be empty.
@@ -93,4 +94,53 @@ pub fn Recording.doubt_warning(self, shown: [Delay]) -> Text {
 
   noun = if numbers.size == 1 { "frame" } else { "frames" }
   "salvage: a loss may have changed the delay of {noun} {list.trim_prefix(", ")}\n"
+}
+
+// `shown` is the time to the stage's ending, or else to the end of its run.
+data Stage { number: Int, shown: Int, has_ending: Bool }
+
+fn stage_at(run: [Event], first: Int) -> Stage? {
+  :begin(_, some(number)) = run[first].action else return none
+  var last = first, depth = 1
+  while depth > 0 and last + 1 < run.size {
+    last += 1
+    if run[last].action is :begin(_, _) { depth += 1 }
+    if run[last].action is :end { depth -= 1 }
+  }
+
+  Stage { number, shown: run[last].time - run[first].time, has_ending: depth == 0 }
+}
+
+fn Recording.stages(self) -> List<Stage> {
+  var stages = List<Stage>()
+  for run in @threads.flat_map(runs => runs) {
+    for first in 0..run.size {
+      if stage_at(run, first) is some(stage) { stages.push(stage) }
+    }
+  }
+
+  stages
+}
+
+// This is for `extract` with no options. It's none if there's no complete frame.
+pub fn Recording.slower_frame_warning(self) -> Text? {
+  chosen = try @stages().filter(stage => stage.has_ending).map(stage => stage.shown).max()
+  slower_warning(@stages().filter(stage => not stage.has_ending), chosen)
+}
+
+pub fn Recording.slower_delay_warning(self, all: [Delay], chosen: Delay) -> Text {
+  incomplete = all.filter(delay => delay.span is none).map(delay => Int(delay.number))
+  span = chosen.span else panic("the chosen delay is complete")
+  slower_warning(@stages().filter(stage => incomplete.has(stage.number)), span.duration())
+}
+
+fn slower_warning(stages: [Stage], chosen: Int) -> Text {
+  for stage in stages.sorted_by(stage => stage.number) {
+    if stage.shown > chosen and stages.all(other => other.shown <= stage.shown) {
+      time = milliseconds.text(stage.shown)
+      return "salvage: frame {stage.number} is incomplete, but took at least {time} ms\n"
+    }
+  }
+
+  ""
 }
