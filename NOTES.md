@@ -17,6 +17,7 @@
 11. An extract made with `--delays` gives its frame the same row in `delays` as the original does, with the same
     `--loop` names and any `--min-duration`.
 12. Every complete delay that's in doubt is named, and no other.
+13. I'm never told that a frame took at least some time unless its own salvaged events show it.
 
 ## Other rules
 - A task's total includes the tasks inside it. So a complete task that's inside a complete one of the same name,
@@ -49,6 +50,7 @@
 - If a thread's clock goes back across a loss, the loss still covers the time between the events on either side.
 - An extract keeps only the losses that come before its own events, and those can cover more time in it. So it may
   not have the same delays in doubt as the original.
+- Without `--delays`, the slower, incomplete frame that `extract` warns of can be another stage of the chosen one.
 - Warnings come before the report, and `extract` gives them only once it has saved.
 - A wait is divided by the events between the losses on either side of its receipt. So a task with no ending
   stops at the next loss, and a task with no beginning reaches back to any earlier moment.

@@ -138,6 +138,15 @@ moment with a loss on any thread. Both spans include their ends.
 
 A delay without a warning can still be wrong, as when a thread's last packets are lost, which nothing reveals.
 
+**A slower frame that's incomplete.** `extract` chooses among the complete frames, so it says if it passed one over:
+
+    salvage: frame 6 is incomplete, but took at least 501.000000 ms
+
+It considers the stages with no ending, or with `--delays` every stage of a frame whose delay is incomplete. A stage
+took at least its duration or, with no ending, the time to its thread's last event before any further loss. Only the
+longest is named, with the lower frame number winning a tie, and only if it's longer than the chosen frame's duration
+(with `--delays`, its delay). `--frame` turns this warning off.
+
 ## What's proved, and what's tested
 The proofs are for every input, and cover the calls that return: none rules out a panic. They compare the
 code with the rules in the files src/*_rules.stet. A *stretch* is a thread's events from one loss to the next.

@@ -29,6 +29,14 @@ pub fn Subject.stages(self) -> List<Frame> {
   }
 }
 
+// An incomplete frame or delay has no duration.
+pub fn Subject.duration(self) -> Int? {
+  match self {
+    :frame(frame) => frame.task.duration()
+    :delay(delay) => (try delay.span).duration()
+  }
+}
+
 pub data Extract {
   file: List<u8>,
   event_count: Int,

@@ -165,7 +165,7 @@ fn extract(path: Path, out: Path, options: Extract) {
   refuse_before_reading(input, out)
   trace = load(path)
   loops = Set.of(options.loops)
-  subject = choose_subject(trace, loops, options.frame, options.delays)
+  Choice { subject, incomplete } = choose_subject(trace, loops, options.frame, options.delays)
   extracted = extraction.extract(trace, loops, subject, options.min_duration?.nanoseconds else 0)
   report = explanation.text(trace, subject, extracted)
 
@@ -177,23 +177,38 @@ fn extract(path: Path, out: Path, options: Extract) {
     warn(line)
   }
 
+  if options.frame is none and warnings.slower_frame(trace, subject, incomplete) is some(line) {
+    warn(line)
+  }
+
   if is_sharing_output { io.print_error(report.trim_suffix("\n")) } else { print(report) }
 }
 
 fn is_standard_output(path: Path) -> Bool { io.is_same_file(path, "/dev/stdout") }
+
+// `incomplete` has the stages that can't be ranked, since they or their delays have no duration.
+data Choice { subject: Subject, incomplete: List<Frame> }
 
 fn choose_subject(
   trace: Trace,
   loops: Set<Text>,
   number: FrameNumber?,
   is_by_delay: Bool,
-) -> Subject {
-  claim if succeeds { frames.are_stages_in(result.stages(), trace) }
+) -> Choice {
+  claim if succeeds { frames.are_stages_in(result.subject.stages(), trace) }
 
   if is_by_delay {
-    :delay(choose_delay(delays.find_all(trace, loops), number))
+    candidates = delays.find_all(trace, loops)
+    Choice {
+      subject: :delay(choose_delay(candidates, number)),
+      incomplete: candidates.filter(delay => delay.span is none).flat_map(delay => delay.stages),
+    }
   } else {
-    :frame(choose_frame(frames.find_all(trace), number))
+    candidates = frames.find_all(trace)
+    Choice {
+      subject: :frame(choose_frame(candidates, number)),
+      incomplete: candidates.filter(frame => frame.task.ending is none),
+    }
   }
 }
 

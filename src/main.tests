@@ -998,3 +998,25 @@ test "the slowest incomplete frame is named just if its own events show that it'
     }
   })
 }
+
+// What `extract` warns of, when frame 1 takes 5 ms and another thread has these events.
+fn warnings_beside(events: Str, options: Str = "") -> Text {
+  first = "thread 1 A; packet 1 reset; 0 frame 1 F; 5 end"
+  write_trace("{first}; thread 2 B; packet 2 reset; {events}")
+  run_command("extract made.trace -o cut.trace {options}").stderr
+}
+
+test "an incomplete frame has to be longer, by its events before the next loss" with scenarios {
+  with_example(() => {
+    expect warnings_beside("10 frame 2 F; 15 post 1; packet 2 lost; packet 2 reset; 99 end") == ""
+    expect warnings_beside("10 frame 3 F; 10 frame 2 F; 15.000001 post 1")
+      == "salvage: frame 2 is incomplete, but took at least 5.000001 ms\n"
+  })
+}
+
+test "with --delays, a stage that ended counts if its frame's delay is incomplete" with scenarios {
+  with_example(() => {
+    expect warnings_beside("10 frame 2 F; 10 receive 7; 16 end; 99 post 1", "--delays")
+      == "salvage: frame 2 is incomplete, but took at least 6.000000 ms\n"
+  })
+}

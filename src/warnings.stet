@@ -2,6 +2,10 @@
 import ./delays { Delay }
 import ./doubts
 import ./events { FrameNumber }
+import ./extraction { Subject }
+import ./frames { Frame }
+import ./lower_bounds
+import ./milliseconds
 import ./traces { Trace }
 
 pub fn delays_in_doubt(trace: Trace, candidates: [Delay]) -> Text? {
@@ -9,6 +13,12 @@ pub fn delays_in_doubt(trace: Trace, candidates: [Delay]) -> Text? {
   if numbers.is_empty() { return none }
   noun = if numbers.size == 1 { "frame" } else { "frames" }
   "a loss may have changed the delay of {noun} {ranges(numbers)}"
+}
+
+// `incomplete` has the stages that were passed over in choosing `chosen` as the slowest.
+pub fn slower_frame(trace: Trace, chosen: Subject, incomplete: [Frame]) -> Text? {
+  bound = try lower_bounds.highest_over(try chosen.duration(), incomplete, trace)
+  "frame {bound.number} is incomplete, but took at least {milliseconds.text(bound.duration)} ms"
 }
 
 // The numbers have to rise.
