@@ -1020,3 +1020,35 @@ test "with --delays, a stage that ended counts if its frame's delay is incomplet
       == "salvage: frame 2 is incomplete, but took at least 6.000000 ms\n"
   })
 }
+
+// The clock has run for 28 hours, and Main's loop lost its beginning.
+const long_uptime: Str = """
+  thread 1 Browser; thread 2 Main; packet 1 reset; 0 begin Loop; 100000005 post 1; 100000006 end
+  packet 2 reset lost; 0 begin Loop; packet 2 reset; 100000002 begin Ping; 100000003 end
+  100000006 begin Timer; 100000006 receive 1; 100000007 end; 100000900 frame 1 Draw; 100000901 end
+  100000999 end; 100001000 frame 2 Draw; 100001002 end
+  """
+
+test "tasks widens its time columns, so that large times don't look like nesting" with scenarios {
+  with_trace(long_uptime, () => {
+    expect run_command("tasks made.trace") == CommandResult {
+      stdout: """
+              start (ms)    duration (ms)  task
+
+        Browser (thread 1)
+                0.000000 100000006.000000  Loop
+        100000005.000000                     -> posts link 1
+
+        Main (thread 2)
+          -- loss: 1 packet missing --
+                       ?                ?  [incomplete: no beginning, ends at 100000999.000000]
+        100000002.000000         1.000000    Ping
+        100000006.000000         1.000000    Timer
+        100000006.000000                       <- receives link 1
+        100000900.000000         1.000000    Draw (frame 1)
+        100001000.000000         2.000000  Draw (frame 2)
+
+        """,
+    }
+  })
+}
