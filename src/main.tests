@@ -1052,3 +1052,31 @@ test "tasks widens its time columns, so that large times don't look like nesting
     }
   })
 }
+
+const time_characters = ascii_set(" ?.0123456789")
+
+// How far each row of a tree is indented from the heading "task".
+fn indents(report: Str) -> List<Int> {
+  lines = report.lines()
+  rows = lines[1..].filter(line => {
+    not (line.is_empty() or line.contains("(thread ") or line.contains("-- loss"))
+  })
+
+  rows.map(row => row.skip(0, time_characters) - (lines[0].size - "task".size))
+}
+
+test "a tree has the same shape at any times, under columns as wide as the latest" (seed: u64)
+    with scenarios {
+  recording = Recording.draw(seed)
+  slowed = recording.slowed(10.pow(10 + Int(seed % 8)))
+  width = max(milliseconds.text(slowed.times().max() else 0).size, 14)
+  heading = "{"start (ms)".pad_start(width)} {"duration (ms)".pad_start(width)}  task\n"
+  with_recording(recording, () => {
+    write_file("slowed.trace", slowed.file())
+    for options in ["", "--thread 1"] {
+      report = run_command("tasks slowed.trace {options}").stdout
+      expect indents(report) == indents(run_command("tasks made.trace {options}").stdout)
+      expect report.starts_with(heading)
+    }
+  })
+}

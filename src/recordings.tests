@@ -144,3 +144,17 @@ fn slower_warning(stages: [Stage], chosen: Int) -> Text {
 
   ""
 }
+
+pub fn Recording.slowed(take self, factor: Int) -> Recording {
+  for edit runs in @threads {
+    for edit run in runs {
+      for edit event in run { event.time *= factor }
+    }
+  }
+
+  self
+}
+
+pub fn Recording.times(self) -> List<Time> {
+  @threads.flat_map(runs => runs).flat_map(run => run).map(event => event.time)
+}
