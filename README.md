@@ -17,6 +17,8 @@ Then:
     tmp/salvage extract tmp/scroll.trace --out tmp/slow.trace    # the slowest, or --frame NUMBER
     tmp/salvage tasks tmp/slow.trace                 # an extract is a trace like any other
 
+In `tasks`, both time columns are as wide as the trace's latest event time, and at least 14, also with `--thread`.
+
 `extract` also says what the frame waited on:
 
     Frame 3 began on Renderer (thread 2) at 34.100000 ms, and took 41.200000 ms.
