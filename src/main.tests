@@ -1080,3 +1080,19 @@ test "a tree has the same shape at any times, under columns as wide as the lates
     }
   })
 }
+
+test "with --loop, a frame that's inside a task with no beginning is in doubt" with scenarios {
+  with_trace(long_uptime, () => {
+    report = """
+      frame    requested (ms)  delay (ms)  stages
+          1  100000005.000000  896.000000       1
+          2  100001000.000000    2.000000       1
+
+      """
+    doubt = "salvage: a loss may have changed the delay of frame 1\n"
+    expect run_command("delays made.trace --loop Loop")
+      == CommandResult { stdout: report, stderr: doubt }
+    expect run_command("extract made.trace -o cut.trace --delays --loop Loop").stderr == doubt
+    expect run_command("delays made.trace") == CommandResult { stdout: report }
+  })
+}
