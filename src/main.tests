@@ -954,12 +954,15 @@ fn with_recording(recording: Recording, scene: fn()) {
 
 test "every complete delay that's in doubt is named, and no other" (seed: u64) with scenarios {
   recording = Recording.draw(seed)
-  all = delays.find_all(recording.trace(), Set())
+  names: List<Text> = each([], ["C", "A", "C"])
+  (loops, options) = (Set.of(names), names.map(name => "--loop {name}").join(" "))
+  all = delays.find_all(recording.trace(), loops)
   with_recording(recording, () => {
-    expect run_command("delays made.trace --budget 0.000002").stderr == recording.doubt_warning(all)
+    expect run_command("delays made.trace --budget 0.000002 {options}").stderr
+      == recording.doubt_warning(loops, all)
     for delay in all.first_items(3) {
-      expect run_command("extract made.trace -o cut.trace --delays --frame {delay.number}").stderr
-        == recording.doubt_warning([delay])
+      command = "extract made.trace -o cut.trace --delays --frame {delay.number} {options}"
+      expect run_command(command).stderr == recording.doubt_warning(loops, [delay])
     }
   })
 }
@@ -994,7 +997,7 @@ test "the slowest incomplete frame is named just if its own events show that it'
 
     if delays.longest(all) is some(chosen) {
       expect run_command("extract made.trace -o cut.trace --delays").stderr
-        == recording.doubt_warning([chosen]) + recording.slower_delay_warning(all, chosen)
+        == recording.doubt_warning(Set(), [chosen]) + recording.slower_delay_warning(all, chosen)
     }
   })
 }

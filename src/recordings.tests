@@ -3,6 +3,7 @@ import random
 import ./delays { Delay }
 import ./encoder { Encoder }
 import ./events { Action, Event, Name, Time }
+import ./helpers { tasks_around }
 import ./milliseconds
 import ./traces { Trace }
 
@@ -14,7 +15,7 @@ const task_names: List<Text> = ["A", "B", "C"]
 // Most tasks are short and complete, so that a loss is near some frames and not others. Times often
 // tie, and a thread's clock can go back across a loss.
 pub fn Recording.draw(seed: u64) -> Recording {
-  var rng = random.new(seed), time = 10
+  var rng = random.new(seed), time = 10, links_posted = 0
   var threads = List.filled(3, List.filled(1, List<Event>()))
   var depths = [0; 3], lags = [0; 3]
   for step in 0..rng.below(80) {
@@ -22,12 +23,15 @@ pub fn Recording.draw(seed: u64) -> Recording {
     thread = rng.below(3)
     name = Frozen.of(task_names[rng.below(task_names.size)])
     is_closing = depths[thread] > 0 and rng.below(2) == 0
-    action: Action<Name> = match if is_closing { 0 } else { rng.below(20) } {
+    action: Action<Name> = match if is_closing { 0 } else { rng.below(23) } {
       0 => :end
       1..=4 => :begin(name, none)
       5..=13 => :begin(name, step / 4 + rng.below(2))
-      14..=16 => :post(step / 6)
-      17 => :receive(max(step / 6 - 1, 0))
+      14..=16 => {
+        links_posted += 1
+        :post(links_posted)
+      }
+      17..=20 => :receive(links_posted)
       else => {
         threads[thread].push([])
         lags[thread] = if rng.below(4) == 0 { rng.below(10) } else { 0 }
@@ -39,6 +43,13 @@ pub fn Recording.draw(seed: u64) -> Recording {
     if action is :end and depths[thread] > 0 { depths[thread] -= 1 }
     edit run = threads[thread][threads[thread].size - 1]
     run.push(Event { time: time - lags[thread], action })
+  }
+
+  // Some threads finish by ending a long task that has no beginning, such as a loop.
+  for thread in 0..3 {
+    if rng.below(2) == 0 { continue }
+    edit run = threads[thread][threads[thread].size - 1]
+    run.grow_by(depths[thread] + 1, Event { time, action: :end })
   }
 
   Recording { threads }
@@ -70,17 +81,21 @@ fn Recording.is_lost_at(self, moment: Time) -> Bool {
   false
 }
 
-fn Recording.is_in_doubt(self, delay: Delay) -> Bool {
+fn Recording.is_in_doubt(self, loops: Set<Text>, delay: Delay) -> Bool {
   span = delay.span else return false
   for moment in span.requested..=span.ended {
     if @is_lost_at(moment) { return true }
   }
 
-  false
+  stretches = @trace().stretches
+  not loops.is_empty() and delay.stages.any(stage => {
+    tasks_around(stretches[stage.stretch].events, stage.task.beginning.at)[0].0 < 0
+  })
 }
 
-pub fn Recording.doubt_warning(self, shown: [Delay]) -> Text {
-  numbers = shown.filter(delay => @is_in_doubt(delay)).map(delay => Int(delay.number)).sorted()
+pub fn Recording.doubt_warning(self, loops: Set<Text>, shown: [Delay]) -> Text {
+  numbers =
+    shown.filter(delay => @is_in_doubt(loops, delay)).map(delay => Int(delay.number)).sorted()
   if numbers.is_empty() { return "" }
 
   var list = ""
