@@ -132,7 +132,8 @@ neither the report, the exit code nor what's saved. A run that fails may not war
 
 **A delay that's in doubt.** A loss covers the time between its thread's last event before it and first event after
 it, with no limit on a side that has no event. A complete delay is *in doubt* if, from request to finish, it shares a
-moment with a loss on any thread. Both spans include their ends.
+moment with a loss on any thread. Both spans include their ends. When any `--loop` is given, it's also in doubt if
+one of its stages is inside a task with no beginning, since that task may be a loop.
 
 `delays` names every such frame, even those that `--budget` hides, and `extract --delays` the chosen frame alone:
 

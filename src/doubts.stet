@@ -2,14 +2,25 @@
 import ./delays { Delay }
 import ./events { FrameNumber }
 import ./losses
+import ./nesting
 import ./traces { Trace }
 
 // Returns their frames' numbers, in rising order.
-pub fn find(trace: Trace, candidates: [Delay]) -> List<FrameNumber> {
+pub fn find(trace: Trace, loops: Set<Text>, candidates: [Delay]) -> List<FrameNumber> {
   lost = losses.index(trace)
+
+  // A task with no beginning may be one of the loops, and then its stages have the wrong triggers.
+  in_unknown_loop = trace.stretches.map(stretch => {
+    if loops.is_empty() { 0 } else { nesting.unbegun_count(stretch.events) }
+  })
+
   var numbers = List<FrameNumber>()
   for delay in candidates {
-    if delay.span is some(span) and lost.touch(span) { numbers.push(delay.number) }
+    span = delay.span else continue
+    if lost.touch(span)
+        or delay.stages.any(stage => stage.task.beginning.at < in_unknown_loop[stage.stretch]) {
+      numbers.push(delay.number)
+    }
   }
 
   numbers.sort()

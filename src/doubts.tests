@@ -4,7 +4,7 @@ import ./script
 fn is_doubted_beside(other: Str) -> Bool {
   lines = "thread 1 A; packet 1 reset; 10 post 1; 15 frame 1 F; 15 receive 1; 20 end; thread 2 B"
   trace = traces.salvage(script.pack("{lines}; {other}".replace("; ", "\n"))).trace
-  find(trace, delays.find_all(trace, Set())) == [1]
+  find(trace, Set(), delays.find_all(trace, Set())) == [1]
 }
 
 const loss = "packet 2 lost; packet 2 reset"

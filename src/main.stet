@@ -146,10 +146,11 @@ fn show_tasks(trace: Trace, only_thread: ThreadId?) {
 }
 
 fn show_delays(trace: Trace, options: Delays) {
-  found = delays.find_all(trace, Set.of(options.loops))
+  loops = Set.of(options.loops)
+  found = delays.find_all(trace, loops)
 
   // Warnings come first, since a reader such as `head` can end the program partway through a table.
-  if warnings.delays_in_doubt(trace, found) is some(line) { warn(line) }
+  if warnings.delays_in_doubt(trace, loops, found) is some(line) { warn(line) }
   print(delays.text(found, options.budget))
 }
 
@@ -173,7 +174,7 @@ fn extract(path: Path, out: Path, options: Extract) {
   is_sharing_output = is_standard_output(out)
   save(input, out, extracted.file)
 
-  if subject is :delay(delay) and warnings.delays_in_doubt(trace, [delay]) is some(line) {
+  if subject is :delay(delay) and warnings.delays_in_doubt(trace, loops, [delay]) is some(line) {
     warn(line)
   }
 

@@ -90,6 +90,20 @@ pub fn nest(events: [Event]) -> Nesting {
   Nesting { tasks, lone_endings }
 }
 
+// Counts the first events, up to the last ending that has no beginning. They're all in its task.
+pub fn unbegun_count(events: [Event]) -> Size {
+  var count: Size = 0, depth = 0
+  for at, event in events {
+    match event.action {
+      :begin(_, _) => depth += 1
+      :end => if depth > 0 { depth -= 1 } else { count = at + 1 }
+      :post(_) | :receive(_) => {}
+    }
+  }
+
+  count
+}
+
 // The number of beginnings among the first `count` events, less the number of endings.
 pub spec fn level(events: [Event], count: Int) -> Int {
   if count <= 0 or count > events.size { return 0 }

@@ -8,8 +8,8 @@ import ./lower_bounds
 import ./milliseconds
 import ./traces { Trace }
 
-pub fn delays_in_doubt(trace: Trace, candidates: [Delay]) -> Text? {
-  numbers = doubts.find(trace, candidates)
+pub fn delays_in_doubt(trace: Trace, loops: Set<Text>, candidates: [Delay]) -> Text? {
+  numbers = doubts.find(trace, loops, candidates)
   if numbers.is_empty() { return none }
   noun = if numbers.size == 1 { "frame" } else { "frames" }
   "a loss may have changed the delay of {noun} {ranges(numbers)}"
