@@ -1099,3 +1099,34 @@ test "with --loop, a frame that's inside a task with no beginning is in doubt" w
     expect run_command("delays made.trace") == CommandResult { stdout: report }
   })
 }
+
+// Frame 1 takes 1 ms and waits for nothing, but an earlier task in its loop received a link.
+const quick_frame_in_loop: Str = """
+  thread 1 Main; packet 1 reset; 0 begin Loop; 1 post 1; 2 begin Timer; 2 receive 1; 3 end
+  900 frame 1 Draw; 901 end
+  """
+
+test "a mistyped --loop is reported, since it can change a delay" with scenarios {
+  with_trace(quick_frame_in_loop, () => {
+    expect run_command("delays made.trace --loop Loop")
+      == CommandResult { stdout: "{delays_heading}    1      900.000000    1.000000       1\n" }
+    expect run_command("delays made.trace --loop loop") == CommandResult {
+      stdout: "{delays_heading}    1        1.000000  900.000000       1\n",
+      stderr: "salvage: no loop is named loop\n",
+    }
+  })
+}
+
+test "extract reports a mistyped --loop too" with scenarios {
+  with_trace(long_uptime, () => {
+    expect run_command("extract made.trace --out cut.trace --loop loop") == CommandResult {
+      stdout: """
+        Frame 2 began on Main (thread 2) at 100001000.000000 ms, and took 2.000000 ms.
+        No links led to it in what was salvaged.
+        Wrote 2 events from 1 thread.
+
+        """,
+      stderr: "salvage: no loop is named loop\n",
+    }
+  })
+}
