@@ -957,12 +957,13 @@ test "every complete delay that's in doubt is named, and no other" (seed: u64) w
   names: List<Text> = each([], ["C", "A", "C"])
   (loops, options) = (Set.of(names), names.map(name => "--loop {name}").join(" "))
   all = delays.find_all(recording.trace(), loops)
+  unmatched = recording.loop_warnings(names)
   with_recording(recording, () => {
     expect run_command("delays made.trace --budget 0.000002 {options}").stderr
-      == recording.doubt_warning(loops, all)
+      == unmatched + recording.doubt_warning(loops, all)
     for delay in all.first_items(3) {
       command = "extract made.trace -o cut.trace --delays --frame {delay.number} {options}"
-      expect run_command(command).stderr == recording.doubt_warning(loops, [delay])
+      expect run_command(command).stderr == unmatched + recording.doubt_warning(loops, [delay])
     }
   })
 }
@@ -1128,5 +1129,15 @@ test "extract reports a mistyped --loop too" with scenarios {
         """,
       stderr: "salvage: no loop is named loop\n",
     }
+  })
+}
+
+test "each given name that no loop has is reported once, and no other" (seed: u64) with scenarios {
+  recording = Recording.draw(seed)
+  frame = frames.find_all(recording.trace()).first() else return
+  options = "--frame {frame.number} --loop B --loop a --loop A --loop C --loop B --loop a"
+  with_recording(recording, () => {
+    expect run_command("extract made.trace -o cut.trace {options}").stderr
+      == recording.loop_warnings(["B", "a", "A", "C"])
   })
 }

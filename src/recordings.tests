@@ -173,3 +173,24 @@ pub fn Recording.slowed(take self, factor: Int) -> Recording {
 pub fn Recording.times(self) -> List<Time> {
   @threads.flat_map(runs => runs).flat_map(run => run).map(event => event.time)
 }
+
+fn Recording.has_loop(self, name: Str) -> Bool {
+  for run in @threads.flat_map(runs => runs) {
+    for at, event in run {
+      :begin(own, none) = event.action else continue
+      if own.value == name and tasks_around(run, at).size == 1 { return true }
+    }
+  }
+
+  false
+}
+
+pub fn Recording.loop_warnings(self, names: [Text]) -> Text {
+  var lines = ""
+  for at, name in names {
+    if names[..at].has(name) or @has_loop(name) { continue }
+    lines.add("salvage: no loop is named {name}\n")
+  }
+
+  lines
+}
