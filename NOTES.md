@@ -43,7 +43,8 @@
   top-level, whatever their names. A post or receipt directly inside it counts as one outside every task.
 - If anything inside a loop is kept, so are the loop's beginning and its real ending, and the report counts
   them. A post directly inside a loop is still "by" the loop.
-- A `--loop` name that matches nothing changes nothing.
+- A `--loop` name that matches nothing changes neither the report nor the extract. It gets a warning, even if a frame
+  or an inner task has the name, and it still counts as a `--loop` in deciding which delays are in doubt.
 - Whether a receipt is before a stage, inside it or before a task's end goes by the order of the thread's events,
   even if their times tie. What a task received includes what the tasks inside it did.
 - The counts in the last line of `delays --budget` have no commas. With no frames, it follows the heading.
@@ -51,7 +52,8 @@
 - An extract keeps only the losses that come before its own events, and those can cover more time in it. So it may
   not have the same delays in doubt as the original.
 - Without `--delays`, the slower, incomplete frame that `extract` warns of can be another stage of the chosen one.
-- Warnings come before the report, and `extract` gives them only once it has saved.
+- Warnings come before the report, and `extract` gives them only once it has saved. Those on `--loop` names are first,
+  in the order given, then the delays in doubt, and then the slower frame.
 - A wait is divided by the events between the losses on either side of its receipt. So a task with no ending
   stops at the next loss, and a task with no beginning reaches back to any earlier moment.
 - If a thread's first event follows no loss and is in no task that lacks a beginning, the time before it is idle.

@@ -150,6 +150,10 @@ took at least its duration or, with no ending, the time to its thread's last eve
 longest is named, with the lower frame number winning a tie, and only if it's longer than the chosen frame's duration
 (with `--delays`, its delay). `--frame` turns this warning off.
 
+**A `--loop` name that no loop in the trace has.** Both commands say so once for each such name:
+
+    salvage: no loop is named loop
+
 ## What's proved, and what's tested
 The proofs are for every input, and cover the calls that return: none rules out a panic. They compare the
 code with the rules in the files src/*_rules.stet. A *stretch* is a thread's events from one loss to the next.

@@ -150,7 +150,7 @@ fn show_delays(trace: Trace, options: Delays) {
   found = delays.find_all(trace, loops)
 
   // Warnings come first, since a reader such as `head` can end the program partway through a table.
-  if warnings.delays_in_doubt(trace, loops, found) is some(line) { warn(line) }
+  for line in warnings.for_delays(trace, loops, found) { warn(line) }
   print(delays.text(found, options.budget))
 }
 
@@ -167,21 +167,14 @@ fn extract(path: Path, out: Path, options: Extract) {
   trace = load(path)
   loops = Set.of(options.loops)
   Choice { subject, incomplete } = choose_subject(trace, loops, options.frame, options.delays)
+  passed_over = if options.frame is none { incomplete } else { [] }
   extracted = extraction.extract(trace, loops, subject, options.min_duration?.nanoseconds else 0)
   report = explanation.text(trace, subject, extracted)
 
   // The report would be damage in the trace. This is asked first, since a save replaces the file.
   is_sharing_output = is_standard_output(out)
   save(input, out, extracted.file)
-
-  if subject is :delay(delay) and warnings.delays_in_doubt(trace, loops, [delay]) is some(line) {
-    warn(line)
-  }
-
-  if options.frame is none and warnings.slower_frame(trace, subject, incomplete) is some(line) {
-    warn(line)
-  }
-
+  for line in warnings.for_extract(trace, loops, subject, passed_over) { warn(line) }
   if is_sharing_output { io.print_error(report.trim_suffix("\n")) } else { print(report) }
 }
 

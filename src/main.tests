@@ -492,11 +492,12 @@ test "a long task that isn't named as a loop is kept from its start" with scenar
           Wrote 21 events from 2 threads.
 
           """,
+        stderr: "salvage: no loop is named Nothing\n",
       }
   })
 }
 
-test "naming a task that isn't top-level changes nothing" with scenarios {
+test "naming a task that isn't top-level only brings a warning" with scenarios {
   with_loops(() => {
     expect run_command("extract loops.trace --out cut.trace --loop RunTask") == CommandResult {
       stdout: """
@@ -509,6 +510,7 @@ test "naming a task that isn't top-level changes nothing" with scenarios {
         Wrote 21 events from 2 threads.
 
         """,
+      stderr: "salvage: no loop is named RunTask\n",
     }
 
     expect run_command("extract loops.trace --out plain.trace").exit_code == 0
@@ -1139,5 +1141,13 @@ test "each given name that no loop has is reported once, and no other" (seed: u6
   with_recording(recording, () => {
     expect run_command("extract made.trace -o cut.trace {options}").stderr
       == recording.loop_warnings(["B", "a", "A", "C"])
+  })
+}
+
+test "a --loop name can't control the terminal, or add a line" with scenarios {
+  with_trace(quick_frame_in_loop, () => {
+    odd = each("\n", "\t", "\u{1b}", "\u{9b}", "\u{202e}")
+    expect run_command("delays made.trace --loop 'Lo{odd}op'").stderr
+      == "salvage: no loop is named Lo\u{fffd}op\n"
   })
 }

@@ -1,23 +1,50 @@
-// What `delays` and `extract` say when their answer may mislead. Each is one line, or none.
+// What `delays` and `extract` say when their answer may mislead. Each warning is one line.
 import ./delays { Delay }
 import ./doubts
 import ./events { FrameNumber }
 import ./extraction { Subject }
 import ./frames { Frame }
+import ./loop_names
 import ./lower_bounds
 import ./milliseconds
 import ./traces { Trace }
+import ./wording
 
-pub fn delays_in_doubt(trace: Trace, loops: Set<Text>, candidates: [Delay]) -> Text? {
+pub fn for_delays(trace: Trace, loops: Set<Text>, found: [Delay]) -> List<Text> {
+  var lines = unmatched_loops(trace, loops)
+  if delays_in_doubt(trace, loops, found) is some(line) { lines.push(line) }
+  lines
+}
+
+// `passed_over` has the stages that were left out of the ranking, for being incomplete.
+pub fn for_extract(
+  trace: Trace,
+  loops: Set<Text>,
+  chosen: Subject,
+  passed_over: [Frame],
+) -> List<Text> {
+  var lines = match chosen {
+    :frame(_) => unmatched_loops(trace, loops)
+    :delay(delay) => for_delays(trace, loops, [delay])
+  }
+
+  if slower_frame(trace, chosen, passed_over) is some(line) { lines.push(line) }
+  lines
+}
+
+fn unmatched_loops(trace: Trace, loops: Set<Text>) -> List<Text> {
+  loop_names.unmatched(trace, loops).map(name => "no loop is named {wording.name(name)}")
+}
+
+fn delays_in_doubt(trace: Trace, loops: Set<Text>, candidates: [Delay]) -> Text? {
   numbers = doubts.find(trace, loops, candidates)
   if numbers.is_empty() { return none }
   noun = if numbers.size == 1 { "frame" } else { "frames" }
   "a loss may have changed the delay of {noun} {ranges(numbers)}"
 }
 
-// `incomplete` has the stages that were passed over in choosing `chosen` as the slowest.
-pub fn slower_frame(trace: Trace, chosen: Subject, incomplete: [Frame]) -> Text? {
-  bound = try lower_bounds.highest_over(try chosen.duration(), incomplete, trace)
+fn slower_frame(trace: Trace, chosen: Subject, passed_over: [Frame]) -> Text? {
+  bound = try lower_bounds.highest_over(try chosen.duration(), passed_over, trace)
   "frame {bound.number} is incomplete, but took at least {milliseconds.text(bound.duration)} ms"
 }
 
