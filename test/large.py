@@ -94,9 +94,15 @@ class Thread:
         self.add(END, time)
 
 
-def salvage(*arguments):
+def run(*arguments):
     command = [os.environ["PROGRAM"], *arguments]
-    return subprocess.run(command, check=True, stdout=subprocess.PIPE, text=True, timeout=120).stdout
+    outcome = subprocess.run(command, capture_output=True, text=True, timeout=120)
+    assert outcome.returncode == 0, outcome.stderr
+    return outcome
+
+
+def salvage(*arguments):
+    return run(*arguments).stdout
 
 
 def milliseconds(nanoseconds):
@@ -269,9 +275,44 @@ def check_short_tasks(size):
         assert salvage("tasks", "cut.trace") == salvage("tasks", "quiet.trace")
 
 
+def check_warnings(loss_count):
+    """Each of many losses covers two frames in every three, and cuts short a frame of its own."""
+    with open("doubtful.trace", "wb") as file:
+        drawer, loser = Thread(file, 0), Thread(file, 1)
+        drawer.begin(0, "Loop")
+        for loss in range(loss_count):
+            start = 30 * loss + 30
+            for frame in range(3):
+                drawer.begin(start + 10 * frame, "Draw", 3 * loss + frame)
+                drawer.end(start + 10 * frame + 1)
+            loser.begin(start - 4, "Swap", 3 * loss_count + loss)
+            loser.add(POST, start + 1, loss)
+            loser.flush()
+            loser.sequence += 4 - loser.sequence % 4  # The next packet that arrives has a reset marker.
+            loser.start_packet()
+            loser.add(RECEIVE, start + 10, loss)
+        drawer.flush()
+        loser.flush()
+
+    options = ["--loop", "Loop", "--loop", "Draw"]
+    no_loop = "salvage: no loop is named Draw"
+    doubt = "salvage: a loss may have changed the delay of"
+    ranges = ", ".join(f"{3 * loss}-{3 * loss + 1}" for loss in range(loss_count))
+    assert run("delays", "doubtful.trace", *options).stderr.splitlines() == [
+        no_loop,
+        f"{doubt} frames {ranges}",
+    ]
+    assert run("extract", "doubtful.trace", "--out", "cut.trace", "--delays", *options).stderr.splitlines() == [
+        no_loop,
+        f"{doubt} frame 0",
+        f"salvage: frame {3 * loss_count} is incomplete, but took at least 0.000005 ms",
+    ]
+
+
 random.seed(1)
 check_lossy_recording(int(sys.argv[1]) if len(sys.argv) > 1 else 20_000)
 check_long_chain_and_deep_nesting(50_000)
 check_message_loops(10_000)
 check_backlog(150_000)
 check_short_tasks(100_000)
+check_warnings(100_000)
