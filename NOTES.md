@@ -1,5 +1,9 @@
 # Notes
 
+## Open questions
+- **Where should `extract` warn when `--out` is standard error?** A warning there would be damage in the saved trace,
+  and the ticket keeps both that and standard output as they were. So for now it gives none, despite rule 12.
+
 ## Rules that must always hold
 1. I'm never shown a name or a time that was decoded with context from before a loss.
 2. A loss costs only its own thread's packets, and only up to that thread's next reset marker.

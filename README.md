@@ -128,7 +128,8 @@ In the extract, the time of a task that's left out looks like its parent's own t
 
 ## Warnings
 `delays` and `extract` warn when their answer may mislead. Each warning is one line on standard error, and changes
-neither the report, the exit code nor what's saved. A run that fails may not warn.
+neither the report, the exit code nor what's saved. A run that fails may not warn. Nor does `extract` if it saves to
+standard error and reports on standard output, since the warning would damage the trace.
 
 **A delay that's in doubt.** A loss covers the time between its thread's last event before it and first event after
 it, with no limit on a side that has no event. A complete delay is *in doubt* if, from request to finish, it shares a

@@ -171,14 +171,21 @@ fn extract(path: Path, out: Path, options: Extract) {
   extracted = extraction.extract(trace, loops, subject, options.min_duration?.nanoseconds else 0)
   report = explanation.text(trace, subject, extracted)
 
-  // The report would be damage in the trace. This is asked first, since a save replaces the file.
+  // A report or a warning would be damage in the trace. These are asked first, since a save
+  // replaces the file.
   is_sharing_output = is_standard_output(out)
+  can_warn = is_sharing_output or not is_standard_error(out)
   save(input, out, extracted.file)
-  for line in warnings.for_extract(trace, loops, subject, passed_over) { warn(line) }
+
+  if can_warn {
+    for line in warnings.for_extract(trace, loops, subject, passed_over) { warn(line) }
+  }
+
   if is_sharing_output { io.print_error(report.trim_suffix("\n")) } else { print(report) }
 }
 
 fn is_standard_output(path: Path) -> Bool { io.is_same_file(path, "/dev/stdout") }
+fn is_standard_error(path: Path) -> Bool { io.is_same_file(path, "/dev/stderr") }
 
 // `incomplete` has the stages that can't be ranked, since they or their delays have no duration.
 data Choice { subject: Subject, incomplete: List<Frame> }

@@ -22,3 +22,18 @@ check() {
 
 check pack script.txt
 check extract input.trace
+
+# A warning stays out of a trace, whichever stream that's sent to.
+"$PROGRAM" extract input.trace --loop Nothing --out expected.trace > expected.txt 2> warning.txt
+[ "$(cat warning.txt)" = "salvage: no loop is named Nothing" ]
+"$PROGRAM" extract input.trace --loop Nothing --out /dev/stdout 2> report.txt | cmp - expected.trace
+cat warning.txt expected.txt | cmp - report.txt
+
+"$PROGRAM" extract input.trace --loop Nothing --out /dev/stderr 2>&1 > report.txt | cmp - expected.trace
+cmp report.txt expected.txt
+"$PROGRAM" extract input.trace --loop Nothing --out /dev/stderr 2> found.trace > report.txt
+cmp found.trace expected.trace
+
+# With no standard error at all, the trace is still saved.
+"$PROGRAM" extract input.trace --loop Nothing --out closed.trace 2>&- > report.txt
+cmp closed.trace expected.trace
