@@ -96,6 +96,8 @@ pub spec data Run { follows_loss: Bool, events: List<Event> }
 
 // The events are split at each loss. Losses with no event between them count as one.
 pub spec fn runs_in(packets: [Packet]) -> [Run] {
+  claim every index in 1..result.size { result[index - 1].events.size > 0 }
+
   last = packets.last() else return []
   progress = progress_after(packets[..packets.size - 1])
   runs = runs_in(packets[..packets.size - 1])

@@ -4,9 +4,16 @@ import ./events { FrameNumber }
 import ./losses
 import ./nesting
 import ./traces { Trace }
+import ./warning_rules { is_in_doubt }
 
 // Returns their frames' numbers, in rising order.
 pub fn find(trace: Trace, loops: Set<Text>, candidates: [Delay]) -> List<FrameNumber> {
+  claim result
+    == candidates
+      .filter(delay => is_in_doubt(trace, loops, delay))
+      .map(delay => delay.number)
+      .sorted()
+
   lost = losses.index(trace)
 
   // A task with no beginning may be one of the loops, and then its stages have the wrong triggers.
@@ -15,7 +22,10 @@ pub fn find(trace: Trace, loops: Set<Text>, candidates: [Delay]) -> List<FrameNu
   })
 
   var numbers = List<FrameNumber>()
-  for delay in candidates {
+  for at, delay in candidates {
+    invariant numbers
+      == candidates[..at].filter(done => is_in_doubt(trace, loops, done)).map(done => done.number)
+
     span = delay.span else continue
     if lost.touch(span)
         or delay.stages.any(stage => stage.task.beginning.at < in_unknown_loop[stage.stretch]) {

@@ -2,16 +2,42 @@
 import ./delays { Span }
 import ./events { Time }
 import ./traces { Stretch, Trace }
+import ./warning_rules { loss_touches }
 
 // This includes both its ends.
 data Period { first: Time, last: Time }
 
 // The periods can overlap, but both their ends are in order, so they can be searched.
 pub type Losses { periods: List<Period> }
+  claim every later, period in @periods {
+    every earlier in 0..later {
+      @periods[earlier].first <= period.first and @periods[earlier].last <= period.last
+    }
+  }
+
+spec fn Period.touches(self, span: Span) -> Bool {
+  @first <= span.ended and span.requested <= @last
+}
+
+spec fn any_touches(periods: [Period], span: Span) -> Bool {
+  any period in periods { period.touches(span) }
+}
+
+pub spec fn Losses.has_moment_of(self, span: Span) -> Bool { any_touches(@periods, span) }
 
 pub fn index(trace: Trace) -> Losses {
+  claim every span: Span {
+    result.has_moment_of(span)
+      == any position in 0..trace.stretches.size { loss_touches(trace.stretches, position, span) }
+  }
+
   var periods = List<Period>()
   for position, stretch in trace.stretches {
+    invariant every span: Span {
+      any_touches(periods, span)
+        == any done in 0..position { loss_touches(trace.stretches, done, span) }
+    }
+
     if stretch.loss_before is not none { periods.push(period_before(trace.stretches, position)) }
   }
 
@@ -39,6 +65,8 @@ fn period_before(stretches: [Stretch], position: Size) -> Period {
 }
 
 pub fn Losses.touch(self, span: Span) -> Bool {
+  claim result == @has_moment_of(span)
+
   begun = @periods.partition_point(period => period.first <= span.ended)
   begun > 0 and @periods[begun - 1].last >= span.requested
 }

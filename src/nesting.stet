@@ -92,8 +92,15 @@ pub fn nest(events: [Event]) -> Nesting {
 
 // Counts the first events, up to the last ending that has no beginning. They're all in its task.
 pub fn unbegun_count(events: [Event]) -> Size {
+  claim result <= events.size and is_between_tasks(events, result)
+  claim every earlier in 0..result { not is_between_tasks(events, earlier) }
+
   var count: Size = 0, depth = 0
   for at, event in events {
+    invariant depth == level(events, at) - lowest_level(events, at)
+    invariant count <= at and level(events, count) == lowest_level(events, at)
+    invariant every earlier in 0..count { level(events, earlier) > level(events, count) }
+
     match event.action {
       :begin(_, _) => depth += 1
       :end => if depth > 0 { depth -= 1 } else { count = at + 1 }

@@ -47,6 +47,13 @@ spec fn is_by_thread(stretches: [Stretch]) -> Bool {
   every index in 1..stretches.size { stretches[index - 1].thread <= stretches[index].thread }
 }
 
+// Only a thread's last stretch can be empty.
+spec fn has_events_between_losses(stretches: [Stretch]) -> Bool {
+  every index in 1..stretches.size {
+    stretches[index - 1].thread != stretches[index].thread or stretches[index - 1].events.size > 0
+  }
+}
+
 spec fn ThreadReader.has_read(self, thread: ThreadId, own: [Packet]) -> Bool {
   @decoder.progress() == progress_after(own)
     and are_runs(@stretches, runs_in(own))
@@ -62,7 +69,7 @@ pub fn salvage(file: [u8]) -> Salvaged {
       and result.trace.thread_names.get(thread) == thread_name_in(own)
   }
 
-  claim is_by_thread(result.trace.stretches)
+  claim is_by_thread(result.trace.stretches) and has_events_between_losses(result.trace.stretches)
 
   spec var seen: [Packet] = []
   var readers = Map<ThreadId, ThreadReader>(), thread_names = Map<ThreadId, Text>()
@@ -100,16 +107,19 @@ fn join_threads(take readers: Map<ThreadId, ThreadReader>) -> List<Stretch> {
     every stretch in stretches_of(thread, readers) { stretch.thread == thread }
   }
 
+  proved require every thread: ThreadId { has_events_between_losses(stretches_of(thread, readers)) }
+
   claim every thread: ThreadId {
     result.filter(stretch => stretch.thread == thread) == stretches_of(thread, old readers)
   }
 
-  claim is_by_thread(result)
+  claim is_by_thread(result) and has_events_between_losses(result)
 
   var stretches = List<Stretch>()
   ids = readers.keys().sorted()
   for index, id in ids {
-    invariant is_by_thread(stretches)
+    invariant is_by_thread(stretches) and has_events_between_losses(stretches)
+    invariant every thread: ThreadId { has_events_between_losses(stretches_of(thread, readers)) }
     invariant every stretch in stretches { index > 0 and stretch.thread <= ids[index - 1] }
     invariant every thread: ThreadId {
       every stretch in stretches_of(thread, readers) { stretch.thread == thread }
