@@ -197,6 +197,9 @@ fn choose_subject(
   is_by_delay: Bool,
 ) -> Choice {
   claim if succeeds { frames.are_stages_in(result.subject.stages(), trace) }
+  claim if succeeds {
+    every stage in result.incomplete { stage.is_in(trace) }
+  }
 
   if is_by_delay {
     candidates = delays.find_all(trace, loops)

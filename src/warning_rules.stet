@@ -1,6 +1,7 @@
 // When README.md calls for a warning, for claims to use. Nothing here is built.
+import ./cutting_rules { is_in_task }
 import ./delays { Delay, Span }
-import ./events { Time }
+import ./events { Event, FrameNumber, Time }
 import ./frames { Frame }
 import ./nesting { is_between_tasks }
 import ./traces { Stretch, Trace }
@@ -35,4 +36,33 @@ spec fn time_before(stretches: [Stretch], position: Int) -> Time? {
 spec fn is_in_unbegun_task(trace: Trace, stage: Frame) -> Bool {
   stretch = trace.stretches.get(stage.stretch) else return false
   every count in 0..stage.task.beginning.at + 1 { not is_between_tasks(stretch.events, count) }
+}
+
+// The time from a stage's beginning to its ending, or else to the last event of its stretch.
+pub spec fn least_duration(trace: Trace, stage: Frame) -> Int? {
+  events = (try trace.stretches.get(stage.stretch)).events
+  (try events.get(stage.last_position(trace))).time - stage.task.beginning.time
+}
+
+// One of the frame's tasks has an event this long after its beginning, with no loss between them.
+pub spec fn is_shown_by_events(trace: Trace, number: FrameNumber, duration: Int) -> Bool {
+  any stretch in trace.stretches {
+    any first, beginning in stretch.events {
+      beginning.action is :begin(_, some(own))
+        and own == number
+        and any last, event in stretch.events {
+          is_in_task(stretch.events, first, last) and event.time - beginning.time == duration
+        }
+    }
+  }
+}
+
+// Among the first `count` events, a top-level task begins that has this name and isn't a frame.
+pub spec fn has_loop_named(events: [Event], count: Int, name: Text) -> Bool {
+  any at, event in events {
+    at < count
+      and is_between_tasks(events, at)
+      and event.action is :begin(own, none)
+      and own.value == name
+  }
 }

@@ -23,6 +23,8 @@ pub fn for_extract(
   chosen: Subject,
   passed_over: [Frame],
 ) -> List<Text> {
+  proved require every stage in passed_over { stage.is_in(trace) }
+
   var lines = match chosen {
     :frame(_) => unmatched_loops(trace, loops)
     :delay(delay) => for_delays(trace, loops, [delay])
@@ -44,6 +46,8 @@ fn delays_in_doubt(trace: Trace, loops: Set<Text>, candidates: [Delay]) -> Text?
 }
 
 fn slower_frame(trace: Trace, chosen: Subject, passed_over: [Frame]) -> Text? {
+  proved require every stage in passed_over { stage.is_in(trace) }
+
   bound = try lower_bounds.highest_over(try chosen.duration(), passed_over, trace)
   "frame {bound.number} is incomplete, but took at least {milliseconds.text(bound.duration)} ms"
 }
