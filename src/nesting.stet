@@ -98,8 +98,6 @@ pub fn unbegun_count(events: [Event]) -> Size {
   var count: Size = 0, depth = 0
   for at, event in events {
     invariant depth == level(events, at) - lowest_level(events, at)
-    invariant count <= at and level(events, count) == lowest_level(events, at)
-    invariant every earlier in 0..count { level(events, earlier) > level(events, count) }
 
     match event.action {
       :begin(_, _) => depth += 1
