@@ -28,7 +28,7 @@
   at any depth, adds nothing more to that name's total. It's still counted as complete.
 - A task that spans a loss is two incomplete tasks, since endings carry no id.
 - A task with no beginning has no name, and isn't known to be a frame or a loop. One that has lost both its
-  beginning and its ending isn't shown and brings no warning, so the work in it looks top-level.
+  beginning and its ending isn't shown and brings no warning of its own, so the work in it looks top-level.
 - Losses with no event between them count as one.
 - A late packet counts as both missing and out of order. A declared gap is named only when no packets are
   counted with it.

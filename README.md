@@ -161,8 +161,8 @@ code with the rules in the files src/*_rules.stet. A *stretch* is a thread's eve
 
 Two limits apply throughout:
 - The proofs are about the events that were salvaged, and not about what the browser really did. After a loss,
-  a delay can be too short or too long without being marked incomplete, and a busy thread can look idle.
-  REVIEWS.md has examples.
+  a delay can be too short or too long without being marked incomplete, even if it's not in doubt, and a busy thread
+  can look idle. REVIEWS.md has examples.
 - It's only tested that the command line's options reach the proved code as they were given, and that the frame
   which is extracted is the one that they ask for.
 
@@ -221,6 +221,17 @@ Only tested:
 That an extract gives its frame the same row in `delays` is checked on every run, before it's saved. Only tested:
 the order of the rows and of a wait's parts, that none is repeated and no part is empty, and `--budget`.
 
+**Warnings.** These hold with any `--loop` names.
+- Of the delays that are checked, exactly the complete ones that are in doubt are found, in rising order.
+- When a frame is found to have taken at least some time, one of its own tasks has an event that long after its
+  beginning, with no loss between them.
+- Of the stages that are considered, the longest is found just if it's longer than the time that it's compared with.
+  The lower number wins a tie.
+- Exactly the given names that no loop has are found.
+
+Only tested: that each command checks the right delays, considers the right stages and compares them with the chosen
+frame's time, and that what's found is printed, with its ranges.
+
 **Files.** Nothing is saved until the system has said that:
 - `--out` isn't the input: neither the file that has the input's name now, nor the one that had it just before
   it was read.
@@ -229,6 +240,7 @@ the order of the rows and of a wait's parts, that none is repeated and no part i
 Only tested: that this sees through links and renames, and that other outputs are still written. Another program
 could still move the input to `--out`, or fill that file, during the save itself.
 
-**Reports.** All that's printed is only tested, including that names can't control the terminal.
+**Reports.** All that's printed is only tested, including that names can't control the terminal, and that `tasks`
+draws the same nesting at any times.
 
 The tests compare the code with slow models, and with a second writer of the format in test/large.py.
