@@ -1,6 +1,6 @@
 // Says what a thread was doing between one event and the next.
-import ./causes
 import ./events { Name, Time }
+import ./jobs { end_of, split_jobs }
 import ./traces { Stretch }
 import ./waiting_rules { are_first_parts_of, are_parts_of, clock_after, open_names }
 
@@ -13,10 +13,10 @@ pub data Part { activity: Activity, duration: Time }
 pub fn find_all(stretch: Stretch, loops: Set<Text>) -> List<Part> {
   claim are_parts_of(result, stretch, loops)
 
-  jobs = causes.split_jobs(stretch.events, loops, none)
+  jobs = split_jobs(stretch.events, loops)
   var found = List<Part>(), clock: Time = 0
   for index, job in jobs {
-    invariant found.size == causes.end_of(jobs, index) and are_first_parts_of(found, stretch, loops)
+    invariant found.size == end_of(jobs, index) and are_first_parts_of(found, stretch, loops)
     invariant clock == clock_after(stretch.events, found.size)
 
     var open = List<Name>()

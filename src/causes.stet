@@ -2,31 +2,33 @@
 part proofs/causes
 
 import ./causal_rules {
-  begins_other_frame, explains, follows_other_frame, is_at_top, is_in_loop, is_receipt_of,
-  is_work_before, led_to, waited_on,
+  begins_other_frame, explains, follows_other_frame, is_receipt_of, is_work_before, led_to,
+  waited_on,
 }
 import ./events { Event, FrameNumber, LinkId, ThreadId, Time }
 import ./frames { Frame }
+import ./jobs { Job, are_jobs_of, find_job, split_jobs }
 import ./links { Links, Origin, Place, event_at }
-import ./nesting
 import ./traces { Trace }
 
-// A top-level task, or a single event that's outside every task. A loop doesn't count as a task
-// here, so its beginning, its ending and each thing directly inside it are jobs of their own. The
-// numbers are positions in the job's stretch, and each range leaves out its end.
-pub type Job {
-  pub readonly start: Size,
-  pub readonly end: Size,
-  pub readonly has_beginning: Bool,  // If not, the task began before its stretch.
-  pub readonly has_ending: Bool,
-  pub readonly needed_end: Size,   // The events from `start` to here led to the frame.
-  followed_end: Size,              // The links received from `start` to here have been followed.
-  other_frames: List<OtherFrame>,  // These begin in the job with another number, and are in order.
+// How far the search has got in one job. Both ends are positions in the job's stretch.
+pub data Reach {
+  needed_end: Size,    // The events from the job's start up to here led to the frame.
+  followed_end: Size,  // The links received from the job's start up to here have been followed.
 }
-  claim @start < @end and @start <= @followed_end <= @needed_end <= @end
-  claim every other in @other_frames { @start <= other.at < @end }
 
+// The beginning of a frame that has another number.
 data OtherFrame { at: Size, number: FrameNumber }
+
+// The search in one stretch. Each job has the reach at the same position.
+pub type Search {
+  pub readonly jobs: List<Job>,
+  pub readonly reaches: List<Reach>,
+  other_frames: List<OtherFrame>,  // These are in order.
+}
+  claim @reaches.size == @jobs.size and every index, job in @jobs {
+    job.start <= @reaches[index].followed_end <= @reaches[index].needed_end <= job.end
+  }
 
 // A link that the frame waited on, directly or through other links. `place` is the receipt's.
 pub data Hop { link: LinkId, place: Place, receiver: ThreadId, received: Time, origin: Origin }
@@ -40,37 +42,21 @@ pub spec fn are_hops_in(hops: [Hop], trace: Trace, posts: Links) -> Bool {
 }
 
 pub data Causes {
-  jobs: List<List<Job>>,  // Each stretch has a list, and each of its events is in one job.
-  hops: List<Hop> = [],  // These are in the order that they were received.
+  searches: List<Search>,                // Each stretch has one.
+  hops: List<Hop> = [],                  // These are in the order that they were received.
   stopped_at: Set<FrameNumber> = Set(),  // What led to these other frames wasn't searched for.
 }
 
-// The jobs cover the events in order.
-pub spec fn are_jobs_of(jobs: [Job], events: [Event]) -> Bool {
-  are_first_jobs_of(jobs, events) and end_of(jobs, jobs.size) == events.size
-}
-
-spec fn are_first_jobs_of(jobs: [Job], events: [Event]) -> Bool {
-  every index, job in jobs {
-    job.start == end_of(jobs, index)
-      and job.start < job.end <= events.size
-      and every earlier in 0..index { jobs[earlier].end <= job.start }
+pub spec fn Causes.is_for(self, trace: Trace) -> Bool {
+  @searches.size == trace.stretches.size and every position, stretch in trace.stretches {
+    are_jobs_of(@searches[position].jobs, stretch.events)
   }
 }
 
-pub spec fn end_of(jobs: [Job], count: Int) -> Int {
-  if 0 < count <= jobs.size { jobs[count - 1].end } else { 0 }
-}
-
-pub spec fn Causes.is_for(self, trace: Trace) -> Bool {
-  @jobs.size == trace.stretches.size
-    and every position, stretch in trace.stretches { are_jobs_of(@jobs[position], stretch.events) }
-}
-
 // The event is in the needed part of its job.
-pub spec fn is_needed(jobs: [Job], at: Int) -> Bool {
-  every job in jobs {
-    if job.start <= at < job.end { at < job.needed_end }
+pub spec fn Search.needs(self, at: Int) -> Bool {
+  every index, job in @jobs {
+    if job.start <= at < job.end { at < @reaches[index].needed_end }
   }
 }
 
@@ -82,21 +68,20 @@ pub spec fn Causes.needs_hops(self) -> Bool {
 }
 
 spec fn Causes.needs(self, place: Place) -> Bool {
-  @jobs.get(place.stretch) is some(jobs) and is_needed(jobs, place.at)
+  @searches.get(place.stretch) is some(search) and search.needs(place.at)
 }
 
-pub spec fn needs_as_much(jobs: [Job], earlier: [Job]) -> Bool {
-  jobs.size == earlier.size and every index, job in jobs {
-    was = earlier[index]
-    job.start == was.start and job.end == was.end and job.needed_end >= was.needed_end
-  }
+pub spec fn Search.needs_as_much(self, earlier: Search) -> Bool {
+  @jobs == earlier.jobs
+    and every index, reach in @reaches { reach.needed_end >= earlier.reaches[index].needed_end }
 }
 
 // Returns the stretches that begin partway through a task that led to the frame.
 pub fn Causes.begun_partway(self) -> List<Size> {
   var positions = List<Size>()
-  for position, jobs in @jobs {
-    if jobs.first() is some(job) and job.needed_end > job.start and not job.has_beginning {
+  for position, search in @searches {
+    job = search.jobs.first() else continue
+    if search.reaches[0].needed_end > job.start and not job.has_beginning {
       positions.push(position)
     }
   }
@@ -111,7 +96,7 @@ pub fn find(trace: Trace, loops: Set<Text>, posts: Links, stages: [Frame]) -> Ca
   // Each stage is needed, and so is all the work that led to it, through any number of links.
   claim every stage in stages {
     every work: Place {
-      if explains(trace, loops, stage, work) { is_needed(result.jobs[work.stretch], work.at) }
+      if explains(trace, loops, stage, work) { result.searches[work.stretch].needs(work.at) }
     }
   }
 
@@ -119,7 +104,7 @@ pub fn find(trace: Trace, loops: Set<Text>, posts: Links, stages: [Frame]) -> Ca
   claim result.needs_hops()
 
   var causes = Causes {
-    jobs: trace.stretches.map(stretch => split_jobs(stretch.events, loops, stages[0].number)),
+    searches: trace.stretches.map(stretch => Search(stretch.events, loops, stages[0].number)),
   }
 
   causes.follow_stages(trace, posts, stages)
@@ -156,7 +141,7 @@ fn Causes.follow_stages(edit self, trace: Trace, posts: Links, stages: [Frame]) 
     place = Place { stretch: stage.stretch, at: last }
 
     // A stage that's inside another has been followed already.
-    if last >= @job_at(place).followed_end { @follow(trace, posts, place) }
+    if not @searches[place.stretch].is_followed(last) { @follow(trace, posts, place) }
   }
 }
 
@@ -166,15 +151,14 @@ fn Causes.visit_post(edit self, trace: Trace, posts: Links, place: Place) {
   claim @has_every_hop(trace, posts) and (old @hops).is_prefix_of(@hops)
   claim @has_followed(place) or @has_stopped_at(place)
 
-  edit job = @job_at(place)
-  if place.at < job.followed_end { return }
+  edit search = @searches[place.stretch]
+  index = find_job(search.jobs, place.at)
+  if place.at < search.reaches[index].followed_end { return }
 
   // Each frame usually leads to the next, so going on from here would reach the whole recording.
-  begun = job.other_frames.partition_point(other => other.at < place.at)
-  if begun > 0 {
-    job.needed_end = max(job.needed_end, place.at + 1)
-    latest = job.other_frames[begun - 1].number
-    @stopped_at.add(latest)
+  if search.last_other_frame(search.jobs[index].start, place.at) is some(number) {
+    search.reaches[index].needed_end = max(search.reaches[index].needed_end, place.at + 1)
+    @stopped_at.add(number)
     return
   }
 
@@ -189,9 +173,10 @@ fn Causes.follow(edit self, trace: Trace, posts: Links, place: Place) {
   claim @has_every_hop(trace, posts) and (old @hops).is_prefix_of(@hops)
   claim @has_followed(place)
 
-  edit job = @job_at(place)
-  job.needed_end = max(job.needed_end, place.at + 1)
-  first = replace(edit job.followed_end, place.at + 1)
+  edit search = @searches[place.stretch]
+  edit reach = search.reaches[find_job(search.jobs, place.at)]
+  reach.needed_end = max(reach.needed_end, place.at + 1)
+  first = replace(edit reach.followed_end, place.at + 1)
 
   stretch = trace.stretches[place.stretch]
   for at in first..place.at + 1 {
@@ -206,29 +191,52 @@ fn Causes.follow(edit self, trace: Trace, posts: Links, place: Place) {
   }
 }
 
+fn Search.new(events: [Event], loops: Set<Text>, wanted: FrameNumber) -> Search {
+  claim are_jobs_of(result.jobs, events) and result.is_true_to(events, loops, wanted)
+  claim every index, job in result.jobs { result.reaches[index].followed_end == job.start }
+
+  var other_frames = List<OtherFrame>()
+  for at, event in events {
+    if event.action is :begin(_, some(number)) and number != wanted {
+      other_frames.push(OtherFrame { at, number })
+    }
+  }
+
+  jobs = split_jobs(events, loops)
+  reaches = jobs.map(job => Reach { needed_end: job.start, followed_end: job.start })
+  Search { jobs, reaches, other_frames }
+}
+
+fn Search.is_followed(self, at: Size) -> Bool { at < @reaches[find_job(@jobs, at)].followed_end }
+
+// Returns the last other frame that begins among the events from `first` up to `end`.
+fn Search.last_other_frame(self, first: Size, end: Size) -> FrameNumber? {
+  latest = try @other_frames.get(@other_frames.partition_point(other => other.at < end) - 1)
+  if latest.at >= first { latest.number } else { none }
+}
+
 // Marks the blockers as needed, without following their links. A blocker is a complete job that ran
 // on a receiver's thread during its wait. The receiver's own job is needed up to the receipt
 // already.
 pub fn Causes.add_blockers(edit self, trace: Trace) {
   proved require @is_for(trace)
   claim @is_for(trace) and @hops == old @hops
-  claim every position, jobs in @jobs { needs_as_much(jobs, (old @jobs)[position]) }
+  claim every position, search in @searches { search.needs_as_much((old @searches)[position]) }
 
   for position, hops in @hops.group_by(hop => hop.place.stretch) {
-    mark_blockers(edit @jobs[position], trace.stretches[position].events, hops)
+    @searches[position].mark_blockers(trace.stretches[position].events, hops)
   }
 }
 
 // Waits can overlap, so this goes through the jobs once for all of them.
-fn mark_blockers(edit jobs: List<Job>, events: [Event], hops: [Hop]) {
-  claim needs_as_much(jobs, old jobs)
+fn Search.mark_blockers(edit self, events: [Event], hops: [Hop]) {
+  claim @needs_as_much(old self)
 
-  posted = earliest_posts(jobs, hops)
+  posted = earliest_posts(@jobs, hops)
   var waiting_since = Int.max_value()
-  for index in reverse 0..jobs.size {
-    edit job = jobs[index]
+  for index, job in reverse @jobs {
     if job.has_beginning and max(waiting_since, events[job.start].time) < events[job.end - 1].time {
-      job.needed_end = job.end
+      @reaches[index].needed_end = job.end
     }
 
     waiting_since = min(waiting_since, posted[index])
@@ -246,71 +254,4 @@ fn earliest_posts(jobs: [Job], hops: [Hop]) -> List<Int> {
   }
 
   times
-}
-
-fn Causes.job_at(self, place: Place) -> edit Job {
-  @jobs[place.stretch][find_job(@jobs[place.stretch], place.at)]
-}
-
-// Returns the position of the job that has this event.
-pub fn find_job(jobs: [Job], at: Size) -> Size { jobs.partition_point(job => job.end <= at) }
-
-// Other frames are noted only if there's a frame to search from.
-pub fn split_jobs(events: [Event], loops: Set<Text>, wanted_frame: FrameNumber?) -> List<Job> {
-  claim are_jobs_of(result, events)
-  claim every job in result {
-    job.followed_end == job.start
-      and job.has_true_bounds(events, loops)
-      and if wanted_frame is some(wanted) { job.has_true_other_frames(events, wanted) }
-  }
-
-  var jobs = List<Job>(), start = 0, other_frames = List<OtherFrame>()
-  open_at_first = nesting.nest(events).lone_endings.size
-  var depth = open_at_first
-  var top_depth = 0  // This is 1 in a loop.
-  for at, event in events {
-    invariant depth == nesting.level(events, at) - nesting.lowest_level(events, events.size)
-    invariant top_depth == if is_in_loop(events, loops, at) { 1 } else { 0 }
-    invariant are_first_jobs_of(jobs, events) and start == end_of(jobs, jobs.size)
-
-    invariant every other in other_frames {
-      start <= other.at < at
-        and wanted_frame is some(wanted)
-        and begins_other_frame(events[other.at], wanted)
-    }
-
-    invariant start == 0 or start == events.size or is_at_top(events, loops, start)
-    invariant start <= at and (at < events.size or start == at)
-    invariant every count in start + 1..at + 1 { not is_at_top(events, loops, count) }
-
-    match event.action {
-      :begin(name, frame) => {
-        if depth == 0 and frame is none and loops.has(name.value) { top_depth = 1 }
-        depth += 1
-        if frame is some(number) and wanted_frame is some(wanted) and number != wanted {
-          other_frames.push(OtherFrame { at, number })
-        }
-      }
-      :end => depth -= 1
-      :post(_) | :receive(_) => {}
-    }
-
-    if depth == 0 { top_depth = 0 }
-    if depth == top_depth or at == events.size - 1 {
-      jobs.push(Job {
-        start,
-        end: at + 1,
-        has_beginning: start > 0 or open_at_first == 0,
-        has_ending: depth == top_depth,
-        needed_end: start,
-        followed_end: start,
-        other_frames,
-      })
-
-      start = at + 1
-      other_frames = []
-    }
-  }
-
-  jobs
 }

@@ -1,10 +1,10 @@
 // Finds how long each frame took from its earliest request to the end of its last stage.
 part proofs/delays
 
-import ./causes { Job }
 import ./delay_rules { is_receipt, is_span_of, stage_span, task_span, top_level_start }
 import ./events { Event, FrameNumber, LinkId, Time }
 import ./frames { Frame }
+import ./jobs { Job, are_jobs_of, find_job, split_jobs }
 import ./links { Links }
 import ./milliseconds { Threshold }
 import ./nesting { Task }
@@ -39,7 +39,7 @@ pub fn find_all(trace: Trace, loops: Set<Text>) -> List<Delay> {
   }
 
   posts = links.index(trace)
-  jobs = trace.stretches.map(stretch => causes.split_jobs(stretch.events, loops, none))
+  jobs = trace.stretches.map(stretch => split_jobs(stretch.events, loops))
   receipts = trace.stretches.map(stretch => receipts_in(stretch.events))
 
   var delays = Map<FrameNumber, Delay>()
@@ -89,7 +89,7 @@ fn receipts_in(events: [Event]) -> List<Receipt> {
 // Returns none if the stage makes its frame's delay incomplete.
 fn span_of(stage: Task, jobs: [Job], receipts: [Receipt], posts: Links) -> Span? {
   ending = try stage.ending
-  job = jobs[causes.find_job(jobs, stage.beginning.at)]
+  job = jobs[find_job(jobs, stage.beginning.at)]
   next = receipts.partition_point(receipt => receipt.at < stage.beginning.at)
   trigger = if next > 0 and receipts[next - 1].at >= job.start {
     receipts[next - 1]

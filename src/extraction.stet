@@ -3,7 +3,7 @@ part proofs/extraction
 
 import ./activities { Part }
 import ./causal_rules { explains }
-import ./causes { Causes, Hop, Job, are_jobs_of, is_needed }
+import ./causes { Causes, Hop, Search }
 import ./cutting_rules {
   Source, drops_whole_tasks, is_cut_from, is_in_task, is_kept, is_picked_from, keeps_pairs,
   kept_level,
@@ -12,6 +12,7 @@ import ./decoder { Loss }
 import ./delays { Delay }
 import ./events { Event, Time }
 import ./frames { Frame }
+import ./jobs { Job, are_jobs_of, end_of }
 import ./links { Links, Place, is_only_post, link_posted_at }
 import ./nesting { level }
 import ./thinning { Thinning }
@@ -164,7 +165,7 @@ fn find_needed(
     and causes.are_hops_in(result.hops, trace, posts)
   claim every stage in stages {
     every work: Place {
-      if explains(trace, loops, stage, work) { is_needed(result.jobs[work.stretch], work.at) }
+      if explains(trace, loops, stage, work) { result.searches[work.stretch].needs(work.at) }
     }
   }
 
@@ -184,7 +185,7 @@ spec fn has_needed(
 ) -> Bool {
   found.is_for(trace) and every position, stretch in trace.stretches {
     every at, event in stretch.events {
-      if is_needed(found.jobs[position], at) and not is_ambiguous_post(event, posts) {
+      if found.searches[position].needs(at) and not is_ambiguous_post(event, posts) {
         is_kept(sources, position, at) or rule.leaves_out(position, stretch.events, at)
       }
     }
@@ -206,7 +207,7 @@ fn cut(trace: Trace, found: Causes, posts: Links, thinned: Thinning) -> Cut {
     invariant every source in kept.sources { source.stretch < position }
 
     left_out = thinned.mark(position, stretch.events)
-    Picked { events, places } = pick(stretch.events, found.jobs[position], posts, left_out)
+    Picked { events, places } = pick(stretch.events, found.searches[position], posts, left_out)
     if events.is_empty() { continue }
 
     // Each loss stays as a gap, or a beginning before it could be paired with an ending after it.
@@ -259,31 +260,31 @@ spec fn Picked.has_no_mark(self, left_out: [Bool]) -> Bool {
 
 // Keeps the needed events, and whichever ends the tasks around them have. But it keeps nothing of a
 // task whose beginning is marked in `left_out`.
-fn pick(events: [Event], jobs: [Job], posts: Links, left_out: [Bool]) -> Picked {
-  proved require are_jobs_of(jobs, events) and are_marks_of(left_out, events)
+fn pick(events: [Event], search: Search, posts: Links, left_out: [Bool]) -> Picked {
+  proved require are_jobs_of(search.jobs, events) and are_marks_of(left_out, events)
   claim result.has_no_mark(left_out)
   claim is_picked_from(result.events, events, result.places)
   claim keeps_pairs(result.events, events, result.places)
   claim cutting_rules.keeps_lone_endings(events, result.places)
   claim cutting_rules.keeps_tasks_around(events, result.places)
   claim every at, event in events {
-    if is_needed(jobs, at) and not is_ambiguous_post(event, posts) {
+    if search.needs(at) and not is_ambiguous_post(event, posts) {
       result.places.has(at) or is_in_marked_task(events, left_out, at)
     }
   }
 
   var picked = Picked {}
   var passed = List<Size>()  // These begin the open tasks that have nothing kept in them yet.
-  for index, job in jobs {
-    invariant picked.has_passed(events, passed, causes.end_of(jobs, index))
+  for index, job in search.jobs {
+    invariant picked.has_passed(events, passed, end_of(search.jobs, index))
       and picked.has_no_mark(left_out)
-    invariant every at in 0..causes.end_of(jobs, index) {
-      if is_needed(jobs, at) and not is_ambiguous_post(events[at], posts) {
+    invariant every at in 0..end_of(search.jobs, index) {
+      if search.needs(at) and not is_ambiguous_post(events[at], posts) {
         picked.places.has(at) or is_in_marked_task(events, left_out, at)
       }
     }
 
-    picked.add_job(events, job, posts, left_out, edit passed)
+    picked.add_job(events, job, search.reaches[index].needed_end, posts, left_out, edit passed)
   }
 
   proof cutting_rules.dropping_whole_tasks_keeps_pairs(picked.events, events, picked.places)
@@ -297,28 +298,30 @@ fn Picked.add_job(
   edit self,
   events: [Event],
   job: Job,
+  needed_end: Size,
   posts: Links,
   left_out: [Bool],
   edit passed: List<Size>,
 ) {
-  proved require job.end <= events.size and @has_passed(events, passed, job.start)
+  proved require job.start <= needed_end <= job.end <= events.size
+  proved require @has_passed(events, passed, job.start)
   proved require are_marks_of(left_out, events) and @has_no_mark(left_out)
   claim @has_passed(events, passed, job.end) and (old @places).is_prefix_of(@places)
   claim @has_no_mark(left_out)
-  claim every at in job.start..job.needed_end {
+  claim every at in job.start..needed_end {
     is_ambiguous_post(events[at], posts)
       or @places.has(at)
       or is_in_marked_task(events, left_out, at)
   }
 
-  if job.needed_end > job.start {
+  if needed_end > job.start {
     @add_beginnings(events, left_out, edit passed, proof_only(job.start))
   }
 
-  for at in job.start..job.needed_end {
+  for at in job.start..needed_end {
     invariant @has_passed(events, passed, at) and (old @places).is_prefix_of(@places)
     invariant @has_no_mark(left_out)
-    invariant if at < job.needed_end and passed.first() is some(first) { left_out[first] }
+    invariant if at < needed_end and passed.first() is some(first) { left_out[first] }
     invariant every done in job.start..at {
       is_ambiguous_post(events[done], posts)
         or @places.has(done)
@@ -332,7 +335,7 @@ fn Picked.add_job(
     }
   }
 
-  for at in job.needed_end..job.end {
+  for at in needed_end..job.end {
     invariant @has_passed(events, passed, at) and @has_no_mark(left_out)
 
     @pass(events, at, edit passed)

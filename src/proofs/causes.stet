@@ -1,54 +1,34 @@
 // What holds at each step of the search, and why a finished search has missed nothing.
 part of causes
 
-// The jobs are the same as the earlier ones, except that more of each may be needed or followed.
+// The jobs are the same as the earlier ones, and more of each may be needed or followed.
 spec fn Causes.extends(self, earlier: Causes) -> Bool {
-  @jobs.size == earlier.jobs.size and every position, jobs in @jobs {
-    jobs.size == earlier.jobs[position].size and every index, job in jobs {
-      was = earlier.jobs[position][index]
-      job.start == was.start
-        and job.end == was.end
-        and job.has_beginning == was.has_beginning
-        and job.has_ending == was.has_ending
-        and job.other_frames == was.other_frames
-        and job.needed_end >= was.needed_end
-        and job.followed_end >= was.followed_end
-    }
+  @searches.size == earlier.searches.size and every position, search in @searches {
+    was = earlier.searches[position]
+    search.needs_as_much(was)
+      and search.other_frames == was.other_frames
+      and every index, reach in search.reaches {
+        reach.followed_end >= was.reaches[index].followed_end
+      }
   }
 }
 
-// The job runs from the top level back to it, unless its stretch cuts it short.
-pub spec fn Job.has_true_bounds(self, events: [Event], loops: Set<Text>) -> Bool {
-  @has_beginning == is_at_top(events, loops, @start)
-    and @has_ending == is_at_top(events, loops, @end)
-    and (@start == 0 or @has_beginning)
-    and (@end == events.size or @has_ending)
-    and every count in @start + 1..@end { not is_at_top(events, loops, count) }
-}
-
-spec fn Causes.has_true_bounds(self, trace: Trace, loops: Set<Text>) -> Bool {
-  @jobs.size == trace.stretches.size and every position, jobs in @jobs {
-    every job in jobs { job.has_true_bounds(trace.stretches[position].events, loops) }
-  }
-}
-
-spec fn Job.has_true_other_frames(self, events: [Event], wanted: FrameNumber) -> Bool {
-  every other in @other_frames {
+// The jobs are the stretch's top-level tasks, and none of the other frames is made up.
+spec fn Search.is_true_to(self, events: [Event], loops: Set<Text>, wanted: FrameNumber) -> Bool {
+  (every job in @jobs { job.has_true_bounds(events, loops) }) and every other in @other_frames {
     events.get(other.at) is some(event) and begins_other_frame(event, wanted)
   }
 }
 
-spec fn Causes.has_true_other_frames(self, trace: Trace, wanted: FrameNumber) -> Bool {
-  @jobs.size == trace.stretches.size and every position, jobs in @jobs {
-    every job in jobs {
-      job.has_true_other_frames(trace.stretches[position].events, wanted)
-    }
+spec fn Causes.is_true_to(self, trace: Trace, loops: Set<Text>, wanted: FrameNumber) -> Bool {
+  @searches.size == trace.stretches.size and every position, search in @searches {
+    search.is_true_to(trace.stretches[position].events, loops, wanted)
   }
 }
 
 spec fn Causes.has_followed(self, place: Place) -> Bool {
-  @jobs.get(place.stretch) is some(jobs)
-    and any job in jobs { job.start <= place.at < job.followed_end }
+  @searches.get(place.stretch) is some(search)
+    and any index, job in search.jobs { job.start <= place.at < search.reaches[index].followed_end }
 }
 
 spec fn Causes.has_followed_stage(self, trace: Trace, stage: Frame) -> Bool {
@@ -57,8 +37,10 @@ spec fn Causes.has_followed_stage(self, trace: Trace, stage: Frame) -> Bool {
 }
 
 spec fn Causes.has_stopped_at(self, place: Place) -> Bool {
-  @jobs.get(place.stretch) is some(jobs) and any job in jobs {
-    any other in job.other_frames { job.start <= other.at < place.at < job.needed_end }
+  @searches.get(place.stretch) is some(search) and any index, job in search.jobs {
+    any other in search.other_frames {
+      job.start <= other.at < place.at < search.reaches[index].needed_end
+    }
   }
 }
 
@@ -91,9 +73,8 @@ spec fn Causes.has_empty_queue(
   wanted: FrameNumber,
 ) -> Bool {
   @is_for(trace)
-    and @has_true_bounds(trace, loops)
+    and @is_true_to(trace, loops, wanted)
     and posts.is_for(trace)
-    and @has_true_other_frames(trace, wanted)
     and @has_every_hop(trace, posts)
     and (every hop in @hops { @has_visited(hop.origin) })
 }
@@ -128,7 +109,7 @@ proof fn misses_nothing_of_stages(
   require every stage in stages { causes.has_followed_stage(trace, stage) }
   claim every stage in stages {
     every work: Place {
-      if explains(trace, loops, stage, work) { is_needed(causes.jobs[work.stretch], work.at) }
+      if explains(trace, loops, stage, work) { causes.searches[work.stretch].needs(work.at) }
     }
   } by {
     misses_nothing(causes, trace, loops, posts, stage)
@@ -144,7 +125,7 @@ proof fn misses_nothing(
 ) {
   require causes.is_finished(trace, loops, posts, frame)
   claim every work: Place {
-    if explains(trace, loops, frame, work) { is_needed(causes.jobs[work.stretch], work.at) }
+    if explains(trace, loops, frame, work) { causes.searches[work.stretch].needs(work.at) }
   }
 
   prove every last: Place {
@@ -193,14 +174,14 @@ proof fn stops_only_after_other_frame(
   place: Place,
   wanted: FrameNumber,
 ) {
-  require causes.is_for(trace), causes.has_true_bounds(trace, loops)
-  require causes.has_true_other_frames(trace, wanted)
+  require causes.is_for(trace), causes.is_true_to(trace, loops, wanted)
   claim if causes.has_stopped_at(place) { follows_other_frame(trace, loops, place, wanted) }
 
   if causes.has_stopped_at(place) {
-    prove every job in causes.jobs[place.stretch] {
-      every other in job.other_frames {
-        if job.start <= other.at < place.at < job.needed_end {
+    spec search = causes.searches[place.stretch]
+    prove every index, job in search.jobs {
+      every other in search.other_frames {
+        if job.start <= other.at < place.at < search.reaches[index].needed_end {
           is_work_before(trace, loops, Place { stretch: place.stretch, at: other.at }, place)
         }
       }

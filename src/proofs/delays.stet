@@ -24,7 +24,7 @@ proof fn span_is_right(
   posts: Links,
 ) {
   require nesting.is_paired_rightly(events, stage, events.size)
-  require causes.are_jobs_of(jobs, events), every job in jobs { job.has_true_bounds(events, loops) }
+  require are_jobs_of(jobs, events), every job in jobs { job.has_true_bounds(events, loops) }
   require are_receipts_of(receipts, events, events.size)
   require jobs.size <= 1 << 48, receipts.size <= 1 << 48
   claim if span_of(stage, jobs, receipts, posts) returns span {
@@ -33,7 +33,7 @@ proof fn span_is_right(
 
   // The job that has the stage's beginning is its top-level task.
   spec first = stage.beginning.at
-  spec index = causes.find_job(jobs, first)
+  spec index = find_job(jobs, first)
   prove index < jobs.size and jobs[index].start <= first < jobs[index].end
   prove jobs[index].start == top_level_start(events, loops, first)
 }

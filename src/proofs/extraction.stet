@@ -10,7 +10,7 @@ proof fn stage_is_kept(
   stage: Frame,
 ) {
   require has_needed(sources, trace, found, posts, rule), stage.is_in(trace), rule.stages.has(stage)
-  require is_needed(found.jobs[stage.stretch], stage.task.beginning.at)
+  require found.searches[stage.stretch].needs(stage.task.beginning.at)
   claim is_kept(sources, stage.stretch, stage.task.beginning.at)
 
   anchor_stays(rule, stage.stretch, trace.stretches[stage.stretch].events, stage.task.beginning.at)
