@@ -46,8 +46,8 @@ pub fn split_jobs(events: [Event], loops: Set<Text>) -> List<Job> {
   claim every job in result { job.has_true_bounds(events, loops) }
 
   var jobs = List<Job>(), start = 0
-  open_at_first = nesting.nest(events).lone_endings.size
-  var depth = open_at_first
+  open_at_first = nesting.lone_ending_count(events)
+  var depth: Int = open_at_first
   var top_depth = 0  // This is 1 in a loop.
   for at, event in events {
     invariant depth == nesting.level(events, at) - nesting.lowest_level(events, events.size)
@@ -84,3 +84,8 @@ pub fn split_jobs(events: [Event], loops: Set<Text>) -> List<Job> {
 
 // Returns the position of the job that has this event.
 pub fn find_job(jobs: [Job], at: Size) -> Size { jobs.partition_point(job => job.end <= at) }
+
+// Returns the name of the loop that this job begins. Any other task takes two events to be whole.
+pub fn Job.loop_name(self, events: [Event]) -> Name? {
+  if @has_ending and events[@end - 1].action is :begin(name, _) { name } else { none }
+}

@@ -1,6 +1,6 @@
 // Finds the names that were given to --loop, but that no loop in the trace has.
 import ./events { Event }
-import ./nesting
+import ./jobs { end_of, split_jobs }
 import ./traces { Stretch, Trace }
 import ./warning_rules { has_loop_named }
 
@@ -18,31 +18,25 @@ pub fn unmatched(trace: Trace, loops: Set<Text>) -> List<Text> {
       left.has(name) == (loops.has(name) and not is_matched(name, trace.stretches[..position]))
     }
 
-    if not left.is_empty() { cross_out_loops(edit left, stretch.events) }
+    if not left.is_empty() { cross_out_loops(edit left, stretch.events, loops) }
   }
 
   loops.keys().filter(name => left.has(name))
 }
 
-fn cross_out_loops(edit names: Set<Text>, events: [Event]) {
+fn cross_out_loops(edit names: Set<Text>, events: [Event], loops: Set<Text>) {
+  proved require every name in names { loops.has(name) }
   claim every name: Text {
     names.has(name) == ((old names).has(name) and not has_loop_named(events, events.size, name))
   }
 
-  var depth = 0
-  for at in nesting.unbegun_count(events)..events.size {
-    invariant depth == nesting.level(events, at) - nesting.lowest_level(events, events.size)
+  jobs = split_jobs(events, loops)
+  for index, job in jobs {
     invariant every name: Text {
-      names.has(name) == ((old names).has(name) and not has_loop_named(events, at, name))
+      names.has(name)
+        == ((old names).has(name) and not has_loop_named(events, end_of(jobs, index), name))
     }
 
-    match events[at].action {
-      :begin(name, frame) => {
-        if depth == 0 and frame is none { _ = names.swap_remove(name.value) }
-        depth += 1
-      }
-      :end => depth -= 1
-      :post(_) | :receive(_) => {}
-    }
+    if job.loop_name(events) is some(name) { _ = names.swap_remove(name.value) }
   }
 }

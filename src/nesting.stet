@@ -90,6 +90,24 @@ pub fn nest(events: [Event]) -> Nesting {
   Nesting { tasks, lone_endings }
 }
 
+// Counts the tasks that are open before the first event, without pairing any.
+pub fn lone_ending_count(events: [Event]) -> Size {
+  claim result == -lowest_level(events, events.size)
+
+  var count: Size = 0, depth = 0
+  for at, event in events {
+    invariant count == -lowest_level(events, at) and depth == level(events, at) + count
+
+    match event.action {
+      :begin(_, _) => depth += 1
+      :end => if depth > 0 { depth -= 1 } else { count += 1 }
+      :post(_) | :receive(_) => {}
+    }
+  }
+
+  count
+}
+
 // Counts the first events, up to the last ending that has no beginning. They're all in its task.
 pub fn unbegun_count(events: [Event]) -> Size {
   claim result <= events.size and is_between_tasks(events, result)
