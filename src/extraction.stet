@@ -41,6 +41,7 @@ pub data Extract {
   causes: Causes,
   waits: List<List<Part>>,  // For a delay, each hop has one. Otherwise this is empty.
   sources: ProofOnly<List<Source>>,
+  rule: ProofOnly<Rule>,
 }
 
 // `loops` has the names of the top-level tasks that only run other tasks.
@@ -61,6 +62,9 @@ pub fn extract(
     cutting_rules.has_stages(seen, subject.stages())
   }
 
+  // Which tasks are too short goes by the given minimum, the stages and the report's links.
+  claim result.rule == Rule { min_duration, stages: subject.stages(), hops: result.causes.hops }
+
   // It holds all of each stage and the work that led to it, apart from posts of repeated links, and
   // the short tasks that are left out.
   claim every stage in subject.stages() {
@@ -68,7 +72,7 @@ pub fn extract(
       if explains(trace, loops, stage, work) {
         is_kept(result.sources, work.stretch, work.at)
           or (link_posted_at(trace, work) is some(link) and not is_only_post(trace, work, link))
-          or Rule { min_duration, stages: subject.stages(), hops: result.causes.hops }.leaves_out(
+          or result.rule.leaves_out_event(
             work.stretch,
             trace.stretches[work.stretch].events,
             work.at,
@@ -80,9 +84,7 @@ pub fn extract(
   // Nothing of those short tasks is written.
   claim every position, stretch in trace.stretches {
     every at in 0..stretch.events.size {
-      if Rule { min_duration, stages: subject.stages(), hops: result.causes.hops }.leaves_out(
-        position, stretch.events, at,
-      ) {
+      if result.rule.leaves_out_event(position, stretch.events, at) {
         not is_kept(result.sources, position, at)
       }
     }
@@ -101,7 +103,8 @@ pub fn extract(
   posts = links.index(trace)
   stages = subject.stages()
   found = find_needed(trace, loops, posts, stages, subject is :delay(_))
-  Cut { stretches, sources } = cut(trace, found, posts, Thinning(min_duration, stages, found.hops))
+  thinned = Thinning(min_duration, stages, found.hops)
+  Cut { stretches, sources } = cut(trace, found, posts, thinned)
   kept = Trace { thread_names: trace.thread_names, stretches }
   file = kept.encode()
 
@@ -112,14 +115,13 @@ pub fn extract(
 
   if subject is :delay(delay) { check_delay(kept, loops, delay) }
 
-  spec rule = Rule { min_duration, stages, hops: found.hops }
   prove every stage in stages { is_kept(sources, stage.stretch, stage.task.beginning.at) } by {
     causal_rules.frame_explains_itself(trace, loops, stage)
-    stage_is_kept(trace, found, posts, rule, sources, stage)
+    stage_is_kept(trace, found, posts, thinned.rule, sources, stage)
   }
 
   prove every hop in found.hops { has_link(sources, hop) } by {
-    link_is_kept(trace, found, posts, rule, sources, hop)
+    link_is_kept(trace, found, posts, thinned.rule, sources, hop)
   }
 
   proof cutting_rules.stages_are_found(traces.salvage(file).trace, trace, sources, stages)
@@ -131,6 +133,7 @@ pub fn extract(
     causes: found,
     waits: if subject is :delay(_) { waits.divide_all(trace, loops, found.hops) } else { [] },
     sources,
+    rule: thinned.rule,
   }
 }
 
@@ -182,7 +185,7 @@ spec fn has_needed(
   found.is_for(trace) and every position, stretch in trace.stretches {
     every at, event in stretch.events {
       if found.searches[position].needs(at) and not is_ambiguous_post(event, posts) {
-        is_kept(sources, position, at) or rule.leaves_out(position, stretch.events, at)
+        is_kept(sources, position, at) or rule.leaves_out_event(position, stretch.events, at)
       }
     }
   }
@@ -194,7 +197,7 @@ fn cut(trace: Trace, found: Causes, posts: Links, thinned: Thinning) -> Cut {
   claim has_needed(result.sources, trace, found, posts, thinned.rule)
   claim every source in result.sources {
     every at in source.places {
-      not thinned.rule.leaves_out(source.stretch, trace.stretches[source.stretch].events, at)
+      not thinned.rule.leaves_out_event(source.stretch, trace.stretches[source.stretch].events, at)
     }
   }
 
@@ -202,8 +205,9 @@ fn cut(trace: Trace, found: Causes, posts: Links, thinned: Thinning) -> Cut {
   for position, stretch in trace.stretches {
     invariant every source in kept.sources { source.stretch < position }
 
-    left_out = thinned.mark(position, stretch.events)
-    Picked { events, places } = pick(stretch.events, found.searches[position], posts, left_out)
+    left_out_beginnings = thinned.mark_beginnings(position, stretch.events)
+    Picked { events, places } =
+      pick(stretch.events, found.searches[position], posts, left_out_beginnings)
     if events.is_empty() { continue }
 
     // Each loss stays as a gap, or a beginning before it could be paired with an ending after it.

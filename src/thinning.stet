@@ -47,10 +47,12 @@ pub fn Thinning.new(min_duration: Time, stages: [Frame], hops: [Hop]) -> Thinnin
 }
 
 // Says for each of a stretch's events whether it begins a task that's left out.
-pub fn Thinning.mark(self, stretch: Size, events: [Event]) -> List<Bool> {
+pub fn Thinning.mark_beginnings(self, stretch: Size, events: [Event]) -> List<Bool> {
   proved require is_in_time_order(events)
   claim result.size == events.size
-  claim every first, is_marked in result { is_marked == @rule.drops_task(stretch, events, first) }
+  claim every first, is_marked in result {
+    is_marked == @rule.leaves_out_task(stretch, events, first)
+  }
 
   var marks = List.filled(events.size, false)
   if @min_duration == 0 { return marks }  // No task is that short, so this saves pairing them.
@@ -58,22 +60,22 @@ pub fn Thinning.mark(self, stretch: Size, events: [Event]) -> List<Bool> {
   tasks = nesting.nest(events).tasks
   for index, task in tasks {
     invariant every first, is_marked in marks {
-      if is_marked { @rule.drops_task(stretch, events, first) }
+      if is_marked { @rule.leaves_out_task(stretch, events, first) }
     }
 
     invariant every done in 0..index {
-      if @rule.drops_task(stretch, events, tasks[done].beginning.at) {
+      if @rule.leaves_out_task(stretch, events, tasks[done].beginning.at) {
         marks[tasks[done].beginning.at]
       }
     }
 
-    if @leaves_out(stretch, task) { marks[task.beginning.at] = true }
+    if @leaves_out_task(stretch, task) { marks[task.beginning.at] = true }
   }
 
   marks
 }
 
-fn Thinning.leaves_out(self, stretch: Size, task: Task) -> Bool {
+fn Thinning.leaves_out_task(self, stretch: Size, task: Task) -> Bool {
   ending = task.ending else return false
   ending.time - task.beginning.time < @min_duration
     and not @has_anchor(stretch, task.beginning.at, ending.at)

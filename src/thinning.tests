@@ -18,7 +18,7 @@ fn marked(lines: Str, min_duration: Str) -> List<Text> {
 
   var names = List<Text>()
   for position, stretch in trace.stretches {
-    for at, is_marked in thinning.mark(position, stretch.events) {
+    for at, is_marked in thinning.mark_beginnings(position, stretch.events) {
       if is_marked and stretch.events[at].action is :begin(name, _) { names.push(name.value) }
     }
   }

@@ -24,7 +24,7 @@ pub spec fn is_at(place: Place, stretch: Int, at: Int) -> Bool {
 }
 
 // A complete task begins at `first`, takes less than the minimum, and holds no anchor.
-pub spec fn Rule.drops_task(self, stretch: Int, events: [Event], first: Int) -> Bool {
+pub spec fn Rule.leaves_out_task(self, stretch: Int, events: [Event], first: Int) -> Bool {
   any last in 0..events.size {
     is_pair(events, first, last)
       and events[last].time - events[first].time < @min_duration
@@ -33,14 +33,14 @@ pub spec fn Rule.drops_task(self, stretch: Int, events: [Event], first: Int) -> 
 }
 
 // The event is in such a task, or is one of its ends.
-pub spec fn Rule.leaves_out(self, stretch: Int, events: [Event], at: Int) -> Bool {
+pub spec fn Rule.leaves_out_event(self, stretch: Int, events: [Event], at: Int) -> Bool {
   any first in 0..events.size {
-    @drops_task(stretch, events, first) and is_in_task(events, first, at)
+    @leaves_out_task(stretch, events, first) and is_in_task(events, first, at)
   }
 }
 
 // With a minimum of 0, which is the default, the claims on an extract make no exception for this.
 pub proof fn zero_leaves_nothing_out(rule: Rule, stretch: Int, events: [Event], at: Int) {
   require rule.min_duration == 0, is_in_time_order(events)
-  claim not rule.leaves_out(stretch, events, at)
+  claim not rule.leaves_out_event(stretch, events, at)
 }

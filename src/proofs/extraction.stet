@@ -42,5 +42,5 @@ proof fn link_is_kept(
 
 proof fn anchor_stays(rule: Rule, stretch: Int, events: [Event], at: Int) {
   require rule.is_anchor(stretch, at)
-  claim not rule.leaves_out(stretch, events, at)
+  claim not rule.leaves_out_event(stretch, events, at)
 }
