@@ -2,9 +2,10 @@
 import ./activities { Activity }
 import ./causes { Causes, Hop }
 import ./delays { Delay }
-import ./extraction { Extract, Subject }
+import ./extraction { Extract }
 import ./frames { Frame }
 import ./milliseconds
+import ./subjects { Subject }
 import ./traces { Trace }
 import ./wording
 

@@ -11,28 +11,11 @@ import ./events { Event, Time }
 import ./frames { Frame }
 import ./links { Links, Place, is_only_post, link_posted_at }
 import ./picking { Picked, is_ambiguous_post, pick }
+import ./subjects { Subject }
 import ./thinning { Thinning }
 import ./thinning_rules { Rule }
 import ./traces { Stretch, Trace }
 import ./waits
-
-// What an extract explains: one task that draws a frame, or the delay of all of a frame's stages.
-pub type Subject = frame(Frame) | delay(Delay)
-
-pub fn Subject.stages(self) -> List<Frame> {
-  match self {
-    :frame(frame) => [frame]
-    :delay(delay) => delay.stages
-  }
-}
-
-// An incomplete frame or delay has no duration.
-pub fn Subject.duration(self) -> Int? {
-  match self {
-    :frame(frame) => frame.task.duration()
-    :delay(delay) => (try delay.span).duration()
-  }
-}
 
 pub data Extract {
   file: List<u8>,

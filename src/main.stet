@@ -2,14 +2,15 @@
 import cli
 import io
 import system
-import ./delays { Delay }
+import ./delays
 import ./events { FrameNumber, ThreadId }
 import ./explanation
-import ./extraction { Subject }
-import ./frames { Frame }
+import ./extraction
+import ./frames
 import ./milliseconds { Threshold }
 import ./outline
 import ./script
+import ./subjects { NoSubject }
 import ./summary
 import ./traces { Trace }
 import ./warnings
@@ -166,10 +167,10 @@ fn extract(path: Path, out: Path, options: Extract) {
   refuse_before_reading(input, out)
   trace = load(path)
   loops = Set.of(options.loops)
-  Choice { subject, incomplete } = choose_subject(trace, loops, options.frame, options.delays)
-  passed_over = if options.frame is none { incomplete } else { [] }
-  extracted = extraction.extract(trace, loops, subject, options.min_duration?.nanoseconds else 0)
-  report = explanation.text(trace, subject, extracted)
+  choice = subjects.choose(trace, loops, options.frame, options.delays)
+  min_duration = options.min_duration?.nanoseconds else 0
+  extracted = extraction.extract(trace, loops, choice.subject, min_duration)
+  report = explanation.text(trace, choice.subject, extracted)
 
   // A report or a warning would be damage in the trace. These are asked first, since a save
   // replaces the file.
@@ -178,7 +179,7 @@ fn extract(path: Path, out: Path, options: Extract) {
   save(input, out, extracted.file)
 
   if can_warn {
-    for line in warnings.for_extract(trace, loops, subject, passed_over) { warn(line) }
+    for line in warnings.for_extract(trace, loops, choice) { warn(line) }
   }
 
   if is_sharing_output { io.print_error(report.trim_suffix("\n")) } else { print(report) }
@@ -186,57 +187,6 @@ fn extract(path: Path, out: Path, options: Extract) {
 
 fn is_standard_output(path: Path) -> Bool { io.is_same_file(path, "/dev/stdout") }
 fn is_standard_error(path: Path) -> Bool { io.is_same_file(path, "/dev/stderr") }
-
-// `incomplete` has the stages that can't be ranked, since they or their delays have no duration.
-data Choice { subject: Subject, incomplete: List<Frame> }
-
-fn choose_subject(
-  trace: Trace,
-  loops: Set<Text>,
-  number: FrameNumber?,
-  is_by_delay: Bool,
-) -> Choice {
-  claim if succeeds { frames.are_stages_in(result.subject.stages(), trace) }
-  claim if succeeds {
-    every stage in result.incomplete { stage.is_in(trace) }
-  }
-
-  if is_by_delay {
-    candidates = delays.find_all(trace, loops)
-    Choice {
-      subject: :delay(choose_delay(candidates, number)),
-      incomplete: candidates.filter(delay => delay.span is none).flat_map(delay => delay.stages),
-    }
-  } else {
-    candidates = frames.find_all(trace)
-    Choice {
-      subject: :frame(choose_frame(candidates, number)),
-      incomplete: candidates.filter(frame => frame.task.ending is none),
-    }
-  }
-}
-
-fn choose_frame(candidates: [Frame], number: FrameNumber?) -> Frame {
-  if number is some(wanted) {
-    frames.with_number(candidates, wanted) else fail no_such_frame(wanted)
-  } else {
-    frames.slowest(candidates) else fail no_complete_frame()
-  }
-}
-
-fn choose_delay(candidates: [Delay], number: FrameNumber?) -> Delay {
-  if number is some(wanted) {
-    delays.with_number(candidates, wanted) else fail no_such_frame(wanted)
-  } else {
-    delays.longest(candidates) else fail no_complete_frame()
-  }
-}
-
-fn no_such_frame(number: FrameNumber) -> Refusal {
-  Refusal { message: "the trace has no frame {number}" }
-}
-
-fn no_complete_frame() -> Refusal { Refusal { message: "the trace has no complete frame" } }
 
 fn pack(path: Path, out: Path) {
   claim before io.read_text(source, _) { identify(source) returned _ }
@@ -273,6 +223,8 @@ fn main() -> u8 {
   run(command) catch failure {
     return match failure {
       Refusal(refusal) => io.report(1, "salvage: {system.unquoted_line(refusal.message)}")
+      NoSubject(:no_such_frame(number)) => io.report(1, "salvage: the trace has no frame {number}")
+      NoSubject(:no_complete_frame) => io.report(1, "salvage: the trace has no complete frame")
       OutputIsInput(_) => io.report(2, "salvage: --out would overwrite the input")
       OutputMayBeSource(_) =>
         io.report(2, "salvage: --out already exists, and may be the source of the input")

@@ -2,11 +2,10 @@
 import ./delays { Delay }
 import ./doubts
 import ./events { FrameNumber }
-import ./extraction { Subject }
-import ./frames { Frame }
 import ./loop_names
-import ./lower_bounds
+import ./lower_bounds { LowerBound }
 import ./milliseconds
+import ./subjects { Choice }
 import ./traces { Trace }
 import ./wording
 
@@ -16,21 +15,13 @@ pub fn for_delays(trace: Trace, loops: Set<Text>, found: [Delay]) -> List<Text> 
   lines
 }
 
-// `passed_over` has the stages that were left out of the ranking, for being incomplete.
-pub fn for_extract(
-  trace: Trace,
-  loops: Set<Text>,
-  chosen: Subject,
-  passed_over: [Frame],
-) -> List<Text> {
-  proved require every stage in passed_over { stage.is_in(trace) }
-
-  var lines = match chosen {
+pub fn for_extract(trace: Trace, loops: Set<Text>, choice: Choice) -> List<Text> {
+  var lines = match choice.subject {
     :frame(_) => unmatched_loops(trace, loops)
     :delay(delay) => for_delays(trace, loops, [delay])
   }
 
-  if slower_frame(trace, chosen, passed_over) is some(line) { lines.push(line) }
+  if choice.slower is some(bound) { lines.push(slower_frame(bound)) }
   lines
 }
 
@@ -45,10 +36,7 @@ fn delays_in_doubt(trace: Trace, loops: Set<Text>, candidates: [Delay]) -> Text?
   "a loss may have changed the delay of {noun} {ranges(numbers)}"
 }
 
-fn slower_frame(trace: Trace, chosen: Subject, passed_over: [Frame]) -> Text? {
-  proved require every stage in passed_over { stage.is_in(trace) }
-
-  bound = try lower_bounds.highest_over(try chosen.duration(), passed_over, trace)
+fn slower_frame(bound: LowerBound) -> Text {
   "frame {bound.number} is incomplete, but took at least {milliseconds.text(bound.duration)} ms"
 }
 
