@@ -6,9 +6,7 @@ import ./events { Event, FrameNumber, LinkId, Time }
 import ./frames { Frame }
 import ./jobs { Job, are_jobs_of, find_job, split_jobs }
 import ./links { Links }
-import ./milliseconds { Threshold }
 import ./nesting { Task }
-import ./tables
 import ./traces { Trace }
 
 pub data Span { requested: Time, ended: Time }
@@ -111,7 +109,7 @@ fn cover(first: Span?, second: Span?) -> Span? {
 }
 
 // The longest delays come first and the incomplete ones last. The lower number wins a tie.
-fn Delay.rank(self) -> (Bool, Int, Int) {
+pub fn Delay.rank(self) -> (Bool, Int, Int) {
   if @span is some(span) { (false, -span.duration(), @number) } else { (true, 0, @number) }
 }
 
@@ -136,32 +134,4 @@ pub fn with_number(delays: [Delay], number: FrameNumber) -> Delay? {
   claim if result is some(chosen) { delays.has(chosen) and chosen.number == number }
 
   try delays.first_where(delay => delay.number == number)
-}
-
-fn Delay.row(self) -> List<Text> {
-  [
-    "{@number}",
-    @span.map(span => milliseconds.text(span.requested)) else "?",
-    @span.map(span => milliseconds.text(span.duration())) else "incomplete",
-    "{@stages.size}",
-  ]
-}
-
-fn Delay.is_within(self, budget: Threshold?) -> Bool {
-  @span is some(span) and budget is some(given) and span.duration() <= given.nanoseconds
-}
-
-// The report of the `delays` command.
-pub fn text(delays: [Delay], budget: Threshold?) -> Text {
-  var shown = delays.filter(delay => not delay.is_within(budget))
-  shown.sort_by(delay => delay.rank())
-
-  var rows: List<List<Text>> = [["frame", "requested (ms)", "delay (ms)", "stages"]]
-  for delay in shown { rows.push(delay.row()) }
-  report = tables.text(rows, [:right, :right, :right, :right])
-  if budget is none { return report }
-
-  incomplete = shown.count(delay => delay.span is none)
-  (over, within) = (shown.size - incomplete, delays.size - shown.size)
-  "{report}Over budget: {over}. Within: {within}. Incomplete: {incomplete}.\n"
 }

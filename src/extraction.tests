@@ -1,6 +1,6 @@
-import ./explanation
 import ./helpers { Loops, judge_moment, places_of_posts, random_trace, start_of_work, tasks_around }
 import ./nesting
+import ./reports/extract_report
 
 // These suit the drawn traces, whose events are a few nanoseconds apart.
 table Minimum | duration: Time {
@@ -177,8 +177,8 @@ test "no minimum duration changes a task's times, a frame's delay or the report'
   for subject in subjects_in(trace, loops) {
     whole = extract(trace, loops, subject)
     thinned = extract(trace, loops, subject, minimum.duration)
-    expect explanation.text(trace, subject, thinned).cut_text("Wrote ").0
-      == explanation.text(trace, subject, whole).cut_text("Wrote ").0
+    expect extract_report.text(trace, subject, thinned).cut_text("Wrote ").0
+      == extract_report.text(trace, subject, whole).cut_text("Wrote ").0
 
     found = traces.salvage(thinned.file).trace
     (before, after) = (seen_tasks(traces.salvage(whole.file).trace), seen_tasks(found))

@@ -1,10 +1,7 @@
 // Finds the tasks that draw frames, and ranks them by how long they took.
 import ./events { FrameNumber }
-import ./milliseconds
 import ./nesting { Task }
-import ./tables
 import ./traces { Trace }
-import ./wording
 
 // `stretch` is a position in the trace's stretches.
 pub data Frame { number: FrameNumber, stretch: Size, task: Task }
@@ -63,7 +60,7 @@ pub fn find_all(trace: Trace) -> List<Frame> {
 }
 
 // The slowest frames come first and the incomplete ones last. The earlier frame wins a tie.
-fn Frame.rank(self) -> (Bool, Int, Int) {
+pub fn Frame.rank(self) -> (Bool, Int, Int) {
   start = @task.beginning.time
   if @task.duration() is some(duration) { (false, -duration, start) } else { (true, 0, start) }
 }
@@ -88,19 +85,4 @@ pub fn with_number(frames: [Frame], number: FrameNumber) -> Frame? {
 
   matching = frames.filter(frame => frame.number == number)
   try matching.min_by(frame => frame.rank())
-}
-
-// The report of the `frames` command.
-pub fn text(trace: Trace) -> Text {
-  var rows: List<List<Text>> = [["frame", "start (ms)", "duration (ms)", "thread"]]
-  for frame in find_all(trace).sorted_by(frame => frame.rank()) {
-    rows.push([
-      "{frame.number}",
-      milliseconds.text(frame.task.beginning.time),
-      frame.task.duration().map(duration => milliseconds.text(duration)) else "incomplete",
-      wording.thread(trace, trace.stretches[frame.stretch].thread),
-    ])
-  }
-
-  tables.text(rows, [:right, :right, :right])
 }

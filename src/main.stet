@@ -4,16 +4,17 @@ import io
 import system
 import ./delays
 import ./events { FrameNumber, ThreadId }
-import ./explanation
 import ./extraction
-import ./frames
 import ./inputs { UnsafeOutput }
 import ./milliseconds { Threshold }
-import ./outline
+import ./reports/delays_report
+import ./reports/extract_report
+import ./reports/frames_report
+import ./reports/summary_report
+import ./reports/tasks_report
 import ./script
 import ./streams { print, warn }
 import ./subjects { NoSubject }
-import ./summary
 import ./traces { Trace }
 import ./warnings
 
@@ -91,9 +92,9 @@ fn run(command: Command) {
   claim never uses files except [io.read, io.read_text, io.stat, io.is_same_file, inputs.save]
 
   match command {
-    :summary(file) => print(summary.text(load(file.path())))
+    :summary(file) => print(summary_report.text(load(file.path())))
     :tasks(file, options) => show_tasks(load(file.path()), options.thread)
-    :frames(file) => print(frames.text(load(file.path())))
+    :frames(file) => print(frames_report.text(load(file.path())))
     :delays(file, options) => show_delays(load(file.path()), options)
     :extract(file, options) => extract(file.path(), options.out.path(), options)
     :pack(source, options) => pack(source.path(), options.out.path())
@@ -117,7 +118,7 @@ fn show_tasks(trace: Trace, only_thread: ThreadId?) {
     fail Refusal { message: "the trace has no thread {id}" }
   }
 
-  io.with_stdout(add => outline.write(trace, only_thread, add))
+  io.with_stdout(add => tasks_report.write(trace, only_thread, add))
 }
 
 fn show_delays(trace: Trace, options: DelaysOptions) {
@@ -126,7 +127,7 @@ fn show_delays(trace: Trace, options: DelaysOptions) {
 
   // Warnings come first, since a reader such as `head` can end the program partway through a table.
   for line in warnings.for_delays(trace, loops, found) { warn(line) }
-  print(delays.text(found, options.budget))
+  print(delays_report.text(found, options.budget))
 }
 
 fn extract(path: Path, out: Path, options: ExtractOptions) {
@@ -144,7 +145,7 @@ fn extract(path: Path, out: Path, options: ExtractOptions) {
   choice = subjects.choose(trace, loops, options.frame, options.delays)
   min_duration = options.min_duration?.nanoseconds else 0
   extracted = extraction.extract(trace, loops, choice.subject, min_duration)
-  report = explanation.text(trace, choice.subject, extracted)
+  report = extract_report.text(trace, choice.subject, extracted)
 
   destination = streams.destination_of(out)
   inputs.save(input, out, extracted.file)

@@ -4,7 +4,7 @@ import sim
 import server/scenarios {
   CommandResult, check_all_or_nothing, read_file, read_file_bytes, run_command, write_file,
 }
-
+import ./frames
 import ./recordings { Recording }
 
 const scroll_script: Str = embed "../examples/scroll.txt"

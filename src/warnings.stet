@@ -5,9 +5,9 @@ import ./events { FrameNumber }
 import ./loop_names
 import ./lower_bounds { LowerBound }
 import ./milliseconds
+import ./reports/wording
 import ./subjects { Choice }
 import ./traces { Trace }
-import ./wording
 
 pub fn for_delays(trace: Trace, loops: Set<Text>, found: [Delay]) -> List<Text> {
   var lines = unmatched_loops(trace, loops)

@@ -1,10 +1,10 @@
 import random
-import ./decoder { Loss }
-import ./events { Action, Event, Name }
-import ./frames
-import ./helpers { Loops }
-import ./nesting
-import ./traces { Stretch }
+import ../decoder { Loss }
+import ../events { Action, Event, Name }
+import ../frames
+import ../helpers { Loops }
+import ../nesting
+import ../traces { Stretch }
 
 // Makes a recording of three threads that lost nothing. Every task ends, each frame has its own
 // number, and each link is posted once before it's received.

@@ -1,8 +1,8 @@
 // Phrases that the reports share.
 import printf
-import ./decoder { Loss }
-import ./events { ThreadId }
-import ./traces { Trace }
+import ../decoder { Loss }
+import ../events { ThreadId }
+import ../traces { Trace }
 
 // Names come from the trace, so they mustn't be able to control the terminal or add a line.
 pub fn name(text: Str) -> Text { printf.replace_control_chars(text) }

@@ -1,12 +1,12 @@
 // The report of the `extract` command: the frame, and the links that led to it.
-import ./activities { Activity }
-import ./causes { Causes, Hop }
-import ./delays { Delay }
-import ./extraction { Extract }
-import ./frames { Frame }
-import ./milliseconds
-import ./subjects { Subject }
-import ./traces { Trace }
+import ../activities { Activity }
+import ../causes { Causes, Hop }
+import ../delays { Delay }
+import ../extraction { Extract }
+import ../frames { Frame }
+import ../milliseconds
+import ../subjects { Subject }
+import ../traces { Trace }
 import ./wording
 
 pub fn text(trace: Trace, subject: Subject, extract: Extract) -> Text {

@@ -1,8 +1,8 @@
 // The report of the `tasks` command: each thread's tasks as a tree.
-import ./events { Event, ThreadId }
-import ./milliseconds
-import ./nesting { Task }
-import ./traces { Trace }
+import ../events { Event, ThreadId }
+import ../milliseconds
+import ../nesting { Task }
+import ../traces { Trace }
 import ./wording
 
 const narrowest_column = 14

@@ -1,9 +1,9 @@
 // The report of the `summary` command: what each thread lost, and where the time went.
-import ./decoder { Loss }
-import ./milliseconds
+import ../decoder { Loss }
+import ../milliseconds
+import ../totals { Totals }
+import ../traces { Trace }
 import ./tables
-import ./totals { Totals }
-import ./traces { Trace }
 import ./wording
 
 pub fn text(trace: Trace) -> Text { "{thread_table(trace)}\n{task_table(totals.of(trace))}" }
