@@ -2,24 +2,8 @@
 // and loss" in FORMAT.md.
 import ./decoding_rules { Progress, Written, latest_name }
 import ./events { Action, Event, Name, Number, Time, is_in_time_order }
+import ./losses { Loss }
 import ./packets { NameId, Packet, Record }
-
-// Counts the packets that a loss cost. They're all 0 for a gap that the writer declared.
-pub data Loss {
-  missing: Number = 0,
-  out_of_order: Number = 0,
-  malformed: Number = 0,
-  without_context: Number = 0,
-}
-
-pub fn Loss.plus(self, other: Loss) -> Loss {
-  Loss {
-    missing: @missing + other.missing,
-    out_of_order: @out_of_order + other.out_of_order,
-    malformed: @malformed + other.malformed,
-    without_context: @without_context + other.without_context,
-  }
-}
 
 // What came of one packet. If there are both, the loss came before the events.
 pub data Decoded { loss: Loss? = none, events: List<Event> = [] }

@@ -1,7 +1,7 @@
 // Finds the complete delays that a loss may have changed.
 import ./delays { Delay }
 import ./events { FrameNumber }
-import ./losses
+import ./lost_time
 import ./nesting
 import ./traces { Trace }
 import ./warning_rules { is_in_doubt }
@@ -14,7 +14,7 @@ pub fn find(trace: Trace, loops: Set<Text>, candidates: [Delay]) -> List<FrameNu
       .map(delay => delay.number)
       .sorted()
 
-  lost = losses.index(trace)
+  lost = lost_time.index(trace)
 
   // A task with no beginning may be one of the loops, and then its stages have the wrong triggers.
   in_unknown_loop = trace.stretches.map(stretch => {
@@ -27,7 +27,7 @@ pub fn find(trace: Trace, loops: Set<Text>, candidates: [Delay]) -> List<FrameNu
       == candidates[..at].filter(done => is_in_doubt(trace, loops, done)).map(done => done.number)
 
     span = delay.span else continue
-    if lost.touch(span)
+    if lost.touches(span)
         or delay.stages.any(stage => stage.task.beginning.at < in_unknown_loop[stage.stretch]) {
       numbers.push(delay.number)
     }

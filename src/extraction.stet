@@ -5,11 +5,11 @@ import ./activities { Part }
 import ./causal_rules { explains }
 import ./causes { Causes, Hop }
 import ./cutting_rules { Source, is_cut_from, is_kept }
-import ./decoder { Loss }
 import ./delays { Delay }
 import ./events { Event, Time }
 import ./frames { Frame }
 import ./links { Links, Place, is_only_post, link_posted_at }
+import ./losses { Loss }
 import ./picking { Picked, is_ambiguous_post, pick }
 import ./subjects { Subject }
 import ./thinning { Thinning }

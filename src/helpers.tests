@@ -1,7 +1,7 @@
 import random
 import ./activities { Activity }
-import ./decoder { Loss }
 import ./events { Action, Event, Name }
+import ./losses { Loss }
 import ./nesting
 import ./traces { Stretch, Trace }
 

@@ -1,4 +1,4 @@
-import ./decoder { Loss }
+import ./losses { Loss }
 import ./traces { Stretch }
 
 test "a script's events are in its trace, apart from those that a loss took" {

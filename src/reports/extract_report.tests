@@ -1,8 +1,8 @@
 import random
-import ../decoder { Loss }
 import ../events { Action, Event, Name }
 import ../frames
 import ../helpers { Loops }
+import ../losses { Loss }
 import ../nesting
 import ../traces { Stretch }
 

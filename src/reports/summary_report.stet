@@ -1,5 +1,5 @@
 // The report of the `summary` command: what each thread lost, and where the time went.
-import ../decoder { Loss }
+import ../losses { Loss }
 import ../milliseconds
 import ../totals { Totals }
 import ../traces { Trace }

@@ -1,7 +1,7 @@
 // Phrases that the reports share.
 import printf
-import ../decoder { Loss }
 import ../events { ThreadId }
+import ../losses { Loss }
 import ../traces { Trace }
 
 // Names come from the trace, so they mustn't be able to control the terminal or add a line.
