@@ -6,7 +6,7 @@ Each packet belongs to one thread. Threads' packets may be mixed, but each threa
 A *number* is an unsigned LEB128 varint of at most 2^63 - 1. A *text* is a number of bytes, and then that
 many bytes of UTF-8. Times are in nanoseconds, on a clock that all threads share.
 
-## Framing
+## A packet's envelope
 A packet is written as `C0`, its body, the body's CRC-32C (4 bytes, little-endian), and `C0`. Between the
 two `C0`s, each `C0` is written as `DB DC` and each `DB` as `DB DD`. So a reader can find the next packet
 after any damage. Bytes that don't make a valid packet are ignored.

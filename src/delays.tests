@@ -1,5 +1,5 @@
+import ./format/script
 import ./helpers { Loops, places_of_posts, random_trace, start_of_work, tasks_around }
-import ./script
 
 // Returns when frame 9 was requested and when it ended, in milliseconds.
 fn times(events: Str, loops: [Text] = []) -> (Int, Int)? {

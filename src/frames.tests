@@ -1,4 +1,4 @@
-import ./script
+import ./format/script
 
 fn frames_of(events: Str) -> List<Frame> {
   find_all(traces.salvage(script.pack("thread 1 Main\npacket 1 reset\n{events}")).trace)

@@ -1,4 +1,4 @@
-import ./script
+import ./format/script
 
 test "a link has an origin only if it was posted once, and in time" {
   file = script.pack("""

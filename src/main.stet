@@ -5,6 +5,7 @@ import system
 import ./delays
 import ./events { FrameNumber, ThreadId }
 import ./extraction
+import ./format/script
 import ./inputs { UnsafeOutput }
 import ./milliseconds { Threshold }
 import ./reports/delays_report
@@ -12,7 +13,6 @@ import ./reports/extract_report
 import ./reports/frames_report
 import ./reports/summary_report
 import ./reports/tasks_report
-import ./script
 import ./streams { print, warn }
 import ./subjects { NoSubject }
 import ./traces { Trace }

@@ -1,8 +1,8 @@
 // Drawn recordings with losses, and a slow model of the warnings that README.md gives them.
 import random
 import ./delays { Delay }
-import ./encoder { Encoder }
 import ./events { Action, Event, Name, Time }
+import ./format/encoder { Encoder }
 import ./helpers { tasks_around }
 import ./milliseconds
 import ./traces { Trace }

@@ -1,5 +1,5 @@
+import ./format/script
 import ./milliseconds
-import ./script
 import ./traces
 
 // Names the tasks that are marked in one thread, whose script's lines are separated by "; ". Every

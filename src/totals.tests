@@ -1,4 +1,4 @@
-import ./script
+import ./format/script
 
 fn totals_of(events: Str) -> Totals {
   of(traces.salvage(script.pack("thread 1 Main\npacket 1 reset\n{events}")).trace)

@@ -22,7 +22,7 @@ def crc_of_byte(value):
 CRC_TABLE = [crc_of_byte(byte) for byte in range(256)]
 
 
-def framed(body):
+def in_envelope(body):
     crc = 0xFFFFFFFF
     for byte in body:
         crc = CRC_TABLE[(crc ^ byte) & 0xFF] ^ (crc >> 8)
@@ -64,7 +64,7 @@ class Thread:
 
     def flush(self):
         if not self.is_lost:
-            self.file.write(framed(bytes(self.body)))
+            self.file.write(in_envelope(bytes(self.body)))
         self.sequence += 1
         self.start_packet()
 

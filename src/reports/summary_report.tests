@@ -1,4 +1,4 @@
-import ../script
+import ../format/script
 
 fn trace_of(lines: [Text]) -> Trace { traces.salvage(script.pack(lines.join("\n"))).trace }
 

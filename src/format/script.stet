@@ -1,7 +1,7 @@
 // Makes a trace from a text script. See "Scripts" in FORMAT.md.
+import ../events { Action, Event, Name, Number, ThreadId, Time }
+import ../milliseconds
 import ./encoder { Encoder }
-import ./events { Action, Event, Name, Number, ThreadId, Time }
-import ./milliseconds
 import ./packets
 
 pub table Problem   | message: Str {

@@ -1,4 +1,5 @@
-// Marks where each packet begins and ends, and detects damage to it. See "Framing" in FORMAT.md.
+// Marks where each packet begins and ends, and detects damage to it. See "A packet's envelope" in
+// FORMAT.md.
 import crc
 
 const delimiter: u8 = 0xc0

@@ -1,5 +1,5 @@
-import ./losses { Loss }
-import ./traces { Stretch }
+import ../losses { Loss }
+import ../traces { Stretch }
 
 test "a script's events are in its trace, apart from those that a loss took" {
   file = pack("""

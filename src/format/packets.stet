@@ -2,8 +2,8 @@
 // context. See "A packet's body" in FORMAT.md.
 import cursor { Cursor }
 import leb128
-import ./events { Action, Number, ThreadId, Time }
-import ./framing
+import ../events { Action, Number, ThreadId, Time }
+import ./envelopes
 
 const version: u8 = 1
 
@@ -40,7 +40,7 @@ pub fn Packet.encode(self) -> List<u8> {
 
   for record in @records { put_record(edit body, record) }
 
-  framing.wrap(body)
+  envelopes.wrap(body)
 }
 
 fn put_record(edit body: List<u8>, record: Record) {
@@ -69,7 +69,7 @@ fn put_number(edit body: List<u8>, number: Number) { leb128.put(edit body, u64(n
 // Gives a file's valid packets one at a time, and counts the damaged bytes that it passes.
 pub type Reader { chunks: ByteParts, pub readonly damaged_bytes: Int = 0 }
 
-pub fn Reader.new(file: [u8]) -> Reader { Reader { chunks: framing.chunks(file) } }
+pub fn Reader.new(file: [u8]) -> Reader { Reader { chunks: envelopes.chunks(file) } }
 
 pub spec fn Reader.remaining(self) -> [Packet] {
   @chunks.remaining().filter_map(chunk => decode(chunk))
@@ -89,7 +89,7 @@ pub fn Reader.next(edit self) -> Packet? {
 }
 
 fn decode(chunk: [u8]) -> Packet? {
-  body = try framing.unwrap(chunk)
+  body = try envelopes.unwrap(chunk)
   read_packet(body) catch _ { none }
 }
 

@@ -1,5 +1,5 @@
 // Turns one thread's events into packets.
-import ./events { Action, Event, Name, Number, ThreadId, Time }
+import ../events { Action, Event, Name, Number, ThreadId, Time }
 import ./packets { Marker, NameId, Packet, Record, Reset }
 
 pub type Encoder {

@@ -21,7 +21,7 @@ test "a packet with every kind of record, worked by hand from FORMAT.md" {
 
   header: List<u8> = [1, 7, 0xac, 0x02, 2, 0x80, 0x01, 2, 'U', 'I']
   records: List<u8> = [1, 4, 1, 'A', 2, 10, 4, 3, 11, 4, 9, 4, 12, 5, 13, 20, 6, 14, 21]
-  expect packet.encode() == framing.wrap(header + records)
+  expect packet.encode() == envelopes.wrap(header + records)
   expect packets_in(packet.encode()) == ([packet], 0)
 }
 
@@ -41,11 +41,11 @@ test "a body that breaks the format is damage, even with the right checksum" {
     [1, 0x80, 0x80, 0x80, 0x80, 0x80, 0x80, 0x80, 0x80, 0x80, 0x01, 0, 0],  // Thread 2^63
   ]
 
-  file = framing.wrap(bodies[each(0..bodies.size)])
+  file = envelopes.wrap(bodies[each(0..bodies.size)])
   expect packets_in(file) == ([], file.size - 2)
 }
 
 test "any body is read without a panic" (rest: List<u8>) {
-  (found, damaged_bytes) = packets_in(framing.wrap(concat([[version], rest])))
+  (found, damaged_bytes) = packets_in(envelopes.wrap(concat([[version], rest])))
   expect found.is_empty() == (damaged_bytes > 0)
 }
