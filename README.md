@@ -157,7 +157,7 @@ longest is named, with the lower frame number winning a tie, and only if it's lo
 
 ## What's proved, and what's tested
 The proofs are for every input, and cover the calls that return: none rules out a panic. They compare the
-code with the rules in the files src/*_rules.stet. A *stretch* is a thread's events from one loss to the next.
+code with the rules in the folder src/rules. A *stretch* is a thread's events from one loss to the next.
 
 Two limits apply throughout:
 - The proofs are about the events that were salvaged, and not about what the browser really did. After a loss,

@@ -1,12 +1,12 @@
 // Finds how long each frame took from its earliest request to the end of its last stage.
 part proofs/delays
 
-import ./delay_rules { is_receipt, is_span_of, stage_span, task_span, top_level_start }
 import ./events { Event, FrameNumber, LinkId, Time }
 import ./frames { Frame }
 import ./jobs { Job, are_jobs_of, find_job, split_jobs }
 import ./links { Links }
 import ./nesting { Task }
+import ./rules/delay_rules { is_receipt, is_span_of, stage_span, task_span, top_level_start }
 import ./traces { Trace }
 
 pub data Span { requested: Time, ended: Time }

@@ -1,6 +1,6 @@
 import random
-import ./activities { Activity }
 import ./events { Action, Event, Name }
+import ./extract/activities { Activity }
 import ./losses { Loss }
 import ./nesting
 import ./traces { Stretch, Trace }

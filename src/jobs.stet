@@ -1,7 +1,7 @@
 // Splits a stretch into its top-level tasks. This is the only code that decides what a loop is.
-import ./causal_rules { is_at_top, is_in_loop }
 import ./events { Event, Name }
 import ./nesting
+import ./rules/causal_rules { is_at_top, is_in_loop }
 
 // A top-level task, or a single event that's outside every task. A loop doesn't count as a task
 // here, so its beginning, its ending and each thing directly inside it are jobs of their own. The

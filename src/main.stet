@@ -4,7 +4,8 @@ import io
 import system
 import ./delays
 import ./events { FrameNumber, ThreadId }
-import ./extraction
+import ./extract/extraction
+import ./extract/subjects { NoSubject }
 import ./format/script
 import ./inputs { UnsafeOutput }
 import ./milliseconds { Threshold }
@@ -14,9 +15,8 @@ import ./reports/frames_report
 import ./reports/summary_report
 import ./reports/tasks_report
 import ./streams { print, warn }
-import ./subjects { NoSubject }
 import ./traces { Trace }
-import ./warnings
+import ./warnings/warnings
 
 // Rebuilds tasks from a browser trace that has lost packets, and cuts out a slow frame.
 type Command =

@@ -1,10 +1,10 @@
 // A whole trace: what could be salvaged of each thread, and where the losses were.
-import ./decoding_rules { Run, progress_after, runs_in, thread_name_in }
 import ./events { Event, ThreadId, is_in_time_order }
 import ./format/decoder { Decoded, Decoder }
 import ./format/encoder { Encoder }
 import ./format/packets { Packet }
 import ./losses { Loss }
+import ./rules/decoding_rules { Run, progress_after, runs_in, thread_name_in }
 
 // Events of one thread with no loss among them.
 pub type Stretch {

@@ -1,8 +1,8 @@
 // Turns one thread's packets into events, and keeps the context that they depend on. See "Context
 // and loss" in FORMAT.md.
-import ../decoding_rules { Progress, Written, latest_name }
 import ../events { Action, Event, Name, Number, Time, is_in_time_order }
 import ../losses { Loss }
+import ../rules/decoding_rules { Progress, Written, latest_name }
 import ./packets { NameId, Packet, Record }
 
 // What came of one packet. If there are both, the loss came before the events.

@@ -1,11 +1,11 @@
 // The report of the `extract` command: the frame, and the links that led to it.
-import ../activities { Activity }
-import ../causes { Causes, Hop }
 import ../delays { Delay }
-import ../extraction { Extract }
+import ../extract/activities { Activity }
+import ../extract/causes { Causes, Hop }
+import ../extract/extraction { Extract }
+import ../extract/subjects { Subject }
 import ../frames { Frame }
 import ../milliseconds
-import ../subjects { Subject }
 import ../traces { Trace }
 import ./wording
 

@@ -1,10 +1,10 @@
 // Finds the complete delays that a loss may have changed.
-import ./delays { Delay }
-import ./events { FrameNumber }
+import ../delays { Delay }
+import ../events { FrameNumber }
+import ../nesting
+import ../rules/warning_rules { is_in_doubt }
+import ../traces { Trace }
 import ./lost_time
-import ./nesting
-import ./traces { Trace }
-import ./warning_rules { is_in_doubt }
 
 // Returns their frames' numbers, in rising order.
 pub fn find(trace: Trace, loops: Set<Text>, candidates: [Delay]) -> List<FrameNumber> {

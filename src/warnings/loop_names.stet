@@ -1,8 +1,8 @@
 // Finds the names that were given to --loop, but that no loop in the trace has.
-import ./events { Event }
-import ./jobs { end_of, split_jobs }
-import ./traces { Stretch, Trace }
-import ./warning_rules { has_loop_named }
+import ../events { Event }
+import ../jobs { end_of, split_jobs }
+import ../rules/warning_rules { has_loop_named }
+import ../traces { Stretch, Trace }
 
 spec fn is_matched(name: Text, stretches: [Stretch]) -> Bool {
   any stretch in stretches { has_loop_named(stretch.events, stretch.events.size, name) }

@@ -1,4 +1,4 @@
-import ./format/script
+import ../format/script
 
 // Returns the links that frame 9 waited on, and the frames where the search stopped.
 fn search(events: Str, loops: [Text] = []) -> (List<LinkId>, List<FrameNumber>) {

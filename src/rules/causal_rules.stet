@@ -3,11 +3,11 @@
 // top-level.
 part proofs/causal_rules
 
-import ./events { Event, FrameNumber }
-import ./frames { Frame }
-import ./links { Place, event_at, is_only_post }
-import ./nesting { is_between_tasks, level, lowest_level }
-import ./traces { Trace }
+import ../events { Event, FrameNumber }
+import ../frames { Frame }
+import ../links { Place, event_at, is_only_post }
+import ../nesting { is_between_tasks, level, lowest_level }
+import ../traces { Trace }
 
 // The place is the frame's end, or a post that the frame waited on through this many links.
 pub spec fn led_to(

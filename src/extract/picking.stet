@@ -2,12 +2,14 @@
 //
 // A task is *unkept* while it's open and nothing in it has been picked. If something in it is
 // needed later, its beginning is picked then. Otherwise none of it is.
+import ../events { Event }
+import ../jobs { Job, are_jobs_of, end_of }
+import ../links { Links }
+import ../nesting { level }
+import ../rules/cutting_rules {
+  drops_whole_tasks, is_in_task, is_picked_from, keeps_pairs, kept_level,
+}
 import ./causes { Search }
-import ./cutting_rules { drops_whole_tasks, is_in_task, is_picked_from, keeps_pairs, kept_level }
-import ./events { Event }
-import ./jobs { Job, are_jobs_of, end_of }
-import ./links { Links }
-import ./nesting { level }
 
 // Some of a stretch's events, and where they were in it.
 pub data Picked { events: List<Event> = [], places: ProofOnly<List<Int>> = proof_only([]) }

@@ -1,9 +1,9 @@
 // How a wait is divided, as README.md defines it, for claims to use. Nothing here is built.
-import ./activities { Activity, Part }
+import ../events { Event, Name }
+import ../extract/activities { Activity, Part }
+import ../nesting { Task, is_paired_rightly, level }
+import ../traces { Stretch }
 import ./causal_rules { is_at_top }
-import ./events { Event, Name }
-import ./nesting { Task, is_paired_rightly, level }
-import ./traces { Stretch }
 
 // After the first `count` events, a top-level task is open that has no beginning or no ending.
 pub spec fn is_in_incomplete_task(events: [Event], loops: Set<Text>, count: Int) -> Bool {

@@ -1,12 +1,12 @@
 // Divides the time from a link's post to its receipt by what the receiving thread was doing.
 part proofs/waits
 
+import ../events { Time }
+import ../rules/waiting_rules { are_parts_of, clock_after, divides_wait, share, time_spent, total }
+import ../traces { Stretch, Trace }
 import ./activities { Activity, Part }
 import ./causes { Hop }
-import ./events { Time }
 import ./timelines { Timeline }
-import ./traces { Stretch, Trace }
-import ./waiting_rules { are_parts_of, clock_after, divides_wait, share, time_spent, total }
 
 // Returns the parts of each followed receipt's wait, by its hop's position. Other hops have none.
 pub fn divide_all(trace: Trace, loops: Set<Text>, hops: [Hop]) -> List<List<Part>> {

@@ -1,9 +1,9 @@
 // Adds up any range of a thread's time by activity. In a backlog each wait covers most of the
 // others, so going through all of every wait would take time that grows with the square of their
 // number.
+import ../events { Time }
+import ../rules/waiting_rules { share, total }
 import ./activities { Activity, Part }
-import ./events { Time }
-import ./waiting_rules { share, total }
 
 pub type Timeline { pub readonly parts: List<Part>, block: Block }
   claim is_block_of(@block, @parts)

@@ -1,10 +1,10 @@
 // Which events `--min-duration` leaves out, as README.md says, for claims to use. Nothing here is
 // built.
-import ./causes { Hop }
+import ../events { Event, is_in_time_order }
+import ../extract/causes { Hop }
+import ../frames { Frame }
+import ../links { Place }
 import ./cutting_rules { is_in_task, is_pair }
-import ./events { Event, is_in_time_order }
-import ./frames { Frame }
-import ./links { Place }
 
 // `hops` has the links that the report lists.
 pub spec data Rule { min_duration: Int, stages: List<Frame>, hops: List<Hop> }

@@ -1,6 +1,6 @@
-import ./format/script
-import ./milliseconds
-import ./traces
+import ../format/script
+import ../milliseconds
+import ../traces
 
 // Names the tasks that are marked in one thread, whose script's lines are separated by "; ". Every
 // frame in it is a stage, and there may be none.

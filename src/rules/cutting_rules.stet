@@ -1,10 +1,10 @@
 // What makes one trace a faithful cut of another, for claims to use. Nothing here is built.
 part proofs/cutting_rules
 
-import ./events { Event }
-import ./frames { Frame }
-import ./nesting { Task, is_paired_rightly, level, lowest_level, nest }
-import ./traces { Stretch, Trace }
+import ../events { Event }
+import ../frames { Frame }
+import ../nesting { Task, is_paired_rightly, level, lowest_level, nest }
+import ../traces { Stretch, Trace }
 
 // Where a kept stretch came from: the original stretch's position, and each event's within it.
 pub spec data Source { stretch: Int, places: List<Int> }

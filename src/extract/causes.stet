@@ -1,15 +1,15 @@
 // Finds the work that led to a frame, by following links back from it.
 part proofs/causes
 
-import ./causal_rules {
+import ../events { Event, FrameNumber, LinkId, ThreadId, Time }
+import ../frames { Frame }
+import ../jobs { Job, are_jobs_of, find_job, split_jobs }
+import ../links { Links, Origin, Place, event_at }
+import ../rules/causal_rules {
   begins_other_frame, explains, follows_other_frame, is_receipt_of, is_work_before, led_to,
   waited_on,
 }
-import ./events { Event, FrameNumber, LinkId, ThreadId, Time }
-import ./frames { Frame }
-import ./jobs { Job, are_jobs_of, find_job, split_jobs }
-import ./links { Links, Origin, Place, event_at }
-import ./traces { Trace }
+import ../traces { Trace }
 
 // How far the search has got in one job. Both ends are positions in the job's stretch.
 pub data Reach {

@@ -1,13 +1,13 @@
 // What `delays` and `extract` say when their answer may mislead. Each warning is one line.
-import ./delays { Delay }
+import ../delays { Delay }
+import ../events { FrameNumber }
+import ../extract/subjects { Choice }
+import ../milliseconds
+import ../reports/wording
+import ../traces { Trace }
 import ./doubts
-import ./events { FrameNumber }
 import ./loop_names
 import ./lower_bounds { LowerBound }
-import ./milliseconds
-import ./reports/wording
-import ./subjects { Choice }
-import ./traces { Trace }
 
 pub fn for_delays(trace: Trace, loops: Set<Text>, found: [Delay]) -> List<Text> {
   var lines = unmatched_loops(trace, loops)

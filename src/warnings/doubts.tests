@@ -1,4 +1,4 @@
-import ./format/script
+import ../format/script
 
 // Frame 1's delay is from 10 to 20 ms. `other` is what another thread wrote.
 fn is_doubted_beside(other: Str) -> Bool {

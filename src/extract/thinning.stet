@@ -1,10 +1,10 @@
 // Chooses the short tasks that `--min-duration` leaves out of an extract.
+import ../events { Event, Time, is_in_time_order }
+import ../frames { Frame }
+import ../links { Place }
+import ../nesting { Task }
+import ../rules/thinning_rules { Rule, is_at }
 import ./causes { Hop }
-import ./events { Event, Time, is_in_time_order }
-import ./frames { Frame }
-import ./links { Place }
-import ./nesting { Task }
-import ./thinning_rules { Rule, is_at }
 
 // An *anchor* is an event without which an extract would lose its frame, or a link that led to it.
 // A task that holds one stays, however short it is.

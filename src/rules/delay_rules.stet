@@ -1,11 +1,11 @@
 // What a frame's delay is, as README.md defines it, for claims to use. Nothing here is built.
+import ../delays { Span }
+import ../events { Event }
+import ../frames { Frame }
+import ../links { Links }
+import ../nesting { Task }
+import ../traces { Trace }
 import ./causal_rules { is_at_top }
-import ./delays { Span }
-import ./events { Event }
-import ./frames { Frame }
-import ./links { Links }
-import ./nesting { Task }
-import ./traces { Trace }
 
 // A delay runs from its stages' earliest request to their latest ending, unless any is incomplete.
 pub spec fn is_span_of(

@@ -1,6 +1,8 @@
-import ./helpers { Loops, judge_moment, places_of_posts, random_trace, start_of_work, tasks_around }
-import ./nesting
-import ./reports/extract_report
+import ../helpers {
+  Loops, judge_moment, places_of_posts, random_trace, start_of_work, tasks_around,
+}
+import ../nesting
+import ../reports/extract_report
 
 // These suit the drawn traces, whose events are a few nanoseconds apart.
 table Minimum | duration: Time {

@@ -1,8 +1,8 @@
+import ../delays
+import ../helpers { Loops, judge_moment, random_trace }
+import ../links
 import ./activities { Activity }
-import ./delays
 import ./extraction
-import ./helpers { Loops, judge_moment, random_trace }
-import ./links
 
 // A slow version of the rules in README.md, which looks at each nanosecond alone.
 fn model_parts(trace: Trace, loops: Set<Text>, posted: Time, receipt: links.Place) -> List<Part> {

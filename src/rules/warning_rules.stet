@@ -1,10 +1,10 @@
 // When README.md calls for a warning, for claims to use. Nothing here is built.
+import ../delays { Delay, Span }
+import ../events { Event, FrameNumber, Time }
+import ../frames { Frame }
+import ../nesting { is_between_tasks }
+import ../traces { Stretch, Trace }
 import ./cutting_rules { is_in_task }
-import ./delays { Delay, Span }
-import ./events { Event, FrameNumber, Time }
-import ./frames { Frame }
-import ./nesting { is_between_tasks }
-import ./traces { Stretch, Trace }
 
 pub spec fn is_in_doubt(trace: Trace, loops: Set<Text>, delay: Delay) -> Bool {
   span = delay.span else return false

@@ -1,7 +1,7 @@
 // "Context and loss" in FORMAT.md, for claims to use. Nothing here is built, and it shares no code
 // with the decoder. It keeps no clock or table of names, and works each out from the records.
-import ./events { Action, Event, Name, Time }
-import ./format/packets { NameId, Packet, Record }
+import ../events { Action, Event, Name, Time }
+import ../format/packets { NameId, Packet, Record }
 
 // What a thread has written since its last reset marker.
 pub spec data Written { marker_time: Int, records: List<Record> = [] }

@@ -1,10 +1,10 @@
 // Chooses the frame that `extract` explains, and finds any slower one that it has to pass over.
-import ./delays { Delay }
-import ./events { FrameNumber }
-import ./frames { Frame }
-import ./lower_bounds { LowerBound }
-import ./traces { Trace }
-import ./warning_rules { is_shown_by_events }
+import ../delays { Delay }
+import ../events { FrameNumber }
+import ../frames { Frame }
+import ../rules/warning_rules { is_shown_by_events }
+import ../traces { Trace }
+import ../warnings/lower_bounds { LowerBound }
 
 // What an extract explains: one task that draws a frame, or the delay of all of a frame's stages.
 pub type Subject = frame(Frame) | delay(Delay)

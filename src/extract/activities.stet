@@ -1,8 +1,8 @@
 // Says what a thread was doing between one event and the next.
-import ./events { Name, Time }
-import ./jobs { end_of, split_jobs }
-import ./traces { Stretch }
-import ./waiting_rules { are_first_parts_of, are_parts_of, clock_after, open_names }
+import ../events { Name, Time }
+import ../jobs { end_of, split_jobs }
+import ../rules/waiting_rules { are_first_parts_of, are_parts_of, clock_after, open_names }
+import ../traces { Stretch }
 
 // `outer` is a top-level task, and `inner` is the open task directly inside it.
 pub type Activity = task(outer: Name, inner: Name?) | idle | unknown

@@ -1,8 +1,8 @@
 // Finds the time that a trace's losses cover, on any thread.
-import ./delays { Span }
-import ./events { Time }
-import ./traces { Stretch, Trace }
-import ./warning_rules { loss_touches }
+import ../delays { Span }
+import ../events { Time }
+import ../rules/warning_rules { loss_touches }
+import ../traces { Stretch, Trace }
 
 // This includes both its ends.
 pub data Period { first: Time, last: Time }

@@ -1,8 +1,8 @@
 // Finds how long the incomplete frames are known to have taken.
-import ./events { FrameNumber }
-import ./frames { Frame }
-import ./traces { Trace }
-import ./warning_rules { is_shown_by_events, least_duration }
+import ../events { FrameNumber }
+import ../frames { Frame }
+import ../rules/warning_rules { is_shown_by_events, least_duration }
+import ../traces { Trace }
 
 // The frame took at least this long.
 pub data LowerBound { number: FrameNumber, duration: Int }

@@ -1,20 +1,20 @@
 // Cuts a frame and its causes out of a trace, as a file that stands alone.
 part proofs/extraction
 
+import ../delays { Delay }
+import ../events { Event, Time }
+import ../frames { Frame }
+import ../links { Links, Place, is_only_post, link_posted_at }
+import ../losses { Loss }
+import ../rules/causal_rules { explains }
+import ../rules/cutting_rules { Source, is_cut_from, is_kept }
+import ../rules/thinning_rules { Rule }
+import ../traces { Stretch, Trace }
 import ./activities { Part }
-import ./causal_rules { explains }
 import ./causes { Causes, Hop }
-import ./cutting_rules { Source, is_cut_from, is_kept }
-import ./delays { Delay }
-import ./events { Event, Time }
-import ./frames { Frame }
-import ./links { Links, Place, is_only_post, link_posted_at }
-import ./losses { Loss }
 import ./picking { Picked, is_ambiguous_post, pick }
 import ./subjects { Subject }
 import ./thinning { Thinning }
-import ./thinning_rules { Rule }
-import ./traces { Stretch, Trace }
 import ./waits
 
 pub data Extract {
