@@ -1,10 +1,9 @@
-import ./format/script
 import ./helpers { Loops, places_of_posts, random_trace, start_of_work, tasks_around }
+import ./testing/scripts { main_thread_trace }
 
 // Returns when frame 9 was requested and when it ended, in milliseconds.
 fn times(events: Str, loops: [Text] = []) -> (Int, Int)? {
-  trace =
-    traces.salvage(script.pack("thread 1 Main\npacket 1 reset\n{events.replace("; ", "\n")}")).trace
+  trace = main_thread_trace(events)
   delays = find_all(trace, Set.of(loops))
   delay = delays.first_where(found => found.number == 9) else panic("the script has frame 9")
   span = try delay.span

@@ -1,16 +1,14 @@
-import ./format/script
+import ./testing/scripts { main_thread_trace }
 
-fn frames_of(events: Str) -> List<Frame> {
-  find_all(traces.salvage(script.pack("thread 1 Main\npacket 1 reset\n{events}")).trace)
-}
+fn frames_of(events: Str) -> List<Frame> { find_all(main_thread_trace(events)) }
 
 test "the earlier of two equally slow frames is the slowest" {
-  found = frames_of("0 frame 1 F\n1 end\n1 frame 9 F\n5 end\n5 frame 3 F\n9 end")
+  found = frames_of("0 frame 1 F; 1 end; 1 frame 9 F; 5 end; 5 frame 3 F; 9 end")
   expect slowest(found)?.number == 9
 }
 
 test "an incomplete frame is never the slowest, but can be asked for" {
-  found = frames_of("0 frame 1 F\n0 end\n1 frame 2 F\n900 post 1")
+  found = frames_of("0 frame 1 F; 0 end; 1 frame 2 F; 900 post 1")
   expect slowest(found)?.number == 1
   expect slowest(found[1..]) is none
   expect with_number(found, 2) == found[1]
@@ -18,6 +16,6 @@ test "an incomplete frame is never the slowest, but can be asked for" {
 }
 
 test "a number that several tasks have means the slowest complete one" {
-  found = frames_of("0 frame 1 F\n1 end\n1 frame 1 F\n5 end\n5 frame 1 F")
+  found = frames_of("0 frame 1 F; 1 end; 1 frame 1 F; 5 end; 5 frame 1 F")
   expect with_number(found, 1) == found[1]
 }

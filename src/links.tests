@@ -1,7 +1,7 @@
-import ./format/script
+import ./testing/scripts { trace_of }
 
 test "a link has an origin only if it was posted once, and in time" {
-  file = script.pack("""
+  trace = trace_of("""
     thread 1 Main
     packet 1 reset
       0 begin Outer
@@ -16,7 +16,7 @@ test "a link has an origin only if it was posted once, and in time" {
       6 post 13
     """)
 
-  links = index(traces.salvage(file).trace)
+  links = index(trace)
   expect links.origin(10, 3_000_000) == :posted(Post {
     place: Place { stretch: 0, at: 3 },
     time: 3_000_000,

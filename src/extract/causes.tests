@@ -1,9 +1,8 @@
-import ../format/script
+import ../testing/scripts { main_thread_trace }
 
 // Returns the links that frame 9 waited on, and the frames where the search stopped.
 fn search(events: Str, loops: [Text] = []) -> (List<LinkId>, List<FrameNumber>) {
-  trace =
-    traces.salvage(script.pack("thread 1 Main\npacket 1 reset\n{events.replace("; ", "\n")}")).trace
+  trace = main_thread_trace(events)
   frame = frames.with_number(frames.find_all(trace), 9) else panic("the script has frame 9")
   causes = find(trace, Set.of(loops), links.index(trace), [frame])
   (causes.hops.map(hop => hop.link), causes.stopped_at.keys())

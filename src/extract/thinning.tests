@@ -1,12 +1,10 @@
-import ../format/script
 import ../milliseconds
-import ../traces
+import ../testing/scripts { main_thread_trace }
 
-// Names the tasks that are marked in one thread, whose script's lines are separated by "; ". Every
-// frame in it is a stage, and there may be none.
+// Names the tasks that are marked in one thread. Every frame in it is a stage, and there may be
+// none.
 fn marked(lines: Str, min_duration: Str) -> List<Text> {
-  file = script.pack("thread 1 Main\npacket 1 reset\n" + lines.replace("; ", "\n"))
-  trace = traces.salvage(file).trace
+  trace = main_thread_trace(lines)
   stages = frames.find_all(trace)
   hops = if stages.is_empty() {
     []

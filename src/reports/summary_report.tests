@@ -1,10 +1,8 @@
-import ../format/script
-
-fn trace_of(lines: [Text]) -> Trace { traces.salvage(script.pack(lines.join("\n"))).trace }
+import ../testing/scripts { main_thread_trace }
 
 test "one very long name doesn't widen the other rows" {
   url = "data:{"x".repeat(50_000)}"
-  trace = trace_of(["thread 1 Main", "packet 1 reset", "0 begin {url}", "1 begin Paint", "2 end"])
+  trace = main_thread_trace("0 begin {url}; 1 begin Paint; 2 end")
   lines = text(trace).lines().map(line => line.replace(url, "URL").first_bytes(80) + "")
   expect lines[3..] == [
     "task   total (ms)  complete  incomplete",
@@ -14,9 +12,7 @@ test "one very long name doesn't widen the other rows" {
 }
 
 test "rows are sorted by totals that count nested time once" {
-  nested = ["0 begin Layout", "1 begin Layout", "5 end", "10 end"]
-  trace =
-    trace_of(["thread 1 Main", "packet 1 reset", nested.join("\n"), "10 begin Paint", "22 end"])
+  trace = main_thread_trace("0 begin Layout; 1 begin Layout; 5 end; 10 end; 10 begin Paint; 22 end")
   expect text(trace).lines()[3..] == [
     "task    total (ms)  complete  incomplete",
     "Paint    12.000000         1           0",

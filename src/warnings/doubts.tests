@@ -1,9 +1,9 @@
-import ../format/script
+import ../testing/scripts { trace_of }
 
 // Frame 1's delay is from 10 to 20 ms. `other` is what another thread wrote.
 fn is_doubted_beside(other: Str) -> Bool {
   lines = "thread 1 A; packet 1 reset; 10 post 1; 15 frame 1 F; 15 receive 1; 20 end; thread 2 B"
-  trace = traces.salvage(script.pack("{lines}; {other}".replace("; ", "\n"))).trace
+  trace = trace_of("{lines}; {other}")
   find(trace, Set(), delays.find_all(trace, Set())) == [1]
 }
 
