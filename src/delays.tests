@@ -1,4 +1,5 @@
-import ./helpers { Loops, places_of_posts, random_trace, start_of_work, tasks_around }
+import ./testing/drawn { Loops, tangled_trace }
+import ./testing/models { places_of_posts, start_of_work, tasks_around }
 import ./testing/scripts { main_thread_trace }
 
 // Returns when frame 9 was requested and when it ended, in milliseconds.
@@ -65,7 +66,7 @@ fn model_request(trace: Trace, loops: Set<Text>, stage: Frame) -> Time? {
 }
 
 test "each frame has the delay that a slow model gives it" (seed: u64) {
-  trace = random_trace(seed, has_stray_endings: each(true, false))
+  trace = tangled_trace(seed, has_stray_endings: each(true, false))
   loops = each(Loops.all).names()
   var expected = List<Delay>()
   for number, stages in frames.find_all(trace).group_by(stage => stage.number) {

@@ -5,7 +5,10 @@ import server/scenarios {
   CommandResult, check_all_or_nothing, read_file, read_file_bytes, run_command, write_file,
 }
 import ./frames
-import ./recordings { Recording }
+import ./testing/drawn { Recording }
+import ./testing/warning_model {
+  doubt_warning, loop_warnings, slower_delay_warning, slower_frame_warning,
+}
 
 const scroll_script: Str = embed "../examples/scroll.txt"
 
@@ -959,13 +962,13 @@ test "every complete delay that's in doubt is named, and no other" (seed: u64) w
   names: List<Text> = each([], ["C", "A", "C"])
   (loops, options) = (Set.of(names), names.map(name => "--loop {name}").join(" "))
   all = delays.find_all(recording.trace(), loops)
-  unmatched = recording.loop_warnings(names)
+  unmatched = loop_warnings(recording, names)
   with_recording(recording, () => {
     expect run_command("delays made.trace --budget 0.000002 {options}").stderr
-      == unmatched + recording.doubt_warning(loops, all)
+      == unmatched + doubt_warning(recording, loops, all)
     for delay in all.first_items(3) {
       command = "extract made.trace -o cut.trace --delays --frame {delay.number} {options}"
-      expect run_command(command).stderr == unmatched + recording.doubt_warning(loops, [delay])
+      expect run_command(command).stderr == unmatched + doubt_warning(recording, loops, [delay])
     }
   })
 }
@@ -994,13 +997,13 @@ test "the slowest incomplete frame is named just if its own events show that it'
   recording = Recording.draw(seed)
   all = delays.find_all(recording.trace(), Set())
   with_recording(recording, () => {
-    if recording.slower_frame_warning() is some(expected) {
+    if slower_frame_warning(recording) is some(expected) {
       expect run_command("extract made.trace -o cut.trace").stderr == expected
     }
 
     if delays.longest(all) is some(chosen) {
       expect run_command("extract made.trace -o cut.trace --delays").stderr
-        == recording.doubt_warning(Set(), [chosen]) + recording.slower_delay_warning(all, chosen)
+        == doubt_warning(recording, Set(), [chosen]) + slower_delay_warning(recording, all, chosen)
     }
   })
 }
@@ -1140,7 +1143,7 @@ test "each given name that no loop has is reported once, and no other" (seed: u6
   options = "--frame {frame.number} --loop B --loop a --loop A --loop C --loop B --loop a"
   with_recording(recording, () => {
     expect run_command("extract made.trace -o cut.trace {options}").stderr
-      == recording.loop_warnings(["B", "a", "A", "C"])
+      == loop_warnings(recording, ["B", "a", "A", "C"])
   })
 }
 

@@ -1,8 +1,7 @@
-import ../helpers {
-  Loops, judge_moment, places_of_posts, random_trace, start_of_work, tasks_around,
-}
 import ../nesting
 import ../reports/extract_report
+import ../testing/drawn { Loops, tangled_trace }
+import ../testing/models { judge_moment, places_of_posts, start_of_work, tasks_around }
 
 // These suit the drawn traces, whose events are a few nanoseconds apart.
 table Minimum | duration: Time {
@@ -96,7 +95,7 @@ fn model_cut(
 }
 
 test "an extract holds just what a slow model keeps" (seed: u64) {
-  trace = random_trace(seed)
+  trace = tangled_trace(seed)
   loops = each(Loops.all).names()
   for frame in frames.find_all(trace) {
     found = traces.salvage(extract(trace, loops, :frame(frame)).file).trace
@@ -106,7 +105,7 @@ test "an extract holds just what a slow model keeps" (seed: u64) {
 }
 
 test "so does an extract of a delay, which gives its frame the same delay and stages" (seed: u64) {
-  trace = random_trace(seed, has_stray_endings: each(true, false))
+  trace = tangled_trace(seed, has_stray_endings: each(true, false))
   loops = each(Loops.all).names()
   for delay in delays.find_all(trace, loops) {
     found = traces.salvage(extract(trace, loops, :delay(delay)).file).trace
@@ -124,7 +123,7 @@ fn subjects_in(trace: Trace, loops: Set<Text>) -> List<Subject> {
 }
 
 test "so does an extract with a minimum duration" (seed: u64, minimum: Minimum) {
-  trace = random_trace(seed, has_stray_endings: each(true, false))
+  trace = tangled_trace(seed, has_stray_endings: each(true, false))
   loops = each(Loops.all).names()
   for subject in subjects_in(trace, loops) {
     found = traces.salvage(extract(trace, loops, subject, minimum.duration).file).trace
@@ -160,7 +159,7 @@ fn seen_tasks(trace: Trace) -> List<SeenTask> {
 test "an extract has its frame, and no task in it changes its times or becomes complete" (
   seed: u64,
 ) {
-  trace = random_trace(seed)
+  trace = tangled_trace(seed)
   loops = each(Loops.all).names()
   original = seen_tasks(trace)
   for frame in frames.find_all(trace) {
@@ -174,7 +173,7 @@ test "no minimum duration changes a task's times, a frame's delay or the report'
   seed: u64,
   minimum: Minimum,
 ) {
-  trace = random_trace(seed, has_stray_endings: each(true, false))
+  trace = tangled_trace(seed, has_stray_endings: each(true, false))
   loops = each(Loops.all).names()
   for subject in subjects_in(trace, loops) {
     whole = extract(trace, loops, subject)
@@ -209,7 +208,7 @@ fn other_frames_before(events: [Event], loops: Set<Text>, at: Int, wanted: Int) 
 }
 
 test "the frames where the search stopped are the first that it met on its way back" (seed: u64) {
-  trace = random_trace(seed)
+  trace = tangled_trace(seed)
   loops = each(Loops.all).names()
   for frame in frames.find_all(trace) {
     own = trace.stretches[frame.stretch].events

@@ -1,6 +1,7 @@
 import ../delays
-import ../helpers { Loops, judge_moment, random_trace }
 import ../links
+import ../testing/drawn { Loops, tangled_trace }
+import ../testing/models { judge_moment }
 import ./activities { Activity }
 import ./extraction
 
@@ -19,7 +20,7 @@ fn model_parts(trace: Trace, loops: Set<Text>, posted: Time, receipt: links.Plac
 }
 
 test "each wait has the parts that a slow model gives it, and they add up to it" (seed: u64) {
-  trace = random_trace(seed, has_stray_endings: each(true, false))
+  trace = tangled_trace(seed, has_stray_endings: each(true, false))
   loops = each(Loops.all).names()
   for delay in delays.find_all(trace, loops) {
     extracted = extraction.extract(trace, loops, :delay(delay))

@@ -1,65 +1,9 @@
-import random
-import ./events { Action, Event, Name }
-import ./extract/activities { Activity }
-import ./losses { Loss }
-import ./nesting
-import ./traces { Stretch, Trace }
-
-// The drawn traces name their tasks "task 0" to "task 119". These are ways to choose loops among
-// them.
-pub type Loops = no_task | every_other_task | every_task
-
-pub fn Loops.names(self) -> Set<Text> {
-  var names = Set<Text>()
-  for number in 0..120 {
-    if self is :every_task or (self is :every_other_task and number % 2 == 0) {
-      names.add("task {number}")
-    }
-  }
-
-  names
-}
-
-// Makes three threads with many links and some losses. Times can tie, and each task's name is
-// unique. Stray endings, which have no beginning, leave much of a thread's time in incomplete
-// tasks.
-pub fn random_trace(seed: u64, has_stray_endings: Bool = true) -> Trace {
-  var rng = random.new(seed), time = 0, links_posted = 0
-  var threads = List.filled(3, List.filled(1, List<Event>()))
-  for step in 0..120 {
-    time += rng.below(3)
-    thread = rng.below(3)
-    name = Frozen.of("task {step}")
-    action: Action<Name> = match rng.below(24) {
-      0..=3 => :begin(name, none)
-      4..=5 => :begin(name, rng.below(8))
-      6..=12 => :end
-      13..=16 => {
-        links_posted += 1
-        :post(links_posted)
-      }
-      17 => :post(rng.below(links_posted + 1))
-      18..=22 => :receive(rng.below(links_posted + 2))
-      else => {
-        threads[thread].push([])
-        continue
-      }
-    }
-
-    edit run = threads[thread][threads[thread].size - 1]
-    run.push(Event { time, action })
-    if not has_stray_endings and not nesting.nest(run).lone_endings.is_empty() { _ = run.pop() }
-  }
-
-  var stretches = List<Stretch>()
-  for thread, runs in threads {
-    for index, events in runs {
-      stretches.push(Stretch(thread, if index > 0 { Loss { missing: 1 } } else { none }, events))
-    }
-  }
-
-  Trace { thread_names: Map.of_pairs([(0, "A"), (1, "B"), (2, "C")]), stretches }
-}
+// The parts that the slow models of cuts, delays and waits share. They're written from README.md,
+// and stay apart from the code that they check.
+import ../events { Event }
+import ../extract/activities { Activity }
+import ../nesting
+import ../traces { Stretch, Trace }
 
 // Every task that's open at this event, as its first and last positions, with the outermost first.
 // A missing beginning is at -1, and a missing ending is just past the stretch.
