@@ -6,16 +6,26 @@ import server/scenarios {
 }
 import ./frames
 import ./testing/drawn { Recording }
+import ./testing/scripts
 import ./testing/warning_model {
   doubt_warning, loop_warnings, slower_delay_warning, slower_frame_warning,
 }
 
 const scroll_script: Str = embed "../examples/scroll.txt"
 
-// Runs a test's commands on a machine that has the example as scroll.txt and scroll.trace.
-fn with_example(scene: fn()) {
-  scenarios.run(main, autostart: false, files: [("scroll.txt", scroll_script)], () => {
-    write_file("scroll.trace", script.pack(scroll_script) catch _ { panic("the example is valid") })
+// Runs a test's commands on a machine that has no files.
+fn on_machine(scene: fn()) { scenarios.run(main, autostart: false, scene) }
+
+// Saves a script as made.txt, and packs it as made.trace. "; " can stand for a new line.
+fn write_trace(lines: Str) {
+  write_file("made.txt", scripts.expand(lines))
+  expect run_command("pack made.txt -o made.trace") == CommandResult {}
+}
+
+// Runs a test's commands on a machine that has this script as made.trace.
+fn with_trace(lines: Str, scene: fn()) {
+  on_machine(() => {
+    write_trace(lines)
     scene()
   })
 }
@@ -25,28 +35,29 @@ fn failure(exit_code: u8, message: Str) -> CommandResult {
 }
 
 test "pack writes a trace" with scenarios {
-  with_example(() => {
-    expect run_command("pack scroll.txt --out new.trace") == CommandResult {}
-    expect read_file_bytes("new.trace") == read_file_bytes("scroll.trace")
+  on_machine(() => {
+    write_file("s.txt", scroll_script)
+    expect run_command("pack s.txt --out new.trace") == CommandResult {}
+    expect read_file_bytes("new.trace") == script.pack(scroll_script)
   })
 }
 
 test "pack refuses a wrong script, a missing one, and to overwrite one" with scenarios {
-  with_example(() => {
+  on_machine(() => {
+    write_file("s.txt", scroll_script)
     write_file("wrong.txt", "\npacket 1\n")
     expect run_command("pack wrong.txt -o new.trace")
       == failure(1, "line 2: this thread hasn't been declared")
     expect run_command("pack absent -o new.trace") == failure(2, `"absent": no such file or folder`)
     expect read_file_bytes("new.trace") is none
-    expect run_command("pack scroll.txt -o ./scroll.txt")
-      == failure(2, "--out would overwrite the input")
-    expect read_file("scroll.txt") == scroll_script
+    expect run_command("pack s.txt -o ./s.txt") == failure(2, "--out would overwrite the input")
+    expect read_file("s.txt") == scroll_script
   })
 }
 
 test "tasks shows a thread's tree, with the tasks that a loss left incomplete" with scenarios {
-  with_example(() => {
-    expect run_command("tasks scroll.trace --thread 2") == CommandResult {
+  with_trace(scroll_script, () => {
+    expect run_command("tasks made.trace --thread 2") == CommandResult {
       stdout: """
             start (ms)  duration (ms)  task
 
@@ -79,38 +90,36 @@ test "tasks shows a thread's tree, with the tasks that a loss left incomplete" w
         """,
     }
 
-    expect run_command("tasks scroll.trace").stdout.count("(thread ") == 4
-    expect run_command("tasks scroll.trace --thread 9") == failure(1, "the trace has no thread 9")
+    expect run_command("tasks made.trace").stdout.count("(thread ") == 4
+    expect run_command("tasks made.trace --thread 9") == failure(1, "the trace has no thread 9")
   })
 }
 
 test "a very deep task shows its depth as a number" with scenarios {
-  with_example(() => {
-    write_file("deep.txt", "thread 1 Main\npacket 1 reset\n" + "1 begin Call\n".repeat(50))
-    expect run_command("pack deep.txt -o deep.trace") == CommandResult {}
-    expect run_command("tasks deep.trace").stdout
+  with_trace("thread 1 Main; packet 1 reset; " + "1 begin Call; ".repeat(50), () => {
+    expect run_command("tasks made.trace").stdout
       .ends_with("?  {" ".repeat(80)}(depth 49) Call [incomplete: no ending]\n")
   })
 }
 
 test "damage is reported, and a file with nothing else is refused" with scenarios {
-  with_example(() => {
+  with_trace(scroll_script, () => {
     write_file("torn.trace", concat([
-      read_file_bytes("scroll.trace") else panic("it was written"),
+      read_file_bytes("made.trace") else panic("it was written"),
       "torn",
     ]))
     expect run_command("tasks torn.trace") == CommandResult {
-      stdout: run_command("tasks scroll.trace").stdout,
+      stdout: run_command("tasks made.trace").stdout,
       stderr: "salvage: ignored 4 damaged bytes\n",
     }
 
-    expect run_command("tasks scroll.txt") == failure(1, "the file has no valid packets")
+    expect run_command("tasks made.txt") == failure(1, "the file has no valid packets")
   })
 }
 
 test "summary leaves incomplete tasks out of its totals" with scenarios {
-  with_example(() => {
-    expect run_command("summary scroll.trace") == CommandResult {
+  with_trace(scroll_script, () => {
+    expect run_command("summary made.trace") == CommandResult {
       stdout: """
         thread               events  losses
         Browser (thread 1)       12       0
@@ -137,8 +146,8 @@ test "summary leaves incomplete tasks out of its totals" with scenarios {
 }
 
 test "frames lists the slowest first, and the incomplete ones last" with scenarios {
-  with_example(() => {
-    expect run_command("frames scroll.trace") == CommandResult {
+  with_trace(scroll_script, () => {
+    expect run_command("frames made.trace") == CommandResult {
       stdout: """
         frame  start (ms)  duration (ms)  thread
             3   34.100000      41.200000  Renderer (thread 2)
@@ -152,7 +161,7 @@ test "frames lists the slowest first, and the incomplete ones last" with scenari
 }
 
 test "extract explains the slowest frame, and writes a trace that stands alone" with scenarios {
-  with_example(() => {
+  with_trace(scroll_script, () => {
     explained = CommandResult {
       stdout: """
         Frame 3 began on Renderer (thread 2) at 34.100000 ms, and took 41.200000 ms.
@@ -173,7 +182,7 @@ test "extract explains the slowest frame, and writes a trace that stands alone" 
         """,
     }
 
-    expect run_command("extract scroll.trace --out slow.trace") == explained
+    expect run_command("extract made.trace --out slow.trace") == explained
     expect run_command("tasks slow.trace --thread 3") == CommandResult {
       stdout: """
             start (ms)  duration (ms)  task
@@ -192,8 +201,8 @@ test "extract explains the slowest frame, and writes a trace that stands alone" 
 }
 
 test "an incomplete frame can be extracted, and stays incomplete" with scenarios {
-  with_example(() => {
-    expect run_command("extract scroll.trace -o two.trace --frame 2").stdout.starts_with(
+  with_trace(scroll_script, () => {
+    expect run_command("extract made.trace -o two.trace --frame 2").stdout.starts_with(
       "Frame 2 began on Renderer (thread 2) at 17.100000 ms, and is incomplete: it has no ending.\n"
     )
     expect run_command("extract two.trace -o none.trace")
@@ -202,11 +211,9 @@ test "an incomplete frame can be extracted, and stays incomplete" with scenarios
 }
 
 test "extract says why it didn't follow a link" with scenarios {
-  with_example(() => {
-    events = "0 post 1; 0 post 1; 0 post 3; 1 frame 1 F; 1 receive 1; 1 receive 2; 1 receive 3; 2 end; 3 post 2; 4 frame 2 F; 4 end"
-    write_file("odd.txt", "thread 1 Main\npacket 1 reset\n{events.replace("; ", "\n")}")
-    expect run_command("pack odd.txt -o odd.trace") == CommandResult {}
-    expect run_command("extract odd.trace -o cut.trace").stdout.lines()[2..8] == [
+  events = "0 post 1; 0 post 1; 0 post 3; 1 frame 1 F; 1 receive 1; 1 receive 2; 1 receive 3; 2 end; 3 post 2; 4 frame 2 F; 4 end"
+  with_trace("thread 1 Main; packet 1 reset; {events}", () => {
+    expect run_command("extract made.trace -o cut.trace").stdout.lines()[2..8] == [
       "  1.000000 ms: Main (thread 1) received link 1",
       "      not followed: it was posted more than once",
       "  1.000000 ms: Main (thread 1) received link 2",
@@ -215,32 +222,30 @@ test "extract says why it didn't follow a link" with scenarios {
       "      posted 1.000000 ms earlier on Main (thread 1)",
     ]
 
-    expect run_command("extract odd.trace -o cut.trace --frame 2").stdout.lines()[1]
+    expect run_command("extract made.trace -o cut.trace --frame 2").stdout.lines()[1]
       == "No links led to it."
   })
 }
 
 test "extract refuses an unknown frame, and to overwrite its input" with scenarios {
-  with_example(() => {
-    original = read_file_bytes("scroll.trace")
-    expect run_command("extract scroll.trace -o new.trace --frame 5")
+  with_trace(scroll_script, () => {
+    original = read_file_bytes("made.trace")
+    expect run_command("extract made.trace -o new.trace --frame 5")
       == failure(1, "the trace has no frame 5")
-    expect run_command("extract scroll.trace -o ./scroll.trace")
+    expect run_command("extract made.trace -o ./made.trace")
       == failure(2, "--out would overwrite the input")
-    expect read_file_bytes("scroll.trace") == original and read_file_bytes("new.trace") is none
+    expect read_file_bytes("made.trace") == original and read_file_bytes("new.trace") is none
   })
 }
 
 test "whatever fails, an extract is written whole or not at all" with scenarios {
-  with_example(() => check_all_or_nothing("extract scroll.trace --out slow.trace"))
+  with_trace(scroll_script, () => check_all_or_nothing("extract made.trace --out slow.trace"))
 }
 
 test "summary invents no name for a thread, and no total for tasks that never ended"
     with scenarios {
-  with_example(() => {
-    write_file("bare.txt", "thread 1 A\nthread 2 B\npacket 1\n1 end\npacket 2 reset\n1 begin Open")
-    expect run_command("pack bare.txt -o bare.trace") == CommandResult {}
-    expect run_command("summary bare.trace").stdout.lines() == [
+  with_trace("thread 1 A; thread 2 B; packet 1; 1 end; packet 2 reset; 1 begin Open", () => {
+    expect run_command("summary made.trace").stdout.lines() == [
       "thread        events  losses",
       "thread 1           0       1  1 packet skipped for lack of context",
       "B (thread 2)       1       0",
@@ -252,35 +257,18 @@ test "summary invents no name for a thread, and no total for tasks that never en
 }
 
 test "a wrong command line exits with 2" with scenarios {
-  with_example(() => {
-    expect run_command("extract scroll.trace -o new.trace --frame -1")
+  on_machine(() => {
+    expect run_command("extract made.trace -o new.trace --frame -1")
       == failure(2, "--frame must be at least 0 (see --help)")
   })
 }
 
-// Packs a script whose lines are separated by "; ", as made.trace.
-fn write_trace(lines: Str) {
-  write_file("made.txt", lines.replace("; ", "\n"))
-  expect run_command("pack made.txt -o made.trace") == CommandResult {}
-}
-
 test "no report prints a name's control characters" with scenarios {
-  with_example(() => {
-    // Both threads and both tasks have this in their names.
-    odd = each(
-      "\u{1b}",
-      "\u{7}",
-      "\u{9b}",
-      "\u{202e}",
-      "\u{200e}",
-      "\u{200f}",
-      "\u{61c}",
-      "\u{2028}",
-    )
-    poster = "thread 1 Wor{odd}ker; packet 1 reset; 0 begin Po{odd}st; 0 post 1; 1 end"
-    drawer = "thread 2 Ma{odd}in; packet 2 reset; 1 frame 1 Dr{odd}aw; 1 receive 1; 3 end"
-    write_trace("{poster}; {drawer}")
-
+  // Both threads and both tasks have this in their names.
+  odd = each("\u{1b}", "\u{7}", "\u{9b}", "\u{202e}", "\u{200e}", "\u{200f}", "\u{61c}", "\u{2028}")
+  poster = "thread 1 Wor{odd}ker; packet 1 reset; 0 begin Po{odd}st; 0 post 1; 1 end"
+  drawer = "thread 2 Ma{odd}in; packet 2 reset; 1 frame 1 Dr{odd}aw; 1 receive 1; 3 end"
+  with_trace("{poster}; {drawer}", () => {
     expect run_command("extract made.trace -o cut.trace").stdout.lines() == [
       "Frame 1 began on Ma\u{fffd}in (thread 2) at 1.000000 ms, and took 2.000000 ms.",
       "These links led to it:",
@@ -300,11 +288,9 @@ test "no report prints a name's control characters" with scenarios {
 }
 
 test "extract says when a loss took the start of the frame's work" with scenarios {
-  with_example(() => {
-    poster = "thread 1 Browser; packet 1 reset; 0 begin Input; 1 post 3; 2 end"
-    lost = "thread 2 Renderer; packet 2 reset lost; 30 begin RunTask; 30 receive 3"
-    write_trace("{poster}; {lost}; packet 2 reset; 31 frame 3 Draw; 70 end; 71 end")
-
+  poster = "thread 1 Browser; packet 1 reset; 0 begin Input; 1 post 3; 2 end"
+  lost = "thread 2 Renderer; packet 2 reset lost; 30 begin RunTask; 30 receive 3"
+  with_trace("{poster}; {lost}; packet 2 reset; 31 frame 3 Draw; 70 end; 71 end", () => {
     expect run_command("extract made.trace -o cut.trace").stdout.lines() == [
       "Frame 3 began on Renderer (thread 2) at 31.000000 ms, and took 39.000000 ms.",
       "No links led to it in what was salvaged.",
@@ -353,14 +339,11 @@ fn check_input_survives(command: Str, contents: [u8], move: Move) {
 }
 
 test "a trace that's moved to --out's name during an extract isn't overwritten" with scenarios {
-  with_example(() => {
-    original = read_file_bytes("scroll.trace") else panic("it was written")
-    check_input_survives("extract", original, each(Move.all))
-  })
+  on_machine(() => check_input_survives("extract", script.pack(scroll_script), each(Move.all)))
 }
 
 test "nor is a script that's moved there while it's packed" with scenarios {
-  with_example(() => check_input_survives("pack", scroll_script, each(Move.all)))
+  on_machine(() => check_input_survives("pack", scroll_script, each(Move.all)))
 }
 
 const may_be_source: Str = "--out already exists, and may be the source of the input"
@@ -368,8 +351,8 @@ const may_be_source: Str = "--out already exists, and may be the source of the i
 // A simulated machine has no /dev/stdin, so a device stands in for the pipe.
 test "a file that's filled while its bytes are piped in, as by tee, isn't overwritten"
     with scenarios {
-  with_example(() => {
-    (command, source) = each(("extract", "scroll.trace"), ("pack", "scroll.txt"))
+  with_trace(scroll_script, () => {
+    (command, source) = each(("extract", "made.trace"), ("pack", "made.txt"))
     contents = read_file_bytes(source) else panic("it was written")
     write_file("/dev/feed", contents)
     write_file("recording", "")
@@ -387,8 +370,9 @@ test "a file that's filled while its bytes are piped in, as by tee, isn't overwr
 }
 
 test "an input that's missing is reported as that, even if --out exists" with scenarios {
-  with_example(() => {
-    expect run_command("{each("extract", "pack")} absent -o scroll.trace")
+  on_machine(() => {
+    write_file("old.trace", "an earlier recording")
+    expect run_command("{each("extract", "pack")} absent -o old.trace")
       == failure(2, `"absent": no such file or folder`)
   })
 }
@@ -401,8 +385,7 @@ test "however long the names are, no report adds much to them on any line" (size
     lines.add("; thread {id} {name}; packet {id} reset; 0 frame {id} {name}; 0 post {id}; 1 end")
   }
 
-  with_example(() => {
-    write_trace(lines)
+  with_trace(lines, () => {
     for command in ["summary", "tasks", "frames", "extract -o cut.trace"] {
       outcome = run_command("{command} made.trace")
       expect outcome.exit_code == 0
@@ -413,17 +396,9 @@ test "however long the names are, no report adds much to them on any line" (size
 
 const loops_script: Str = embed "../examples/loops.txt"
 
-// Runs a test's commands on a machine that has examples/loops.txt as loops.trace.
-fn with_loops(scene: fn()) {
-  scenarios.run(main, autostart: false, files: [("loops.txt", loops_script)], () => {
-    expect run_command("pack loops.txt --out loops.trace") == CommandResult {}
-    scene()
-  })
-}
-
 test "summary counts nested time once, in tasks of any thread" with scenarios {
-  with_loops(() => {
-    expect run_command("summary loops.trace") == CommandResult {
+  with_trace(loops_script, () => {
+    expect run_command("summary made.trace") == CommandResult {
       stdout: """
         thread             events  losses
         Main (thread 1)        14       0
@@ -445,8 +420,8 @@ test "summary counts nested time once, in tasks of any thread" with scenarios {
 
 test "extract keeps the ends of each loop, and only the work in it that led to the frame"
     with scenarios {
-  with_loops(() => {
-    expect run_command("extract loops.trace --out cut.trace --loop MessageLoop --loop WorkerLoop")
+  with_trace(loops_script, () => {
+    expect run_command("extract made.trace --out cut.trace --loop MessageLoop --loop WorkerLoop")
       == CommandResult {
         stdout: """
           Frame 2 began on Main (thread 1) at 18.000000 ms, and took 12.000000 ms.
@@ -481,8 +456,8 @@ test "extract keeps the ends of each loop, and only the work in it that led to t
 }
 
 test "a long task that isn't named as a loop is kept from its start" with scenarios {
-  with_loops(() => {
-    expect run_command("extract loops.trace --out cut.trace --loop MessageLoop --loop Nothing")
+  with_trace(loops_script, () => {
+    expect run_command("extract made.trace --out cut.trace --loop MessageLoop --loop Nothing")
       == CommandResult {
         stdout: """
           Frame 2 began on Main (thread 1) at 18.000000 ms, and took 12.000000 ms.
@@ -501,8 +476,8 @@ test "a long task that isn't named as a loop is kept from its start" with scenar
 }
 
 test "naming a task that isn't top-level only brings a warning" with scenarios {
-  with_loops(() => {
-    expect run_command("extract loops.trace --out cut.trace --loop RunTask") == CommandResult {
+  with_trace(loops_script, () => {
+    expect run_command("extract made.trace --out cut.trace --loop RunTask") == CommandResult {
       stdout: """
         Frame 2 began on Main (thread 1) at 18.000000 ms, and took 12.000000 ms.
         These links led to it:
@@ -516,17 +491,15 @@ test "naming a task that isn't top-level only brings a warning" with scenarios {
       stderr: "salvage: no loop is named RunTask\n",
     }
 
-    expect run_command("extract loops.trace --out plain.trace").exit_code == 0
+    expect run_command("extract made.trace --out plain.trace").exit_code == 0
     expect read_file_bytes("cut.trace") == read_file_bytes("plain.trace")
   })
 }
 
 test "a post directly inside a loop is by the loop, whose ends are kept" with scenarios {
-  with_example(() => {
-    poster =
-      "thread 1 Worker; packet 1 reset; 0 begin Run Loop; 1 receive 9; 2 post 1; 3 post 2; 8 end"
-    write_trace("{poster}; thread 2 Main; packet 2 reset; 4 frame 1 Draw; 4 receive 1; 6 end")
-
+  poster =
+    "thread 1 Worker; packet 1 reset; 0 begin Run Loop; 1 receive 9; 2 post 1; 3 post 2; 8 end"
+  with_trace("{poster}; thread 2 Main; packet 2 reset; 4 frame 1 Draw; 4 receive 1; 6 end", () => {
     expect run_command("extract made.trace -o cut.trace --loop 'Run Loop'").stdout.lines()[1..] == [
       "These links led to it:",
       "  4.000000 ms: Main (thread 2) received link 1",
@@ -538,17 +511,9 @@ test "a post directly inside a loop is by the loop, whose ends are kept" with sc
 
 const late_script: Str = embed "../examples/late.txt"
 
-// Runs a test's commands on a machine that has examples/late.txt as late.trace.
-fn with_late_frame(scene: fn()) {
-  scenarios.run(main, autostart: false, files: [("late.txt", late_script)], () => {
-    expect run_command("pack late.txt --out late.trace") == CommandResult {}
-    scene()
-  })
-}
-
 test "delays lists the longest first, then by number, and the incomplete ones last" with scenarios {
-  with_late_frame(() => {
-    expect run_command("delays late.trace") == CommandResult {
+  with_trace(late_script, () => {
+    expect run_command("delays made.trace") == CommandResult {
       stdout: """
         frame  requested (ms)  delay (ms)  stages
             2       17.000000   49.000000       2
@@ -559,7 +524,7 @@ test "delays lists the longest first, then by number, and the incomplete ones la
         """,
     }
 
-    expect run_command("delays late.trace --loop RunTask --loop Other").stdout.lines()[3]
+    expect run_command("delays made.trace --loop RunTask --loop Other").stdout.lines()[3]
       == "    2       58.000000    8.000000       2"
   })
 }
@@ -567,8 +532,7 @@ test "delays lists the longest first, then by number, and the incomplete ones la
 const delays_heading = "frame  requested (ms)  delay (ms)  stages\n"
 
 test "with no frames, delays prints no rows" with scenarios {
-  with_late_frame(() => {
-    write_trace("thread 1 Main; packet 1 reset; 1 begin A; 2 end")
+  with_trace("thread 1 Main; packet 1 reset; 1 begin A; 2 end", () => {
     expect run_command("delays made.trace") == CommandResult { stdout: delays_heading }
     expect run_command("delays made.trace --budget 0")
       == CommandResult { stdout: "{delays_heading}Over budget: 0. Within: 0. Incomplete: 0.\n" }
@@ -576,8 +540,8 @@ test "with no frames, delays prints no rows" with scenarios {
 }
 
 test "a budget hides the complete delays that are no longer than it" with scenarios {
-  with_late_frame(() => {
-    expect run_command("delays late.trace --budget 12") == CommandResult {
+  with_trace(late_script, () => {
+    expect run_command("delays made.trace --budget 12") == CommandResult {
       stdout: """
         frame  requested (ms)  delay (ms)  stages
             2       17.000000   49.000000       2
@@ -587,23 +551,23 @@ test "a budget hides the complete delays that are no longer than it" with scenar
         """,
     }
 
-    expect run_command("delays late.trace --budget 11.999999").stdout
-      == run_command("delays late.trace").stdout + "Over budget: 3. Within: 0. Incomplete: 1.\n"
+    expect run_command("delays made.trace --budget 11.999999").stdout
+      == run_command("delays made.trace").stdout + "Over budget: 3. Within: 0. Incomplete: 1.\n"
   })
 }
 
 test "a budget has to be written like a script's times" with scenarios {
-  with_late_frame(() => {
+  on_machine(() => {
     budget = each("", "-1", "+1", "1.", ".5", "1e3", "12ms", "0.0000001", "9223372036855")
-    expect run_command("delays late.trace --budget={budget}")
+    expect run_command("delays made.trace --budget={budget}")
       == failure(2, "--budget must be a time in milliseconds, with up to six decimals (see --help)")
   })
 }
 
 test "extract --delays explains the longest delay, and keeps the tasks that held it up"
     with scenarios {
-  with_late_frame(() => {
-    expect run_command("extract late.trace --out cut.trace --delays") == CommandResult {
+  with_trace(late_script, () => {
+    expect run_command("extract made.trace --out cut.trace --delays") == CommandResult {
       stdout: """
         Frame 2's delay is 49.000000 ms.
         Frame 2 began on Main (thread 2) at 58.000000 ms, and took 3.000000 ms.
@@ -632,8 +596,7 @@ test "extract --delays explains the longest delay, and keeps the tasks that held
 
 test "extract --delays refuses an unknown frame, and takes an incomplete one only by number"
     with scenarios {
-  with_late_frame(() => {
-    write_trace("thread 1 Main; packet 1 reset; 1 frame 1 Draw; 1 receive 7; 2 end")
+  with_trace("thread 1 Main; packet 1 reset; 1 frame 1 Draw; 1 receive 7; 2 end", () => {
     expect run_command("extract made.trace -o cut.trace --delays")
       == failure(1, "the trace has no complete frame")
     expect run_command("extract made.trace -o cut.trace --delays --frame 2")
@@ -645,11 +608,9 @@ test "extract --delays refuses an unknown frame, and takes an incomplete one onl
 }
 
 test "stages are reported by start, then by thread, then in the trace's order" with scenarios {
-  with_late_frame(() => {
-    (loss, doubt) = each(("", ""), ("packet 2 lost; packet 2 reset; ", " in what was salvaged"))
-    second = "thread 2 B; packet 2 reset; 1 frame 1 F; 2 end; {loss}3 frame 1 F; 9 end"
-    write_trace("{second}; thread 1 A; packet 1 reset; 3 frame 1 F; 3 frame 1 F; 4 end; 5 end")
-
+  (loss, doubt) = each(("", ""), ("packet 2 lost; packet 2 reset; ", " in what was salvaged"))
+  second = "thread 2 B; packet 2 reset; 1 frame 1 F; 2 end; {loss}3 frame 1 F; 9 end"
+  with_trace("{second}; thread 1 A; packet 1 reset; 3 frame 1 F; 3 frame 1 F; 4 end; 5 end", () => {
     expect run_command("extract made.trace -o cut.trace --delays").stdout.lines() == [
       "Frame 1's delay is 8.000000 ms.",
       "Frame 1 began on B (thread 2) at 1.000000 ms, and took 1.000000 ms.",
@@ -672,7 +633,7 @@ fn wait_behind(work: Str) -> List<Text> {
 }
 
 test "parts with the same names share a line, and ties go by their first moment" with scenarios {
-  with_late_frame(() => {
+  on_machine(() => {
     instant = "2 begin A; 2 end"
     nested = "8 begin Z; 9 begin Y; 10 begin X; 11 end; 12 end; 12 end"
     expect wait_behind("{instant}; 3 begin Z; 4 end; 4 begin A; 6 end; {nested}")
@@ -681,13 +642,13 @@ test "parts with the same names share a line, and ties go by their first moment"
 }
 
 test "a task with no beginning makes all the time before its ending unknown" with scenarios {
-  with_late_frame(() => {
+  on_machine(() => {
     expect wait_behind("3 begin A; 4 end; 6 end") == ["14.000000 ms idle", "5.000000 ms unknown"]
   })
 }
 
 test "a part's names can't control the terminal" with scenarios {
-  with_late_frame(() => {
+  on_machine(() => {
     expect wait_behind("0 begin A\u{1b}; 0 begin B\u{202e}; 20 end; 20 end")
       == ["19.000000 ms in A\u{fffd} > B\u{fffd}"]
   })
@@ -696,8 +657,7 @@ test "a part's names can't control the terminal" with scenarios {
 const late_with_loss_script: Str = embed "../examples/late_with_loss.txt"
 
 test "a wait is unknown where a loss hid it, but not in a loop that has no ending" with scenarios {
-  with_late_frame(() => {
-    write_trace(late_with_loss_script)
+  with_trace(late_with_loss_script, () => {
     expect run_command("extract made.trace --out cut.trace --delays --loop Loop") == CommandResult {
       stdout: """
         Frame 5's delay is 25.000000 ms.
@@ -737,17 +697,9 @@ test "a wait is unknown where a loss hid it, but not in a loop that has no endin
 
 const noisy_script: Str = embed "../examples/noisy.txt"
 
-// Runs a test's commands on a machine that has examples/noisy.txt as noisy.trace.
-fn with_noise(scene: fn()) {
-  scenarios.run(main, autostart: false, files: [("noisy.txt", noisy_script)], () => {
-    expect run_command("pack noisy.txt --out noisy.trace") == CommandResult {}
-    scene()
-  })
-}
-
 test "--min-duration leaves out the shorter tasks, at any depth" with scenarios {
-  with_noise(() => {
-    expect run_command("extract noisy.trace --out cut.trace --min-duration 1") == CommandResult {
+  with_trace(noisy_script, () => {
+    expect run_command("extract made.trace --out cut.trace --min-duration 1") == CommandResult {
       stdout: """
         Frame 1 began on Main (thread 2) at 12.000000 ms, and took 8.000000 ms.
         These links led to it:
@@ -779,9 +731,9 @@ test "--min-duration leaves out the shorter tasks, at any depth" with scenarios 
 }
 
 test "a wait's parts may name a task that --min-duration leaves out" with scenarios {
-  with_noise(() => {
+  with_trace(noisy_script, () => {
     (minimum, event_count) = each(("0.5", 18), ("1", 14))
-    expect run_command("extract noisy.trace --out cut.trace --delays --min-duration {minimum}")
+    expect run_command("extract made.trace --out cut.trace --delays --min-duration {minimum}")
       == CommandResult {
         stdout: """
           Frame 1's delay is 18.000000 ms.
@@ -801,8 +753,8 @@ test "a wait's parts may name a task that --min-duration leaves out" with scenar
 }
 
 test "--min-duration keeps the incomplete tasks, and judges those inside them" with scenarios {
-  with_noise(() => {
-    expect run_command("extract noisy.trace --out cut.trace --frame 2 --min-duration 1.5")
+  with_trace(noisy_script, () => {
+    expect run_command("extract made.trace --out cut.trace --frame 2 --min-duration 1.5")
       == CommandResult {
         stdout: """
           Frame 2 began on Main (thread 2) at 30.000000 ms, and is incomplete: it has no ending.
@@ -827,9 +779,9 @@ test "--min-duration keeps the incomplete tasks, and judges those inside them" w
 }
 
 test "a minimum duration has to be written like a budget, or nothing is saved" with scenarios {
-  with_noise(() => {
+  with_trace(noisy_script, () => {
     minimum = each("1ms", "", "-1", "+1", "1.", ".5", "1e3", "0.0000001", "9223372036855")
-    expect run_command("extract noisy.trace --out cut.trace --min-duration={minimum}") == failure(
+    expect run_command("extract made.trace --out cut.trace --min-duration={minimum}") == failure(
       2,
       "--min-duration must be a time in milliseconds, with up to six decimals (see --help)",
     )
@@ -838,8 +790,8 @@ test "a minimum duration has to be written like a budget, or nothing is saved" w
 }
 
 test "a minimum duration of 0 leaves nothing out" with scenarios {
-  with_noise(() => {
-    command = "extract noisy.trace {each("--frame 1", "--delays")}"
+  with_trace(noisy_script, () => {
+    command = "extract made.trace {each("--frame 1", "--delays")}"
     expect run_command("{command} -o cut.trace --min-duration 0")
       == run_command("{command} -o whole.trace")
     expect read_file_bytes("cut.trace") == read_file_bytes("whole.trace")
@@ -848,8 +800,8 @@ test "a minimum duration of 0 leaves nothing out" with scenarios {
 }
 
 test "however short they are, the frame and the tasks that hold its links stay" with scenarios {
-  with_noise(() => {
-    command = "extract noisy.trace -o cut.trace --min-duration 100"
+  with_trace(noisy_script, () => {
+    command = "extract made.trace -o cut.trace --min-duration 100"
     expect run_command("{command} {each("--frame 1", "--delays")}").stdout
       .ends_with("Wrote 8 events from 2 threads.\n")
     expect run_command("tasks cut.trace") == CommandResult {
@@ -874,8 +826,8 @@ test "however short they are, the frame and the tasks that hold its links stay" 
 }
 
 test "an incomplete delay stays incomplete when its trigger is in a short task" with scenarios {
-  with_noise(() => {
-    write_trace("thread 1 A; packet 1 reset; 1 frame 1 F; 2 begin B; 2 receive 7; 2 end; 9 end")
+  events = "1 frame 1 F; 2 begin B; 2 receive 7; 2 end; 9 end"
+  with_trace("thread 1 A; packet 1 reset; {events}", () => {
     expect run_command("extract made.trace -o cut.trace --delays --frame 1 --min-duration 1").stdout
       .ends_with("Wrote 5 events from 1 thread.\n")
     expect run_command("delays cut.trace")
@@ -884,11 +836,10 @@ test "an incomplete delay stays incomplete when its trigger is in a short task" 
 }
 
 test "a loop is left out if it's short, and not for having only short tasks" with scenarios {
-  with_noise(() => {
-    short = "2 begin Loop; 2 begin A; 2.5 end; 2.5 end"
-    long = "3 begin Loop; 3 begin B; 3.5 end; 4 end"
-    frame = "5 frame 1 F; 5 receive 1; 9 end"
-    write_trace("thread 1 Main; packet 1 reset; 1 post 1; {short}; {long}; {frame}")
+  short = "2 begin Loop; 2 begin A; 2.5 end; 2.5 end"
+  long = "3 begin Loop; 3 begin B; 3.5 end; 4 end"
+  frame = "5 frame 1 F; 5 receive 1; 9 end"
+  with_trace("thread 1 Main; packet 1 reset; 1 post 1; {short}; {long}; {frame}", () => {
     expect run_command(
       "extract made.trace -o cut.trace --delays --loop Loop --min-duration 1"
     ).exit_code == 0
@@ -908,14 +859,6 @@ const lossy_frames: Str = """
   100 frame 6 Draw; 101 begin Layout; 601 end; packet 1 lost; 602 end
   packet 2 reset lost; 3 frame 1 Swap; 3 receive 1; packet 2 reset; 90 end
   """
-
-// Runs a test's commands on a machine that has this script as made.trace.
-fn with_trace(lines: Str, scene: fn()) {
-  scenarios.run(main, autostart: false, () => {
-    write_trace(lines)
-    scene()
-  })
-}
 
 test "delays names the frames that a loss puts in doubt, even if the budget hides them"
     with scenarios {
@@ -950,20 +893,14 @@ test "extract --delays says if its own frame is in doubt" with scenarios {
   })
 }
 
-fn with_recording(recording: Recording, scene: fn()) {
-  scenarios.run(main, autostart: false, () => {
-    write_file("made.trace", recording.file())
-    scene()
-  })
-}
-
 test "every complete delay that's in doubt is named, and no other" (seed: u64) with scenarios {
   recording = Recording.draw(seed)
   names: List<Text> = each([], ["C", "A", "C"])
   (loops, options) = (Set.of(names), names.map(name => "--loop {name}").join(" "))
   all = delays.find_all(recording.trace(), loops)
   unmatched = loop_warnings(recording, names)
-  with_recording(recording, () => {
+  on_machine(() => {
+    write_file("made.trace", recording.file())
     expect run_command("delays made.trace --budget 0.000002 {options}").stderr
       == unmatched + doubt_warning(recording, loops, all)
     for delay in all.first_items(3) {
@@ -996,7 +933,8 @@ test "the slowest incomplete frame is named just if its own events show that it'
 ) with scenarios {
   recording = Recording.draw(seed)
   all = delays.find_all(recording.trace(), Set())
-  with_recording(recording, () => {
+  on_machine(() => {
+    write_file("made.trace", recording.file())
     if slower_frame_warning(recording) is some(expected) {
       expect run_command("extract made.trace -o cut.trace").stderr == expected
     }
@@ -1016,7 +954,7 @@ fn warnings_beside(events: Str, options: Str = "") -> Text {
 }
 
 test "an incomplete frame has to be longer, by its events before the next loss" with scenarios {
-  with_example(() => {
+  on_machine(() => {
     expect warnings_beside("10 frame 2 F; 15 post 1; packet 2 lost; packet 2 reset; 99 end") == ""
     expect warnings_beside("10 frame 3 F; 10 frame 2 F; 15.000001 post 1")
       == "salvage: frame 2 is incomplete, but took at least 5.000001 ms\n"
@@ -1024,7 +962,7 @@ test "an incomplete frame has to be longer, by its events before the next loss" 
 }
 
 test "with --delays, a stage that ended counts if its frame's delay is incomplete" with scenarios {
-  with_example(() => {
+  on_machine(() => {
     expect warnings_beside("10 frame 2 F; 10 receive 7; 16 end; 99 post 1", "--delays")
       == "salvage: frame 2 is incomplete, but took at least 6.000000 ms\n"
   })
@@ -1080,7 +1018,8 @@ test "a tree has the same shape at any times, under columns as wide as the lates
   slowed = recording.slowed(10.pow(10 + Int(seed % 8)))
   width = max(milliseconds.text(slowed.times().max() else 0).size, 14)
   heading = "{"start (ms)".pad_start(width)} {"duration (ms)".pad_start(width)}  task\n"
-  with_recording(recording, () => {
+  on_machine(() => {
+    write_file("made.trace", recording.file())
     write_file("slowed.trace", slowed.file())
     for options in ["", "--thread 1"] {
       report = run_command("tasks slowed.trace {options}").stdout
@@ -1141,7 +1080,8 @@ test "each given name that no loop has is reported once, and no other" (seed: u6
   recording = Recording.draw(seed)
   frame = frames.find_all(recording.trace()).first() else return
   options = "--frame {frame.number} --loop B --loop a --loop A --loop C --loop B --loop a"
-  with_recording(recording, () => {
+  on_machine(() => {
+    write_file("made.trace", recording.file())
     expect run_command("extract made.trace -o cut.trace {options}").stderr
       == loop_warnings(recording, ["B", "a", "A", "C"])
   })
