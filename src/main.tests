@@ -1,105 +1,41 @@
-// These tests run the real main on a simulated machine.
+// Helpers that run the real main on a simulated machine, and the tests that span its commands. Each
+// command's own tests are in the folder commands.
 import file_details
 import sim
 import server/scenarios {
-  CommandResult, check_all_or_nothing, read_file, read_file_bytes, run_command, write_file,
+  CommandResult, check_all_or_nothing, read_file_bytes, run_command, write_file,
 }
 import ./frames
 import ./testing/drawn { Recording }
+import ./testing/examples {
+  late_script, late_with_loss_script, long_uptime, loops_script, noisy_script, scroll_script,
+}
 import ./testing/scripts
 import ./testing/warning_model {
   doubt_warning, loop_warnings, slower_delay_warning, slower_frame_warning,
 }
 
-const scroll_script: Str = embed "../examples/scroll.txt"
-
 // Runs a test's commands on a machine that has no files.
-fn on_machine(scene: fn()) { scenarios.run(main, autostart: false, scene) }
+pub fn on_machine(scene: fn()) { scenarios.run(main, autostart: false, scene) }
 
 // Saves a script as made.txt, and packs it as made.trace. "; " can stand for a new line.
-fn write_trace(lines: Str) {
+pub fn write_trace(lines: Str) {
   write_file("made.txt", scripts.expand(lines))
   expect run_command("pack made.txt -o made.trace") == CommandResult {}
 }
 
 // Runs a test's commands on a machine that has this script as made.trace.
-fn with_trace(lines: Str, scene: fn()) {
+pub fn with_trace(lines: Str, scene: fn()) {
   on_machine(() => {
     write_trace(lines)
     scene()
   })
 }
 
-fn failure(exit_code: u8, message: Str) -> CommandResult {
+pub const delays_heading = "frame  requested (ms)  delay (ms)  stages\n"
+
+pub fn failure(exit_code: u8, message: Str) -> CommandResult {
   CommandResult { exit_code, stderr: "salvage: {message}\n" }
-}
-
-test "pack writes a trace" with scenarios {
-  on_machine(() => {
-    write_file("s.txt", scroll_script)
-    expect run_command("pack s.txt --out new.trace") == CommandResult {}
-    expect read_file_bytes("new.trace") == script.pack(scroll_script)
-  })
-}
-
-test "pack refuses a wrong script, a missing one, and to overwrite one" with scenarios {
-  on_machine(() => {
-    write_file("s.txt", scroll_script)
-    write_file("wrong.txt", "\npacket 1\n")
-    expect run_command("pack wrong.txt -o new.trace")
-      == failure(1, "line 2: this thread hasn't been declared")
-    expect run_command("pack absent -o new.trace") == failure(2, `"absent": no such file or folder`)
-    expect read_file_bytes("new.trace") is none
-    expect run_command("pack s.txt -o ./s.txt") == failure(2, "--out would overwrite the input")
-    expect read_file("s.txt") == scroll_script
-  })
-}
-
-test "tasks shows a thread's tree, with the tasks that a loss left incomplete" with scenarios {
-  with_trace(scroll_script, () => {
-    expect run_command("tasks made.trace --thread 2") == CommandResult {
-      stdout: """
-            start (ms)  duration (ms)  task
-
-        Renderer (thread 2)
-              0.500000       4.000000  RunTask
-              0.500000                   <- receives link 1
-              0.600000       3.800000    DrawFrame (frame 1)
-              0.700000       3.500000      Paint
-              4.300000                     -> posts link 10
-             17.000000              ?  RunTask [incomplete: no ending]
-             17.000000                   <- receives link 2
-             17.100000              ?    DrawFrame (frame 2) [incomplete: no ending]
-          -- loss: 1 packet missing, 1 packet skipped for lack of context --
-                     ?              ?  [incomplete: no beginning, ends at 23.200000]
-                     ?              ?    [incomplete: no beginning, ends at 23.100000]
-                     ?              ?      [incomplete: no beginning, ends at 23.000000]
-             22.000000       0.500000        Commit
-             34.000000      41.400000  RunTask
-             34.000000                   <- receives link 3
-             34.100000      41.200000    DrawFrame (frame 3)
-             34.200000                     <- receives link 12
-             34.300000                     <- receives link 20
-             34.400000      31.600125      Layout
-             66.100000       8.900000      Paint
-             84.000000       3.200000  RunTask
-             84.000000                   <- receives link 4
-             84.100000       3.000000    DrawFrame (frame 4)
-             84.200000       2.800000      Paint
-
-        """,
-    }
-
-    expect run_command("tasks made.trace").stdout.count("(thread ") == 4
-    expect run_command("tasks made.trace --thread 9") == failure(1, "the trace has no thread 9")
-  })
-}
-
-test "a very deep task shows its depth as a number" with scenarios {
-  with_trace("thread 1 Main; packet 1 reset; " + "1 begin Call; ".repeat(50), () => {
-    expect run_command("tasks made.trace").stdout
-      .ends_with("?  {" ".repeat(80)}(depth 49) Call [incomplete: no ending]\n")
-  })
 }
 
 test "damage is reported, and a file with nothing else is refused" with scenarios {
@@ -114,49 +50,6 @@ test "damage is reported, and a file with nothing else is refused" with scenario
     }
 
     expect run_command("tasks made.txt") == failure(1, "the file has no valid packets")
-  })
-}
-
-test "summary leaves incomplete tasks out of its totals" with scenarios {
-  with_trace(scroll_script, () => {
-    expect run_command("summary made.trace") == CommandResult {
-      stdout: """
-        thread               events  losses
-        Browser (thread 1)       12       0
-        Renderer (thread 2)      34       1  1 packet missing, 1 packet skipped for lack of context
-        Network (thread 3)        6       0
-        Decoder (thread 4)        6       0
-
-        task            total (ms)  complete  incomplete
-        RunTask          48.600000         3           1
-        DrawFrame        48.000000         3           1
-        Layout           31.600125         1           0
-        FetchImage       19.100000         1           0
-        Paint            15.200000         3           0
-        DecodeImage      11.850000         1           0
-        Inflate          10.500000         1           0
-        WriteCache        3.500000         1           0
-        Vsync             0.800000         4           0
-        Commit            0.500000         1           0
-        (no beginning)           -         0           3
-
-        """,
-    }
-  })
-}
-
-test "frames lists the slowest first, and the incomplete ones last" with scenarios {
-  with_trace(scroll_script, () => {
-    expect run_command("frames made.trace") == CommandResult {
-      stdout: """
-        frame  start (ms)  duration (ms)  thread
-            3   34.100000      41.200000  Renderer (thread 2)
-            1    0.600000       3.800000  Renderer (thread 2)
-            4   84.100000       3.000000  Renderer (thread 2)
-            2   17.100000     incomplete  Renderer (thread 2)
-
-        """,
-    }
   })
 }
 
@@ -240,20 +133,6 @@ test "extract refuses an unknown frame, and to overwrite its input" with scenari
 
 test "whatever fails, an extract is written whole or not at all" with scenarios {
   with_trace(scroll_script, () => check_all_or_nothing("extract made.trace --out slow.trace"))
-}
-
-test "summary invents no name for a thread, and no total for tasks that never ended"
-    with scenarios {
-  with_trace("thread 1 A; thread 2 B; packet 1; 1 end; packet 2 reset; 1 begin Open", () => {
-    expect run_command("summary made.trace").stdout.lines() == [
-      "thread        events  losses",
-      "thread 1           0       1  1 packet skipped for lack of context",
-      "B (thread 2)       1       0",
-      "",
-      "task  total (ms)  complete  incomplete",
-      "Open           -         0           1",
-    ]
-  })
 }
 
 test "a wrong command line exits with 2" with scenarios {
@@ -394,30 +273,6 @@ test "however long the names are, no report adds much to them on any line" (size
   })
 }
 
-const loops_script: Str = embed "../examples/loops.txt"
-
-test "summary counts nested time once, in tasks of any thread" with scenarios {
-  with_trace(loops_script, () => {
-    expect run_command("summary made.trace") == CommandResult {
-      stdout: """
-        thread             events  losses
-        Main (thread 1)        14       0
-        Raster (thread 2)      10       0
-
-        task         total (ms)  complete  incomplete
-        MessageLoop   40.000000         1           0
-        Draw          14.000000         2           0
-        RunTask       14.000000         1           0
-        Layout        13.000000         3           1
-        Decode         6.000000         1           0
-        Tile           3.000000         1           0
-        WorkerLoop            -         0           1
-
-        """,
-    }
-  })
-}
-
 test "extract keeps the ends of each loop, and only the work in it that led to the frame"
     with scenarios {
   with_trace(loops_script, () => {
@@ -506,61 +361,6 @@ test "a post directly inside a loop is by the loop, whose ends are kept" with sc
       "      posted 2.000000 ms earlier by Run Loop on Worker (thread 1)",
       "Wrote 6 events from 2 threads.",
     ]
-  })
-}
-
-const late_script: Str = embed "../examples/late.txt"
-
-test "delays lists the longest first, then by number, and the incomplete ones last" with scenarios {
-  with_trace(late_script, () => {
-    expect run_command("delays made.trace") == CommandResult {
-      stdout: """
-        frame  requested (ms)  delay (ms)  stages
-            2       17.000000   49.000000       2
-            0       70.000000   12.000000       1
-            1        1.000000   12.000000       1
-            3               ?  incomplete       1
-
-        """,
-    }
-
-    expect run_command("delays made.trace --loop RunTask --loop Other").stdout.lines()[3]
-      == "    2       58.000000    8.000000       2"
-  })
-}
-
-const delays_heading = "frame  requested (ms)  delay (ms)  stages\n"
-
-test "with no frames, delays prints no rows" with scenarios {
-  with_trace("thread 1 Main; packet 1 reset; 1 begin A; 2 end", () => {
-    expect run_command("delays made.trace") == CommandResult { stdout: delays_heading }
-    expect run_command("delays made.trace --budget 0")
-      == CommandResult { stdout: "{delays_heading}Over budget: 0. Within: 0. Incomplete: 0.\n" }
-  })
-}
-
-test "a budget hides the complete delays that are no longer than it" with scenarios {
-  with_trace(late_script, () => {
-    expect run_command("delays made.trace --budget 12") == CommandResult {
-      stdout: """
-        frame  requested (ms)  delay (ms)  stages
-            2       17.000000   49.000000       2
-            3               ?  incomplete       1
-        Over budget: 1. Within: 2. Incomplete: 1.
-
-        """,
-    }
-
-    expect run_command("delays made.trace --budget 11.999999").stdout
-      == run_command("delays made.trace").stdout + "Over budget: 3. Within: 0. Incomplete: 1.\n"
-  })
-}
-
-test "a budget has to be written like a script's times" with scenarios {
-  on_machine(() => {
-    budget = each("", "-1", "+1", "1.", ".5", "1e3", "12ms", "0.0000001", "9223372036855")
-    expect run_command("delays made.trace --budget={budget}")
-      == failure(2, "--budget must be a time in milliseconds, with up to six decimals (see --help)")
   })
 }
 
@@ -654,8 +454,6 @@ test "a part's names can't control the terminal" with scenarios {
   })
 }
 
-const late_with_loss_script: Str = embed "../examples/late_with_loss.txt"
-
 test "a wait is unknown where a loss hid it, but not in a loop that has no ending" with scenarios {
   with_trace(late_with_loss_script, () => {
     expect run_command("extract made.trace --out cut.trace --delays --loop Loop") == CommandResult {
@@ -694,8 +492,6 @@ test "a wait is unknown where a loss hid it, but not in a loop that has no endin
     }
   })
 }
-
-const noisy_script: Str = embed "../examples/noisy.txt"
 
 test "--min-duration leaves out the shorter tasks, at any depth" with scenarios {
   with_trace(noisy_script, () => {
@@ -965,67 +761,6 @@ test "with --delays, a stage that ended counts if its frame's delay is incomplet
   on_machine(() => {
     expect warnings_beside("10 frame 2 F; 10 receive 7; 16 end; 99 post 1", "--delays")
       == "salvage: frame 2 is incomplete, but took at least 6.000000 ms\n"
-  })
-}
-
-// The clock has run for 28 hours, and Main's loop lost its beginning.
-const long_uptime: Str = """
-  thread 1 Browser; thread 2 Main; packet 1 reset; 0 begin Loop; 100000005 post 1; 100000006 end
-  packet 2 reset lost; 0 begin Loop; packet 2 reset; 100000002 begin Ping; 100000003 end
-  100000006 begin Timer; 100000006 receive 1; 100000007 end; 100000900 frame 1 Draw; 100000901 end
-  100000999 end; 100001000 frame 2 Draw; 100001002 end
-  """
-
-test "tasks widens its time columns, so that large times don't look like nesting" with scenarios {
-  with_trace(long_uptime, () => {
-    expect run_command("tasks made.trace") == CommandResult {
-      stdout: """
-              start (ms)    duration (ms)  task
-
-        Browser (thread 1)
-                0.000000 100000006.000000  Loop
-        100000005.000000                     -> posts link 1
-
-        Main (thread 2)
-          -- loss: 1 packet missing --
-                       ?                ?  [incomplete: no beginning, ends at 100000999.000000]
-        100000002.000000         1.000000    Ping
-        100000006.000000         1.000000    Timer
-        100000006.000000                       <- receives link 1
-        100000900.000000         1.000000    Draw (frame 1)
-        100001000.000000         2.000000  Draw (frame 2)
-
-        """,
-    }
-  })
-}
-
-const time_characters = ascii_set(" ?.0123456789")
-
-// How far each row of a tree is indented from the heading "task".
-fn indents(report: Str) -> List<Int> {
-  lines = report.lines()
-  rows = lines[1..].filter(line => {
-    not (line.is_empty() or line.contains("(thread ") or line.contains("-- loss"))
-  })
-
-  rows.map(row => row.skip(0, time_characters) - (lines[0].size - "task".size))
-}
-
-test "a tree has the same shape at any times, under columns as wide as the latest" (seed: u64)
-    with scenarios {
-  recording = Recording.draw(seed)
-  slowed = recording.slowed(10.pow(10 + Int(seed % 8)))
-  width = max(milliseconds.text(slowed.times().max() else 0).size, 14)
-  heading = "{"start (ms)".pad_start(width)} {"duration (ms)".pad_start(width)}  task\n"
-  on_machine(() => {
-    write_file("made.trace", recording.file())
-    write_file("slowed.trace", slowed.file())
-    for options in ["", "--thread 1"] {
-      report = run_command("tasks slowed.trace {options}").stdout
-      expect indents(report) == indents(run_command("tasks made.trace {options}").stdout)
-      expect report.starts_with(heading)
-    }
   })
 }
 
