@@ -1,14 +1,10 @@
 // Helpers that run the real main on a simulated machine, and the tests that span its commands. Each
 // command's own tests are in the folder commands.
-import file_details
-import sim
-import server/scenarios {
-  CommandResult, check_all_or_nothing, read_file_bytes, run_command, write_file,
-}
+import server/scenarios { CommandResult, read_file_bytes, run_command, write_file }
 import ./frames
 import ./testing/drawn { Recording }
 import ./testing/examples {
-  late_script, late_with_loss_script, long_uptime, loops_script, noisy_script, scroll_script,
+  late_script, late_with_loss_script, long_uptime, noisy_script, scroll_script,
 }
 import ./testing/scripts
 import ./testing/warning_model {
@@ -53,88 +49,6 @@ test "damage is reported, and a file with nothing else is refused" with scenario
   })
 }
 
-test "extract explains the slowest frame, and writes a trace that stands alone" with scenarios {
-  with_trace(scroll_script, () => {
-    explained = CommandResult {
-      stdout: """
-        Frame 3 began on Renderer (thread 2) at 34.100000 ms, and took 41.200000 ms.
-        These links led to it:
-          5.000000 ms: Network (thread 3) received link 10
-              posted 0.700000 ms earlier by DrawFrame on Renderer (thread 2)
-          20.250000 ms: Decoder (thread 4) received link 11
-              posted 0.250000 ms earlier by FetchImage on Network (thread 3)
-          34.000000 ms: Renderer (thread 2) received link 3
-              posted 0.600000 ms earlier by Vsync on Browser (thread 1)
-          34.200000 ms: Renderer (thread 2) received link 12
-              posted 2.200000 ms earlier by DecodeImage on Decoder (thread 4)
-          34.300000 ms: Renderer (thread 2) received link 20
-              not followed: its post isn't in the trace
-        Links weren't followed back past frame 1.
-        Wrote 32 events from 4 threads.
-
-        """,
-    }
-
-    expect run_command("extract made.trace --out slow.trace") == explained
-    expect run_command("tasks slow.trace --thread 3") == CommandResult {
-      stdout: """
-            start (ms)  duration (ms)  task
-
-        Network (thread 3)
-              5.000000      19.100000  FetchImage
-              5.000000                   <- receives link 10
-             20.000000                   -> posts link 11
-
-        """,
-    }
-
-    expect run_command("extract slow.trace --out again.trace") == explained
-    expect read_file_bytes("again.trace") == read_file_bytes("slow.trace")
-  })
-}
-
-test "an incomplete frame can be extracted, and stays incomplete" with scenarios {
-  with_trace(scroll_script, () => {
-    expect run_command("extract made.trace -o two.trace --frame 2").stdout.starts_with(
-      "Frame 2 began on Renderer (thread 2) at 17.100000 ms, and is incomplete: it has no ending.\n"
-    )
-    expect run_command("extract two.trace -o none.trace")
-      == failure(1, "the trace has no complete frame")
-  })
-}
-
-test "extract says why it didn't follow a link" with scenarios {
-  events = "0 post 1; 0 post 1; 0 post 3; 1 frame 1 F; 1 receive 1; 1 receive 2; 1 receive 3; 2 end; 3 post 2; 4 frame 2 F; 4 end"
-  with_trace("thread 1 Main; packet 1 reset; {events}", () => {
-    expect run_command("extract made.trace -o cut.trace").stdout.lines()[2..8] == [
-      "  1.000000 ms: Main (thread 1) received link 1",
-      "      not followed: it was posted more than once",
-      "  1.000000 ms: Main (thread 1) received link 2",
-      "      not followed: it was posted after it was received",
-      "  1.000000 ms: Main (thread 1) received link 3",
-      "      posted 1.000000 ms earlier on Main (thread 1)",
-    ]
-
-    expect run_command("extract made.trace -o cut.trace --frame 2").stdout.lines()[1]
-      == "No links led to it."
-  })
-}
-
-test "extract refuses an unknown frame, and to overwrite its input" with scenarios {
-  with_trace(scroll_script, () => {
-    original = read_file_bytes("made.trace")
-    expect run_command("extract made.trace -o new.trace --frame 5")
-      == failure(1, "the trace has no frame 5")
-    expect run_command("extract made.trace -o ./made.trace")
-      == failure(2, "--out would overwrite the input")
-    expect read_file_bytes("made.trace") == original and read_file_bytes("new.trace") is none
-  })
-}
-
-test "whatever fails, an extract is written whole or not at all" with scenarios {
-  with_trace(scroll_script, () => check_all_or_nothing("extract made.trace --out slow.trace"))
-}
-
 test "a wrong command line exits with 2" with scenarios {
   on_machine(() => {
     expect run_command("extract made.trace -o new.trace --frame -1")
@@ -166,96 +80,6 @@ test "no report prints a name's control characters" with scenarios {
   })
 }
 
-test "extract says when a loss took the start of the frame's work" with scenarios {
-  poster = "thread 1 Browser; packet 1 reset; 0 begin Input; 1 post 3; 2 end"
-  lost = "thread 2 Renderer; packet 2 reset lost; 30 begin RunTask; 30 receive 3"
-  with_trace("{poster}; {lost}; packet 2 reset; 31 frame 3 Draw; 70 end; 71 end", () => {
-    expect run_command("extract made.trace -o cut.trace").stdout.lines() == [
-      "Frame 3 began on Renderer (thread 2) at 31.000000 ms, and took 39.000000 ms.",
-      "No links led to it in what was salvaged.",
-      "The work on Renderer (thread 2) before 31.000000 ms is incomplete: a task has no beginning.",
-      "Wrote 3 events from 1 thread.",
-    ]
-  })
-}
-
-// How another program can leave the file that was read at new.trace, and no longer at `input`.
-type Move = renamed | rotated | link_removed | link_repointed
-
-fn Move.prepare(self, contents: [u8]) {
-  for name in ["input", "new.trace"] { io.remove("./{name}") }
-  if self is :renamed | :rotated { return io.save("input", contents) }
-  io.save("new.trace", contents)
-  file_details.make_symlink("new.trace", "input")
-}
-
-fn Move.make(self) {
-  if self is :renamed | :rotated { io.rename("input", "new.trace") } else { io.remove("input") }
-  if self is :rotated { io.save("input", "the next recording") }
-  if self is :link_repointed { file_details.make_symlink("./next", "input") }
-}
-
-// Makes the move before each of the command's file operations in turn, until just after the read.
-fn check_input_survives(command: Str, contents: [u8], move: Move) {
-  write_file("next", "the next recording")
-  for operation in 1..=10 {
-    move.prepare(contents) catch _ { panic("the disk works") }
-    (outcome, _) = sim.pause_at_file_operation(
-      operation,
-      1m,
-      () => run_command("{command} input -o new.trace"),
-      _ => move.make() catch _ { panic("the disk works") },
-    )
-
-    expect read_file_bytes("new.trace") == contents
-    if outcome == failure(2, "--out would overwrite the input") { return }
-
-    // The move came before the read, so the command says what it now would at any time.
-    expect outcome == run_command("{command} input -o new.trace") and outcome.exit_code != 0
-  }
-
-  panic("the input was never read")
-}
-
-test "a trace that's moved to --out's name during an extract isn't overwritten" with scenarios {
-  on_machine(() => check_input_survives("extract", script.pack(scroll_script), each(Move.all)))
-}
-
-test "nor is a script that's moved there while it's packed" with scenarios {
-  on_machine(() => check_input_survives("pack", scroll_script, each(Move.all)))
-}
-
-const may_be_source: Str = "--out already exists, and may be the source of the input"
-
-// A simulated machine has no /dev/stdin, so a device stands in for the pipe.
-test "a file that's filled while its bytes are piped in, as by tee, isn't overwritten"
-    with scenarios {
-  with_trace(scroll_script, () => {
-    (command, source) = each(("extract", "made.trace"), ("pack", "made.txt"))
-    contents = read_file_bytes(source) else panic("it was written")
-    write_file("/dev/feed", contents)
-    write_file("recording", "")
-
-    (outcome, _) = sim.pause_at_file_operation(
-      each(1..=6),  // The read is the third of these, and the save comes after them all.
-      1m,
-      () => run_command("{command} /dev/feed -o recording"),
-      _ => write_file("recording", contents),
-    )
-
-    expect read_file_bytes("recording") == contents
-    expect outcome == failure(2, may_be_source)
-  })
-}
-
-test "an input that's missing is reported as that, even if --out exists" with scenarios {
-  on_machine(() => {
-    write_file("old.trace", "an earlier recording")
-    expect run_command("{each("extract", "pack")} absent -o old.trace")
-      == failure(2, `"absent": no such file or folder`)
-  })
-}
-
 test "however long the names are, no report adds much to them on any line" (sizes: List<u16>)
     with scenarios {
   var lines = "thread 0 Main; packet 0 reset; 0 frame 0 Draw; 0 receive 1; 9 end"
@@ -270,97 +94,6 @@ test "however long the names are, no report adds much to them on any line" (size
       expect outcome.exit_code == 0
       for line in outcome.stdout.lines() { expect line.size - line.count("@") <= 200 }
     }
-  })
-}
-
-test "extract keeps the ends of each loop, and only the work in it that led to the frame"
-    with scenarios {
-  with_trace(loops_script, () => {
-    expect run_command("extract made.trace --out cut.trace --loop MessageLoop --loop WorkerLoop")
-      == CommandResult {
-        stdout: """
-          Frame 2 began on Main (thread 1) at 18.000000 ms, and took 12.000000 ms.
-          These links led to it:
-            17.000000 ms: Main (thread 1) received link 2
-                posted 2.000000 ms earlier by Decode on Raster (thread 2)
-          Wrote 15 events from 2 threads.
-
-          """,
-      }
-
-    expect run_command("tasks cut.trace") == CommandResult {
-      stdout: """
-            start (ms)  duration (ms)  task
-
-        Main (thread 1)
-              0.000000      40.000000  MessageLoop
-             17.000000      14.000000    RunTask
-             17.000000                     <- receives link 2
-             18.000000      12.000000      Draw (frame 2)
-             19.000000      10.000000        Layout
-             20.000000       4.000000          Layout
-
-        Raster (thread 2)
-              0.000000              ?  WorkerLoop [incomplete: no ending]
-             10.000000       6.000000    Decode
-             15.000000                     -> posts link 2
-
-        """,
-    }
-  })
-}
-
-test "a long task that isn't named as a loop is kept from its start" with scenarios {
-  with_trace(loops_script, () => {
-    expect run_command("extract made.trace --out cut.trace --loop MessageLoop --loop Nothing")
-      == CommandResult {
-        stdout: """
-          Frame 2 began on Main (thread 1) at 18.000000 ms, and took 12.000000 ms.
-          These links led to it:
-            4.000000 ms: Raster (thread 2) received link 1
-                posted 2.000000 ms earlier by Draw on Main (thread 1)
-            17.000000 ms: Main (thread 1) received link 2
-                posted 2.000000 ms earlier by Decode on Raster (thread 2)
-          Links weren't followed back past frame 1.
-          Wrote 21 events from 2 threads.
-
-          """,
-        stderr: "salvage: no loop is named Nothing\n",
-      }
-  })
-}
-
-test "naming a task that isn't top-level only brings a warning" with scenarios {
-  with_trace(loops_script, () => {
-    expect run_command("extract made.trace --out cut.trace --loop RunTask") == CommandResult {
-      stdout: """
-        Frame 2 began on Main (thread 1) at 18.000000 ms, and took 12.000000 ms.
-        These links led to it:
-          4.000000 ms: Raster (thread 2) received link 1
-              posted 2.000000 ms earlier by Draw on Main (thread 1)
-          17.000000 ms: Main (thread 1) received link 2
-              posted 2.000000 ms earlier by Decode on Raster (thread 2)
-        Wrote 21 events from 2 threads.
-
-        """,
-      stderr: "salvage: no loop is named RunTask\n",
-    }
-
-    expect run_command("extract made.trace --out plain.trace").exit_code == 0
-    expect read_file_bytes("cut.trace") == read_file_bytes("plain.trace")
-  })
-}
-
-test "a post directly inside a loop is by the loop, whose ends are kept" with scenarios {
-  poster =
-    "thread 1 Worker; packet 1 reset; 0 begin Run Loop; 1 receive 9; 2 post 1; 3 post 2; 8 end"
-  with_trace("{poster}; thread 2 Main; packet 2 reset; 4 frame 1 Draw; 4 receive 1; 6 end", () => {
-    expect run_command("extract made.trace -o cut.trace --loop 'Run Loop'").stdout.lines()[1..] == [
-      "These links led to it:",
-      "  4.000000 ms: Main (thread 2) received link 1",
-      "      posted 2.000000 ms earlier by Run Loop on Worker (thread 1)",
-      "Wrote 6 events from 2 threads.",
-    ]
   })
 }
 
