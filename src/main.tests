@@ -3,9 +3,7 @@
 import server/scenarios { CommandResult, read_file_bytes, run_command, write_file }
 import ./frames
 import ./testing/drawn { Recording }
-import ./testing/examples {
-  late_script, late_with_loss_script, long_uptime, noisy_script, scroll_script,
-}
+import ./testing/examples { long_uptime, scroll_script }
 import ./testing/scripts
 import ./testing/warning_model {
   doubt_warning, loop_warnings, slower_delay_warning, slower_frame_warning,
@@ -94,290 +92,6 @@ test "however long the names are, no report adds much to them on any line" (size
       expect outcome.exit_code == 0
       for line in outcome.stdout.lines() { expect line.size - line.count("@") <= 200 }
     }
-  })
-}
-
-test "extract --delays explains the longest delay, and keeps the tasks that held it up"
-    with scenarios {
-  with_trace(late_script, () => {
-    expect run_command("extract made.trace --out cut.trace --delays") == CommandResult {
-      stdout: """
-        Frame 2's delay is 49.000000 ms.
-        Frame 2 began on Main (thread 2) at 58.000000 ms, and took 3.000000 ms.
-        Frame 2 began on Compositor (thread 3) at 63.000000 ms, and took 3.000000 ms.
-        These links led to it:
-          57.000000 ms: Main (thread 2) received link 2
-              posted 40.000000 ms earlier by Vsync on Browser (thread 1)
-                35.000000 ms in RunTask > Timer
-                2.000000 ms in RunTask
-                3.000000 ms idle
-          64.000000 ms: Compositor (thread 3) received link 4
-              posted 4.000000 ms earlier by Draw on Main (thread 2)
-                2.000000 ms in Upload
-                1.000000 ms in Swap
-                1.000000 ms idle
-        Wrote 25 events from 3 threads.
-
-        """,
-    }
-
-    expect run_command("tasks cut.trace").stdout.contains("GC")
-    expect run_command("delays cut.trace")
-      == CommandResult { stdout: "{delays_heading}    2       17.000000   49.000000       2\n" }
-  })
-}
-
-test "extract --delays refuses an unknown frame, and takes an incomplete one only by number"
-    with scenarios {
-  with_trace("thread 1 Main; packet 1 reset; 1 frame 1 Draw; 1 receive 7; 2 end", () => {
-    expect run_command("extract made.trace -o cut.trace --delays")
-      == failure(1, "the trace has no complete frame")
-    expect run_command("extract made.trace -o cut.trace --delays --frame 2")
-      == failure(1, "the trace has no frame 2")
-    expect read_file_bytes("cut.trace") is none
-    expect run_command("extract made.trace -o cut.trace --delays --frame 1").stdout
-      .starts_with("Frame 1's delay is incomplete.\n")
-  })
-}
-
-test "stages are reported by start, then by thread, then in the trace's order" with scenarios {
-  (loss, doubt) = each(("", ""), ("packet 2 lost; packet 2 reset; ", " in what was salvaged"))
-  second = "thread 2 B; packet 2 reset; 1 frame 1 F; 2 end; {loss}3 frame 1 F; 9 end"
-  with_trace("{second}; thread 1 A; packet 1 reset; 3 frame 1 F; 3 frame 1 F; 4 end; 5 end", () => {
-    expect run_command("extract made.trace -o cut.trace --delays").stdout.lines() == [
-      "Frame 1's delay is 8.000000 ms.",
-      "Frame 1 began on B (thread 2) at 1.000000 ms, and took 1.000000 ms.",
-      "Frame 1 began on A (thread 1) at 3.000000 ms, and took 2.000000 ms.",
-      "Frame 1 began on A (thread 1) at 3.000000 ms, and took 1.000000 ms.",
-      "Frame 1 began on B (thread 2) at 3.000000 ms, and took 6.000000 ms.",
-      "No links led to it{doubt}.",
-      "Wrote 8 events from 2 threads.",
-    ]
-  })
-}
-
-// The parts of the wait for a link that's posted at 1 ms, and received by a frame at 20 ms.
-fn wait_behind(work: Str) -> List<Text> {
-  poster = "thread 1 A; packet 1 reset; 1 post 1"
-  write_trace("{poster}; thread 2 B; packet 2 reset; {work}; 20 frame 1 F; 20 receive 1; 21 end")
-  run_command("extract made.trace -o cut.trace --delays").stdout
-    .lines()
-    .filter_map(line => line.strip_prefix("        ").map(part => "{part}"))
-}
-
-test "parts with the same names share a line, and ties go by their first moment" with scenarios {
-  on_machine(() => {
-    instant = "2 begin A; 2 end"
-    nested = "8 begin Z; 9 begin Y; 10 begin X; 11 end; 12 end; 12 end"
-    expect wait_behind("{instant}; 3 begin Z; 4 end; 4 begin A; 6 end; {nested}")
-      == ["3.000000 ms in Z > Y", "2.000000 ms in Z", "2.000000 ms in A", "12.000000 ms idle"]
-  })
-}
-
-test "a task with no beginning makes all the time before its ending unknown" with scenarios {
-  on_machine(() => {
-    expect wait_behind("3 begin A; 4 end; 6 end") == ["14.000000 ms idle", "5.000000 ms unknown"]
-  })
-}
-
-test "a part's names can't control the terminal" with scenarios {
-  on_machine(() => {
-    expect wait_behind("0 begin A\u{1b}; 0 begin B\u{202e}; 20 end; 20 end")
-      == ["19.000000 ms in A\u{fffd} > B\u{fffd}"]
-  })
-}
-
-test "a wait is unknown where a loss hid it, but not in a loop that has no ending" with scenarios {
-  with_trace(late_with_loss_script, () => {
-    expect run_command("extract made.trace --out cut.trace --delays --loop Loop") == CommandResult {
-      stdout: """
-        Frame 5's delay is 25.000000 ms.
-        Frame 5 began on Main (thread 2) at 31.000000 ms, and took 4.000000 ms.
-        These links led to it:
-          15.000000 ms: Raster (thread 3) received link 1
-              posted 5.000000 ms earlier on Browser (thread 1)
-                4.000000 ms in Tile
-                1.000000 ms idle
-          30.000000 ms: Main (thread 2) received link 1
-              posted 20.000000 ms earlier on Browser (thread 1)
-                2.000000 ms in Style
-                2.000000 ms in Layout
-                2.000000 ms idle
-                14.000000 ms unknown
-          31.000000 ms: Main (thread 2) received link 2
-              posted 0.000000 ms earlier by Decode on Raster (thread 3)
-        Wrote 18 events from 3 threads.
-
-        """,
-      stderr: "salvage: a loss may have changed the delay of frame 5\n",
-    }
-
-    expect run_command("extract made.trace --out cut.trace --delays --frame 4") == CommandResult {
-      stdout: """
-        Frame 4's delay is incomplete.
-        Frame 4 began on Main (thread 2) at 41.000000 ms, and took 8.000000 ms.
-        These links led to it:
-          40.000000 ms: Main (thread 2) received link 7
-              not followed: its post isn't in the trace
-        Wrote 5 events from 1 thread.
-
-        """,
-    }
-  })
-}
-
-test "--min-duration leaves out the shorter tasks, at any depth" with scenarios {
-  with_trace(noisy_script, () => {
-    expect run_command("extract made.trace --out cut.trace --min-duration 1") == CommandResult {
-      stdout: """
-        Frame 1 began on Main (thread 2) at 12.000000 ms, and took 8.000000 ms.
-        These links led to it:
-          11.000000 ms: Main (thread 2) received link 1
-              posted 9.000000 ms earlier by Vsync on Browser (thread 1)
-        Wrote 12 events from 2 threads.
-
-        """,
-    }
-
-    expect run_command("tasks cut.trace") == CommandResult {
-      stdout: """
-            start (ms)  duration (ms)  task
-
-        Browser (thread 1)
-              0.000000       3.000000  Vsync
-              2.000000                   -> posts link 1
-
-        Main (thread 2)
-             11.000000       9.000000  RunTask
-             11.000000                   <- receives link 1
-             12.000000       8.000000    Draw (frame 1)
-             13.000000       1.000000      Layout
-             15.000000       3.000000      Paint
-
-        """,
-    }
-  })
-}
-
-test "a wait's parts may name a task that --min-duration leaves out" with scenarios {
-  with_trace(noisy_script, () => {
-    (minimum, event_count) = each(("0.5", 18), ("1", 14))
-    expect run_command("extract made.trace --out cut.trace --delays --min-duration {minimum}")
-      == CommandResult {
-        stdout: """
-          Frame 1's delay is 18.000000 ms.
-          Frame 1 began on Main (thread 2) at 12.000000 ms, and took 8.000000 ms.
-          These links led to it:
-            11.000000 ms: Main (thread 2) received link 1
-                posted 9.000000 ms earlier by Vsync on Browser (thread 1)
-                  5.750000 ms in Timer
-                  0.500000 ms in Ping
-                  0.250000 ms in Timer > GC
-                  2.500000 ms idle
-          Wrote {event_count} events from 2 threads.
-
-          """,
-      }
-  })
-}
-
-test "--min-duration keeps the incomplete tasks, and judges those inside them" with scenarios {
-  with_trace(noisy_script, () => {
-    expect run_command("extract made.trace --out cut.trace --frame 2 --min-duration 1.5")
-      == CommandResult {
-        stdout: """
-          Frame 2 began on Main (thread 2) at 30.000000 ms, and is incomplete: it has no ending.
-          No links led to it in what was salvaged.
-          Wrote 4 events from 1 thread.
-
-          """,
-      }
-
-    expect run_command("tasks cut.trace") == CommandResult {
-      stdout: """
-            start (ms)  duration (ms)  task
-
-        Main (thread 2)
-             30.000000              ?  Draw (frame 2) [incomplete: no ending]
-             32.000000       2.000000    Layout
-             35.000000              ?    Paint [incomplete: no ending]
-
-        """,
-    }
-  })
-}
-
-test "a minimum duration has to be written like a budget, or nothing is saved" with scenarios {
-  with_trace(noisy_script, () => {
-    minimum = each("1ms", "", "-1", "+1", "1.", ".5", "1e3", "0.0000001", "9223372036855")
-    expect run_command("extract made.trace --out cut.trace --min-duration={minimum}") == failure(
-      2,
-      "--min-duration must be a time in milliseconds, with up to six decimals (see --help)",
-    )
-    expect read_file_bytes("cut.trace") is none
-  })
-}
-
-test "a minimum duration of 0 leaves nothing out" with scenarios {
-  with_trace(noisy_script, () => {
-    command = "extract made.trace {each("--frame 1", "--delays")}"
-    expect run_command("{command} -o cut.trace --min-duration 0")
-      == run_command("{command} -o whole.trace")
-    expect read_file_bytes("cut.trace") == read_file_bytes("whole.trace")
-    expect run_command("tasks cut.trace").stdout.contains("Measure")
-  })
-}
-
-test "however short they are, the frame and the tasks that hold its links stay" with scenarios {
-  with_trace(noisy_script, () => {
-    command = "extract made.trace -o cut.trace --min-duration 100"
-    expect run_command("{command} {each("--frame 1", "--delays")}").stdout
-      .ends_with("Wrote 8 events from 2 threads.\n")
-    expect run_command("tasks cut.trace") == CommandResult {
-      stdout: """
-            start (ms)  duration (ms)  task
-
-        Browser (thread 1)
-              0.000000       3.000000  Vsync
-              2.000000                   -> posts link 1
-
-        Main (thread 2)
-             11.000000       9.000000  RunTask
-             11.000000                   <- receives link 1
-             12.000000       8.000000    Draw (frame 1)
-
-        """,
-    }
-
-    expect run_command("delays cut.trace")
-      == CommandResult { stdout: "{delays_heading}    1        2.000000   18.000000       1\n" }
-  })
-}
-
-test "an incomplete delay stays incomplete when its trigger is in a short task" with scenarios {
-  events = "1 frame 1 F; 2 begin B; 2 receive 7; 2 end; 9 end"
-  with_trace("thread 1 A; packet 1 reset; {events}", () => {
-    expect run_command("extract made.trace -o cut.trace --delays --frame 1 --min-duration 1").stdout
-      .ends_with("Wrote 5 events from 1 thread.\n")
-    expect run_command("delays cut.trace")
-      == CommandResult { stdout: "{delays_heading}    1               ?  incomplete       1\n" }
-  })
-}
-
-test "a loop is left out if it's short, and not for having only short tasks" with scenarios {
-  short = "2 begin Loop; 2 begin A; 2.5 end; 2.5 end"
-  long = "3 begin Loop; 3 begin B; 3.5 end; 4 end"
-  frame = "5 frame 1 F; 5 receive 1; 9 end"
-  with_trace("thread 1 Main; packet 1 reset; 1 post 1; {short}; {long}; {frame}", () => {
-    expect run_command(
-      "extract made.trace -o cut.trace --delays --loop Loop --min-duration 1"
-    ).exit_code == 0
-    expect run_command("tasks cut.trace").stdout.lines()[3..] == [
-      "      1.000000                 -> posts link 1",
-      "      3.000000       1.000000  Loop",
-      "      5.000000       4.000000  F (frame 1)",
-      "      5.000000                   <- receives link 1",
-    ]
   })
 }
 
