@@ -18,7 +18,7 @@ test "the trigger is the last receipt before the stage, even in an inner task" {
   expect times("{before}; 5 frame 9 F; 5 receive 1; 6 end; 7 end") == (2, 6)
 }
 
-test "or else the first inside it, which counts only if it was posted before the stage" {
+test "with no earlier receipt, the first in a stage is its trigger, and counts if posted before it" {
   expect times("{two_posts}; 5 frame 9 F; 5 receive 2; 5 receive 1; 6 end") == (2, 6)
   expect times("5 frame 9 F; 6 post 1; 7 receive 1; 8 end") == (5, 8)
 }
@@ -28,7 +28,7 @@ test "a receipt outside the top-level task, or after the stage, is no trigger" {
     == (5, 6)
 }
 
-test "nor is one directly inside a loop" {
+test "a receipt directly inside a loop is no trigger" {
   looping = "{two_posts}; 3 begin Loop; 4 receive 1; 5 frame 9 F; 6 end"
   expect times(looping) == (1, 6)
   expect times(looping, ["Loop"]) == (5, 6)
@@ -39,12 +39,12 @@ test "a trigger whose post is missing, repeated or later makes the delay incompl
   expect times("{before}5 frame 9 F; 5 receive 1; 6 end{after}") is none
 }
 
-test "so does any stage that has no ending" {
+test "any stage that has no ending makes the delay incomplete" {
   expect times("1 frame 9 F; 2 end; 3 frame 9 F; 4 end") == (1, 4)
   expect times("1 frame 9 F; 2 end; 3 frame 9 F") is none
 }
 
-test "so does a task with no beginning, unless it shows a receipt before the stage" {
+test "a stage in a task with no beginning has an incomplete delay, unless a receipt is before it" {
   expect times("1 post 1; 5 frame 9 F; 5 receive 1; 6 end; 7 end") is none
   expect times("1 post 1; 5 receive 1; 5 frame 9 F; 6 end; 7 end") == (1, 6)
 }

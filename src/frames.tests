@@ -15,7 +15,7 @@ test "an incomplete frame is never the slowest, but can be asked for" {
   expect with_number(found, 3) is none
 }
 
-test "a number that several tasks have means the slowest complete one" {
+test "a frame number that several tasks have means the slowest complete one" {
   found = frames_of("0 frame 1 F; 1 end; 1 frame 1 F; 5 end; 5 frame 1 F")
   expect with_number(found, 1) == found[1]
 }

@@ -11,7 +11,9 @@ fn events_of(symbols: [Symbol]) -> List<Event> {
   })
 }
 
-test "pairs are those found by crossing out neighboring brackets" (symbols: List<Symbol>) {
+test "beginnings and endings are paired as they are by crossing out neighboring brackets" (
+  symbols: List<Symbol>,
+) {
   var left = List.filled_by(symbols.size, at => at).filter(at => symbols[at] is not :other)
   var ending_of = Map<Int, Int>(), place = 1
   while place < left.size {

@@ -25,13 +25,13 @@ test "a task inside one of its own name doesn't count the same time again" {
     == Total { duration: 10_000_000, complete: 2 }
 }
 
-test "nor does one that's deeper inside it, though other names count the same time" {
+test "a task deep inside one of its own name adds no time to it, though other names count theirs" {
   totals = totals_of("0 begin A; 1 begin B; 2 begin A; 4 end; 5 end; 9 end; 9 begin A; 10 end")
   expect totals.by_name["A"] == Total { duration: 10_000_000, complete: 3 }
   expect totals.by_name["B"] == Total { duration: 4_000_000, complete: 1 }
 }
 
-test "a task counts as usual if those of its name around it are incomplete" {
+test "a task adds to its total if those of its name around it are incomplete" {
   expect totals_of("0 begin A; 1 begin A; 2 begin A; 3 end; 5 end").by_name["A"]
     == Total { duration: 4_000_000, complete: 2, incomplete: 1 }
 }

@@ -112,7 +112,7 @@ test "exactly the events between a reset marker and the next loss are salvaged" 
 }
 
 // Drawn packets are mostly lost, so this makes sure that each fate meets a running context.
-test "every two packets, between good ones of their own thread and of another" {
+test "the right events are salvaged around any two packets, whatever happens to them" {
   fates: List<Fate> = [:arrives, :vanishes, :is_corrupted, :arrives_twice, :comes_late]
   var choices = List<Sent>()
   good = Sent { thread: 1, marker: :absent, fate: :arrives, steps: [(3, :begin(1, none))] }

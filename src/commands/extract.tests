@@ -151,7 +151,8 @@ test "a long task that isn't named as a loop is kept from its start" with scenar
   })
 }
 
-test "naming a task that isn't top-level only brings a warning" with scenarios {
+test "a --loop name that only an inner task has brings a warning, and changes no extract"
+    with scenarios {
   with_trace(loops_script, () => {
     expect run_command("extract made.trace --out cut.trace --loop RunTask") == CommandResult {
       stdout: """

@@ -71,7 +71,8 @@ fn wait_behind(work: Str) -> List<Text> {
     .filter_map(line => line.strip_prefix("        ").map(part => "{part}"))
 }
 
-test "parts with the same names share a line, and ties go by their first moment" with scenarios {
+test "a wait's parts with the same names share a line, and ties go by their first moment"
+    with scenarios {
   on_machine(() => {
     instant = "2 begin A; 2 end"
     nested = "8 begin Z; 9 begin Y; 10 begin X; 11 end; 12 end; 12 end"
@@ -80,13 +81,13 @@ test "parts with the same names share a line, and ties go by their first moment"
   })
 }
 
-test "a task with no beginning makes all the time before its ending unknown" with scenarios {
+test "a task with no beginning makes all of a wait before its ending unknown" with scenarios {
   on_machine(() => {
     expect wait_behind("3 begin A; 4 end; 6 end") == ["14.000000 ms idle", "5.000000 ms unknown"]
   })
 }
 
-test "a part's names can't control the terminal" with scenarios {
+test "the names in a wait's parts can't control the terminal" with scenarios {
   on_machine(() => {
     expect wait_behind("0 begin A\u{1b}; 0 begin B\u{202e}; 20 end; 20 end")
       == ["19.000000 ms in A\u{fffd} > B\u{fffd}"]

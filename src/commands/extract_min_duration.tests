@@ -105,7 +105,8 @@ test "a minimum duration of 0 leaves nothing out" with scenarios {
   })
 }
 
-test "however short they are, the frame and the tasks that hold its links stay" with scenarios {
+test "--min-duration keeps the frame and the tasks that hold its links, however short they are"
+    with scenarios {
   with_trace(noisy_script, () => {
     command = "extract made.trace -o cut.trace --min-duration 100"
     expect run_command("{command} {each("--frame 1", "--delays")}").stdout
@@ -141,7 +142,8 @@ test "an incomplete delay stays incomplete when its trigger is in a short task" 
   })
 }
 
-test "a loop is left out if it's short, and not for having only short tasks" with scenarios {
+test "--min-duration leaves a loop out if it's short, and not for having only short tasks"
+    with scenarios {
   short = "2 begin Loop; 2 begin A; 2.5 end; 2.5 end"
   long = "3 begin Loop; 3 begin B; 3.5 end; 4 end"
   frame = "5 frame 1 F; 5 receive 1; 9 end"

@@ -61,7 +61,7 @@ test "a trace that's moved to --out's name during an extract isn't overwritten" 
   on_machine(() => check_input_survives("extract", script.pack(scroll_script), each(Move.all)))
 }
 
-test "nor is a script that's moved there while it's packed" with scenarios {
+test "a script that's moved to --out's name while it's packed isn't overwritten" with scenarios {
   on_machine(() => check_input_survives("pack", scroll_script, each(Move.all)))
 }
 

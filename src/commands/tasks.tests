@@ -88,7 +88,7 @@ fn indents(report: Str) -> List<Int> {
   rows.map(row => row.skip(0, time_characters) - (lines[0].size - "task".size))
 }
 
-test "a tree has the same shape at any times, under columns as wide as the latest" (seed: u64)
+test "tasks draws the same tree at any times, under columns as wide as the latest" (seed: u64)
     with scenarios {
   recording = Recording.draw(seed)
   slowed = recording.slowed(10.pow(10 + Int(seed % 8)))

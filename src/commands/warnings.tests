@@ -126,7 +126,8 @@ fn warnings_beside(events: Str, options: Str = "") -> Text {
   run_command("extract made.trace -o cut.trace {options}").stderr
 }
 
-test "an incomplete frame has to be longer, by its events before the next loss" with scenarios {
+test "extract warns of an incomplete frame only if it's longer by its events before a loss"
+    with scenarios {
   on_machine(() => {
     expect warnings_beside("10 frame 2 F; 15 post 1; packet 2 lost; packet 2 reset; 99 end") == ""
     expect warnings_beside("10 frame 3 F; 10 frame 2 F; 15.000001 post 1")
@@ -134,7 +135,8 @@ test "an incomplete frame has to be longer, by its events before the next loss" 
   })
 }
 
-test "with --delays, a stage that ended counts if its frame's delay is incomplete" with scenarios {
+test "extract --delays warns of a slower stage that ended, if its frame's delay is incomplete"
+    with scenarios {
   on_machine(() => {
     expect warnings_beside("10 frame 2 F; 10 receive 7; 16 end; 99 post 1", "--delays")
       == "salvage: frame 2 is incomplete, but took at least 6.000000 ms\n"
@@ -158,7 +160,7 @@ test "a mistyped --loop is reported, since it can change a delay" with scenarios
   })
 }
 
-test "extract reports a mistyped --loop too" with scenarios {
+test "extract reports a mistyped --loop" with scenarios {
   with_trace(long_uptime, () => {
     expect run_command("extract made.trace --out cut.trace --loop loop") == CommandResult {
       stdout: """
@@ -172,7 +174,7 @@ test "extract reports a mistyped --loop too" with scenarios {
   })
 }
 
-test "each given name that no loop has is reported once, and no other" (seed: u64) with scenarios {
+test "each --loop name that no loop has is reported once, and no other" (seed: u64) with scenarios {
   recording = Recording.draw(seed)
   frame = frames.find_all(recording.trace()).first() else return
   options = "--frame {frame.number} --loop B --loop a --loop A --loop C --loop B --loop a"

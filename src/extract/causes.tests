@@ -15,7 +15,7 @@ test "links are followed back, but not those that came after the post" {
     == ([2, 1], [])
 }
 
-test "the task around the frame counts up to the frame's end" {
+test "the task around the frame is searched only up to the frame's end" {
   expect search("1 begin A; 1 receive 1; 2 frame 9 F; 3 end; 3 receive 2; 4 end") == ([1], [])
 }
 
@@ -24,18 +24,18 @@ test "the search stops at another frame" {
     == ([1], [8])
 }
 
-test "a frame that begins after the post, or has the same number, doesn't stop it" {
+test "the search doesn't stop at a frame that begins after the post, or has the same number" {
   expect search("1 begin A; 1 receive 2; 2 post 1; 2 frame 8 F; 3 end; 4 end; {waits_on_link_1}")
     == ([2, 1], [])
   expect search("1 frame 9 F; 1 receive 2; 1 post 1; 1 end; {waits_on_link_1}") == ([2, 1], [])
 }
 
-test "a task with no beginning reaches back to the start of its stretch" {
+test "a task with no beginning is searched from the start of its stretch" {
   expect search("1 receive 2; 2 post 1; 3 end; {waits_on_link_1}") == ([2, 1], [])
   expect search("1 receive 2; 2 post 1; {waits_on_link_1}") == ([1], [])
 }
 
-test "a cycle of links ends" {
+test "the search ends when links form a cycle" {
   expect search("8 begin A; 8 receive 2; 8 post 1; 8 end; 8 frame 9 F; 8 receive 1; 8 post 2")
     == ([1, 2], [])
 }
@@ -69,7 +69,7 @@ test "a frame isn't a loop" {
   expect search("1 frame 9 Loop; 1 receive 2; 2 begin A; 3 end; 9 end", ["Loop"]) == ([2], [])
 }
 
-test "nor is a task that's inside another, even one with no beginning or a loop" {
+test "a task isn't a loop if it's inside another, even one with no beginning or a loop" {
   outer = each("0 begin Outer; ", "", "0 begin Loop; ")
   expect search("{outer}{looping}; 4 end; 4 end; {waits_on_link_1}", ["Loop"]) == ([1], [8])
 }

@@ -104,7 +104,7 @@ test "an extract holds just what a slow model keeps" (seed: u64) {
   }
 }
 
-test "so does an extract of a delay, which gives its frame the same delay and stages" (seed: u64) {
+test "an extract of a delay holds what a slow model keeps, and has the same delay" (seed: u64) {
   trace = tangled_trace(seed, has_stray_endings: each(true, false))
   loops = each(Loops.all).names()
   for delay in delays.find_all(trace, loops) {
@@ -122,7 +122,10 @@ fn subjects_in(trace: Trace, loops: Set<Text>) -> List<Subject> {
     + delays.find_all(trace, loops).map(delay => Subject.delay(delay))
 }
 
-test "so does an extract with a minimum duration" (seed: u64, minimum: Minimum) {
+test "an extract with a minimum duration holds just what a slow model keeps" (
+  seed: u64,
+  minimum: Minimum,
+) {
   trace = tangled_trace(seed, has_stray_endings: each(true, false))
   loops = each(Loops.all).names()
   for subject in subjects_in(trace, loops) {

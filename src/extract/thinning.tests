@@ -36,12 +36,12 @@ test "an incomplete task is never short, but a complete one inside it can be" {
   expect marked(lines, "9223372036854.775807") == ["B", "C"]
 }
 
-test "a stage stays, and so do the tasks around it, but not those beside it or inside it" {
+test "thinning keeps a stage and the tasks around it, but not those beside it or inside it" {
   expect marked("1 begin Run; 1 begin A; 1 end; 1 frame 1 F; 1 begin B; 1 end; 1 end; 1 end", "1")
     == ["A", "B"]
 }
 
-test "a task stays for a link that led to the frame, and for no other" {
+test "thinning keeps a short task for a link that led to the frame, and for no other" {
   posts = "1 begin Used; 1 post 1; 1 end; 1 begin Unused; 1 post 2; 1 end"
   receipts = "2 begin Followed; 2 receive 1; 2 end; 2 begin Unposted; 2 receive 3; 2 end"
   later = "9 begin Later; 9 receive 2; 9 end"

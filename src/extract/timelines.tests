@@ -2,7 +2,7 @@ fn drawn_part(draw: u8) -> Part {
   Part { activity: :task(Frozen.of("task {draw % 5}"), none), duration: draw / 64 }
 }
 
-test "blocks change neither the totals of a range nor their order" (draws: List<u8>) {
+test "a timeline's blocks change neither the totals of a range nor their order" (draws: List<u8>) {
   parts = draws.first_items(24).map(draw => drawn_part(draw))
   timeline = Timeline(parts, short_size: each(1, 3))
   for first in 0..parts.size {

@@ -16,7 +16,7 @@ test "delimiters and escapes in a body are escaped" {
   expect bodies_in(wrap([0xc0, 0xdb, 0xdc])) == [[0xc0, 0xdb, 0xdc]]
 }
 
-test "bodies read back" (bodies: List<List<u8>>) {
+test "packets' bodies read back from their envelopes" (bodies: List<List<u8>>) {
   expect bodies_in(bodies.flat_map(body => wrap(body))) == bodies
 }
 

@@ -4,7 +4,7 @@ fn packets_in(file: [u8]) -> (List<Packet>, Int) {
   (found, reader.damaged_bytes)
 }
 
-test "a packet with every kind of record, worked by hand from FORMAT.md" {
+test "a packet with every kind of record has the bytes that FORMAT.md gives it" {
   packet = Packet {
     thread: 7,
     sequence: 300,

@@ -24,7 +24,7 @@ test "a loss has no limit on a side that has no event" {
   expect not is_doubted_beside("packet 2 reset; 21 post 2; {loss}")
 }
 
-test "a long loss counts, even if a short one began and ended during it" {
+test "a long loss puts a delay in doubt, even if a short one began and ended during it" {
   short = "thread 3 C; packet 3 reset; 2 post 4; packet 3 lost; packet 3 reset; 3 post 5"
   expect is_doubted_beside("packet 2 reset; 1 post 2; {loss}; 30 post 3; {short}")
 }
