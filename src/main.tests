@@ -89,3 +89,87 @@ test "however long the names are, no report adds much to them on any line" (size
     }
   })
 }
+
+// Main loses a packet during frame 2. Link 2 is posted twice, and link 3 after it's received.
+const loss_and_odd_links: Str = """
+  thread 1 Browser; thread 2 Main
+  packet 1 reset; 1 begin Vsync; 1 post 1; 2 post 2; 3 post 2; 4 end; 30 post 3
+  packet 2 reset; 5 begin RunTask; 5 receive 1; 6 frame 1 Draw; 7 receive 2; 8 receive 3; 16 end
+  17 end; 20 frame 2 Draw; packet 2 lost; 21 begin Layout; packet 2; 22 end
+  packet 2 reset; 25 end; 40 frame 3 Draw; 42 end
+  """
+
+test "summary, frames, tasks and extract all report one trace with a loss and odd links"
+    with scenarios {
+  with_trace(loss_and_odd_links, () => {
+    expect run_command("summary made.trace") == CommandResult {
+      stdout: """
+        thread              events  losses
+        Browser (thread 1)       6       0
+        Main (thread 2)         11       1  1 packet missing, 1 packet skipped for lack of context
+
+        task            total (ms)  complete  incomplete
+        Draw             12.000000         2           1
+        RunTask          12.000000         1           0
+        Vsync             3.000000         1           0
+        (no beginning)           -         0           1
+
+        """,
+    }
+
+    expect run_command("frames made.trace") == CommandResult {
+      stdout: """
+        frame  start (ms)  duration (ms)  thread
+            1    6.000000      10.000000  Main (thread 2)
+            3   40.000000       2.000000  Main (thread 2)
+            2   20.000000     incomplete  Main (thread 2)
+
+        """,
+    }
+
+    expect run_command("tasks made.trace --thread 2") == CommandResult {
+      stdout: """
+            start (ms)  duration (ms)  task
+
+        Main (thread 2)
+              5.000000      12.000000  RunTask
+              5.000000                   <- receives link 1
+              6.000000      10.000000    Draw (frame 1)
+              7.000000                     <- receives link 2
+              8.000000                     <- receives link 3
+             20.000000              ?  Draw (frame 2) [incomplete: no ending]
+          -- loss: 1 packet missing, 1 packet skipped for lack of context --
+                     ?              ?  [incomplete: no beginning, ends at 25.000000]
+             40.000000       2.000000  Draw (frame 3)
+
+        """,
+    }
+
+    expect run_command("extract made.trace --out cut.trace") == CommandResult {
+      stdout: """
+        Frame 1 began on Main (thread 2) at 6.000000 ms, and took 10.000000 ms.
+        These links led to it:
+          5.000000 ms: Main (thread 2) received link 1
+              posted 4.000000 ms earlier by Vsync on Browser (thread 1)
+          7.000000 ms: Main (thread 2) received link 2
+              not followed: it was posted more than once
+          8.000000 ms: Main (thread 2) received link 3
+              not followed: it was posted after it was received
+        Wrote 10 events from 2 threads.
+
+        """,
+    }
+  })
+}
+
+test "a command that's refused prints no report, and writes no file" with scenarios {
+  with_trace(loss_and_odd_links, () => {
+    original = read_file_bytes("made.trace")
+    expect run_command("extract made.trace --out cut.trace --frame 9")
+      == failure(1, "the trace has no frame 9")
+    expect run_command("extract made.trace --out ./made.trace")
+      == failure(2, "--out would overwrite the input")
+    expect run_command("summary made.txt") == failure(1, "the file has no valid packets")
+    expect read_file_bytes("made.trace") == original and read_file_bytes("cut.trace") is none
+  })
+}
