@@ -1,7 +1,8 @@
 # The trace format
 
 A trace is one recording: a series of packets, with no file header, since any part of it may be lost.
-Each packet belongs to one thread. Threads' packets may be mixed, but each thread's are in order.
+Each packet belongs to one thread. Threads' packets may be mixed, but each thread's are in order. Two traces
+can't be joined end to end, since a thread's sequence starts again in the second, and its packets are then out of order.
 
 A *number* is an unsigned LEB128 varint of at most 2^63 - 1. A *text* is a number of bytes, and then that
 many bytes of UTF-8. Times are in nanoseconds, on a clock that all threads share.
@@ -33,7 +34,8 @@ Each record begins with a byte for its kind.
 | 5 | post | offset, link id | Hands work to another task. A link is posted once in a recording |
 | 6 | receive | offset, link id | Takes up that work, on any thread. A link may be received many times |
 
-An offset is added to the thread's clock, which then gives the event's time.
+An offset is added to the thread's clock, which then gives the event's time. A frame number stands for one frame in the
+whole recording, so all the tasks that have it are stages of that frame, on any thread.
 
 ## Context and loss
 A thread's *context* is its clock and its names. A reset marker sets the clock and forgets every name.

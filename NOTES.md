@@ -68,7 +68,5 @@ These are the ones that neither SPEC.md nor README.md gives.
 - `tasks` stops indenting at a depth of 40, and shows the depth as a number.
 - In a table, a cell of more than 100 columns is shown whole, and sticks out without widening the other rows.
 - The counts in the last line of `delays --budget` have no commas. With no frames, it follows the heading.
-- `--out` replaces an existing file, all at once. If it's standard output, `extract` reports on standard error.
-- A pipe can be written only as standard output or standard error. Any other is refused with exit code 2.
 - If the input isn't a regular file, an `--out` that has bytes is refused before anything is read. It's looked
   at again before the save, in case it was filled meanwhile, and by then damage may have been reported.

@@ -1,29 +1,48 @@
 # Browser Trace Salvager
 
-`salvage` rebuilds nested tasks from a binary performance trace that has lost packets, and cuts out one
-slow frame with the work that led to it. FORMAT.md describes the trace format, and what counts as a loss.
+`salvage` helps a browser engineer find out why a frame was slow, even when the performance trace has lost some of its
+data. It rebuilds each thread's nested tasks from what's left, and cuts out one slow frame with the work that led to it,
+as a small trace of its own.
 
-## Running it
-Build it, and make a trace from the example, in which the renderer loses a packet:
+## What's in a trace
+- A *task* is a named piece of work on one thread, with a beginning and an ending. Tasks can be inside other tasks, and
+  one that's inside no other is *top-level*.
+- A *frame* is a task that draws one picture on the screen, and has a number. If several tasks have the same number,
+  they are *stages* of one frame, such as drawing it on one thread and showing it on another.
+- A *link* hands work from one task to another, often on another thread. One task *posts* the link, and the other
+  *receives* it. Following links backward shows what a frame was waiting for.
+- A *loss* is a place where some of a thread's events are gone, as when a buffer overflows. Each thread writes its events
+  in *packets*, which depend on earlier packets for names and times. So after a loss, nothing more of that thread can be
+  read until a *reset marker*, where the thread starts afresh.
+- A task is *incomplete* if its beginning or its ending isn't in the trace. It has no duration, and adds nothing to
+  any total.
+
+FORMAT.md describes the binary format, and the text scripts from which `salvage pack` makes a trace.
+
+## Cutting out a slow frame
+Build the program from the top of the project:
 
     stet build -o tmp/salvage
-    tmp/salvage pack examples/scroll.txt --out tmp/scroll.trace
 
-Then:
+Then make a trace from an example, in which the renderer loses a packet during frame 2, and extract its slowest frame.
+Each line that begins with `$` is a command, and all that it prints comes after it.
 
-    tmp/salvage summary tmp/scroll.trace             # each thread's losses, and each task's total time
-    tmp/salvage tasks tmp/scroll.trace --thread 2    # nested tasks, of one thread or of all
-    tmp/salvage frames tmp/scroll.trace              # the frames, slowest first
-    tmp/salvage extract tmp/scroll.trace --out tmp/slow.trace    # the slowest, or --frame NUMBER
-    tmp/salvage tasks tmp/slow.trace                 # an extract is a trace like any other
-
-In `tasks`, both time columns are as wide as the trace's latest event time, and at least 14, also with `--thread`.
-
-`extract` also says what the frame waited on:
-
+    $ tmp/salvage pack examples/scroll.txt --out tmp/scroll.trace
+    $ tmp/salvage frames tmp/scroll.trace
+    frame  start (ms)  duration (ms)  thread
+        3   34.100000      41.200000  Renderer (thread 2)
+        1    0.600000       3.800000  Renderer (thread 2)
+        4   84.100000       3.000000  Renderer (thread 2)
+        2   17.100000     incomplete  Renderer (thread 2)
+    $ tmp/salvage extract tmp/scroll.trace --out tmp/slow.trace
     Frame 3 began on Renderer (thread 2) at 34.100000 ms, and took 41.200000 ms.
     These links led to it:
-      ...
+      5.000000 ms: Network (thread 3) received link 10
+          posted 0.700000 ms earlier by DrawFrame on Renderer (thread 2)
+      20.250000 ms: Decoder (thread 4) received link 11
+          posted 0.250000 ms earlier by FetchImage on Network (thread 3)
+      34.000000 ms: Renderer (thread 2) received link 3
+          posted 0.600000 ms earlier by Vsync on Browser (thread 1)
       34.200000 ms: Renderer (thread 2) received link 12
           posted 2.200000 ms earlier by DecodeImage on Decoder (thread 4)
       34.300000 ms: Renderer (thread 2) received link 20
@@ -31,26 +50,60 @@ In `tasks`, both time columns are as wide as the trace's latest event time, and 
     Links weren't followed back past frame 1.
     Wrote 32 events from 4 threads.
 
-It exits with 0 even if the trace has losses. It exits with 1 if the input has no valid packet, no such
-frame or thread, or a wrong script line, and with 2 for a wrong command line or a file that it can't use.
-The trace is held in memory: one of 95 MB and 18 million events takes 2 to 5 seconds and about 1 GB.
+Frame 3 was the slowest. It used an image that frame 1 had asked for, which one thread fetched and another decoded. The
+post of link 20 was in the lost packet, so that link can't be followed.
 
-Nobody can tell where a pipe's bytes came from. So when the input isn't a regular file, `extract` and `pack` exit
-with 2 if `--out` leads to a regular file that isn't empty, and leave it as it was. They can still write to a new
-name, an empty file, a device, or a pipe on standard output.
+The new file, tmp/slow.trace, is called an *extract*. It's a trace like any other, so every command can read it:
+
+    $ tmp/salvage tasks tmp/slow.trace --thread 3
+        start (ms)  duration (ms)  task
+
+    Network (thread 3)
+          5.000000      19.100000  FetchImage
+          5.000000                   <- receives link 10
+         20.000000                   -> posts link 11
+
+## The commands
+| Command | What it does |
+|-|-|
+| `summary TRACE` | It shows each thread's losses, and the total time of the tasks that have each name. |
+| `tasks TRACE` | It shows the nested tasks of every thread, or of the one that `--thread ID` names. |
+| `frames TRACE` | It lists the frames, with the slowest first. |
+| `delays TRACE` | It lists the frames by the time from request to finish. See "Late frames". |
+| `extract TRACE --out FILE` | It saves and explains the slowest complete frame, or the one that `--frame NUMBER` names. |
+| `pack SCRIPT --out FILE` | It makes a trace from a text script. |
+
+In `tasks`, both time columns are as wide as the trace's latest event time, and at least 14, also with `--thread`.
+
+A command exits with 0 even if the trace has losses. It exits with 1 if the input has no valid packet, no such
+frame or thread, or a wrong script line, and with 2 for a wrong command line or a file that it can't use.
+
+`--out` can be a regular file, /dev/null or a terminal. It can also be standard output or standard error, even when that
+is a pipe. Any other pipe is refused with exit code 2, and so is a device such as /dev/zero. A file that exists is
+replaced all at once. If the trace goes to standard output, `extract` prints its report on standard error.
+
+`--out` can never be the input. Nobody can tell where a pipe's bytes came from, so when the input isn't a regular file,
+`extract` and `pack` also refuse a regular file that isn't empty. They then exit with 2, and leave that file as it was.
 
 ## What an extract holds
-- The top-level task that has the frame, from its start to the frame's end.
-- For each link received in what's kept, the top-level task that posted it, from its start to the post.
+- It holds the top-level task that has the frame, from its start to the frame's end.
+- For each link received in what's kept, it holds the top-level task that posted it, from its start to the post.
   That task's links are followed in turn, unless it began another frame before the post.
-- The real ending of each task that's kept, so that durations don't change.
+- It holds the real ending of each task that's kept, so that durations don't change.
 
-`--min-duration` then takes short tasks out of that (see "Leaving out short tasks").
+A link isn't followed if its post is lost, is later than its receipt, or isn't the only one. The report says
+so, and also says if a task that's kept has no beginning, since the links that it received may be lost.
 
-If a thread runs inside one long task, that would be all of its earlier work. So name such tasks with `--loop`:
+If a thread runs inside one long task, an extract would hold all of that thread's earlier work. So name such tasks
+with `--loop`:
 
-    tmp/salvage pack examples/loops.txt --out tmp/loops.trace
-    tmp/salvage extract tmp/loops.trace --out tmp/slow.trace --loop MessageLoop --loop WorkerLoop
+    $ tmp/salvage pack examples/loops.txt --out tmp/loops.trace
+    $ tmp/salvage extract tmp/loops.trace --out tmp/slow.trace --loop MessageLoop --loop WorkerLoop
+    Frame 2 began on Main (thread 1) at 18.000000 ms, and took 12.000000 ms.
+    These links led to it:
+      17.000000 ms: Main (thread 1) received link 2
+          posted 2.000000 ms earlier by Decode on Raster (thread 2)
+    Wrote 15 events from 2 threads.
 
 A *loop* is a top-level task that has exactly one of those names, and isn't a frame. The tasks directly inside it
 then count as top-level, and a post or receipt directly inside it counts as outside every task. If anything inside
@@ -59,22 +112,18 @@ a loop is kept, so are its beginning and its real ending, if it has one.
 A task with no beginning has no name, so it's never a loop, and nor is a task inside it. So if a loss comes
 partway through a loop that later ends, `--loop` does nothing for the part that follows the loss.
 
-A link isn't followed if its post is lost, is later than its receipt, or isn't the only one. The report says
-so, and also says if a task that's kept has no beginning, since the links that it received may be lost.
-
 ## Late frames
-A frame can draw quickly and still be late. `delays` ranks the frames by the time from request to finish:
+A frame can draw quickly and still be late. `delays` ranks the frames by the time from request to finish, and
+`--budget MS` hides the complete delays of at most that many milliseconds, which can have up to six decimals:
 
-    tmp/salvage pack examples/late.txt --out tmp/late.trace
-    tmp/salvage delays tmp/late.trace --budget 12    # --budget hides complete delays of at most 12 ms
-
+    $ tmp/salvage pack examples/late.txt --out tmp/late.trace
+    $ tmp/salvage delays tmp/late.trace --budget 12
     frame  requested (ms)  delay (ms)  stages
         2       17.000000   49.000000       2
         3               ?  incomplete       1
     Over budget: 1. Within: 2. Incomplete: 1.
 
 It takes `--loop` as `extract` does, and a loop itself doesn't count as a task here.
-- A frame's *stages* are all the tasks with its number.
 - A stage's *trigger* is the last link that its top-level task received before the stage began, or else the first
   received inside the stage. The stage is *requested* at its beginning, or at its trigger's post if that's earlier.
 - The *delay* runs from the earliest request to the stages' latest ending. The lower frame number wins a tie.
@@ -84,15 +133,22 @@ It takes `--loop` as `extract` does, and a loop itself doesn't count as a task h
 `extract --delays` takes the frame with the longest complete delay, or the one that `--frame` names. It keeps
 every stage, follows links back from each, and divides each *wait* from a post to its receipt:
 
-    tmp/salvage extract tmp/late.trace --out tmp/slow.trace --delays
-
+    $ tmp/salvage extract tmp/late.trace --out tmp/slow.trace --delays
     Frame 2's delay is 49.000000 ms.
-    ...
+    Frame 2 began on Main (thread 2) at 58.000000 ms, and took 3.000000 ms.
+    Frame 2 began on Compositor (thread 3) at 63.000000 ms, and took 3.000000 ms.
+    These links led to it:
       57.000000 ms: Main (thread 2) received link 2
           posted 40.000000 ms earlier by Vsync on Browser (thread 1)
             35.000000 ms in RunTask > Timer
             2.000000 ms in RunTask
             3.000000 ms idle
+      64.000000 ms: Compositor (thread 3) received link 4
+          posted 4.000000 ms earlier by Draw on Main (thread 2)
+            2.000000 ms in Upload
+            1.000000 ms in Swap
+            1.000000 ms idle
+    Wrote 25 events from 3 threads.
 
 On the receiving thread, each moment is the first of these that fits:
 1. `unknown`, if it's inside an incomplete top-level task, or earlier than the first event after the thread's
@@ -104,16 +160,18 @@ The extract also keeps each top-level task that's given any time, from its start
 whichever comes first. That doesn't cause its links to be followed. In the extract, the chosen frame has the same
 row in `delays` as before, given the same `--loop` names. Other frames that are kept along the way may not.
 
-There are two limits. A stage whose beginning was lost isn't counted. And work that left no sign, or that an
-earlier extract dropped, can look idle.
-
 ## Leaving out short tasks
 `extract --min-duration MS` leaves out each task that took less than MS, at any depth, with everything inside it:
 
-    tmp/salvage pack examples/noisy.txt --out tmp/noisy.trace
-    tmp/salvage extract tmp/noisy.trace --out tmp/slow.trace --min-duration 0.5
+    $ tmp/salvage pack examples/noisy.txt --out tmp/noisy.trace
+    $ tmp/salvage extract tmp/noisy.trace --out tmp/slow.trace --min-duration 0.5
+    Frame 1 began on Main (thread 2) at 12.000000 ms, and took 8.000000 ms.
+    These links led to it:
+      11.000000 ms: Main (thread 2) received link 1
+          posted 9.000000 ms earlier by Vsync on Browser (thread 1)
+    Wrote 14 events from 2 threads.
 
-MS is written as for `--budget`, and a task that took exactly MS stays. What counts is a task's whole duration in
+MS has up to six decimals, and a task that took exactly MS stays. What counts is a task's whole duration in
 the original. An incomplete task is never short, though a complete one inside it can be.
 
 So that the extract still shows the frame and what led to it, a short task stays if it is or holds:
@@ -131,7 +189,7 @@ In the extract, the time of a task that's left out looks like its parent's own t
 neither the report, the exit code nor what's saved. A run that fails may not warn. Nor does `extract` if it saves to
 standard error and reports on standard output, since the warning would damage the trace.
 
-**A delay that's in doubt.** A loss covers the time between its thread's last event before it and first event after
+**A delay is in doubt.** A loss covers the time between its thread's last event before it and first event after
 it, with no limit on a side that has no event. A complete delay is *in doubt* if, from request to finish, it shares a
 moment with a loss on any thread. Both spans include their ends. When any `--loop` is given, it's also in doubt if
 one of its stages is inside a task with no beginning, since that task may be a loop.
@@ -142,7 +200,7 @@ one of its stages is inside a task with no beginning, since that task may be a l
 
 A delay without a warning can still be wrong, as when a thread's last packets are lost, which nothing reveals.
 
-**A slower frame that's incomplete.** `extract` chooses among the complete frames, so it says if it passed one over:
+**A slower frame is incomplete.** `extract` chooses among the complete frames, so it says if it passed one over:
 
     salvage: frame 6 is incomplete, but took at least 501.000000 ms
 
@@ -151,22 +209,42 @@ took at least its duration or, with no ending, the time to its thread's last eve
 longest is named, with the lower frame number winning a tie, and only if it's longer than the chosen frame's duration
 (with `--delays`, its delay). `--frame` turns this warning off.
 
-**A `--loop` name that no loop in the trace has.** Both commands say so once for each such name:
+**No loop in the trace has a `--loop` name.** Both commands say so once for each such name:
 
     salvage: no loop is named loop
 
+## Limits
+- After a loss, a busy thread can look idle. A task that was open at the loss and never ends leaves no sign after it,
+  so a wait doesn't count its time. Work that an earlier extract dropped can look idle too.
+- A stage whose beginning was lost isn't counted in its frame's delay.
+- When the search for links stops at another frame, it follows none of the links that the posting task received. That
+  includes those that came after the other frame, although the report only says that it didn't go back past that frame.
+- A frame number stands for one frame in a whole recording. If two tabs each draw a frame 1, `delays` takes them for
+  stages of one frame, which can then look very late.
+- Traces can't be joined with `cat`. If they share a thread, the second one's packets can be skipped as out of order,
+  and only `summary` and `tasks` say so.
+- Extracting again from an extract that was made with `--min-duration` can give another explanation. If the frame at
+  which the search stopped was short and was left out, the new search goes further, and reports posts as missing.
+- A small trace can give huge output. Each wait lists all that ran during it, so thousands of queued tasks with
+  different names can make a report of hundreds of megabytes. An extract repeats a name in each packet that uses it, so
+  very long names can make it far larger than the original.
+- The trace is held in memory. One of 95 MB and 18 million events takes a few seconds and about 1 GB.
+
 ## What's proved, and what's tested
-The proofs are for every input, and cover the calls that return: none rules out a panic. They compare the
+In short, it's proved that no name or time is decoded with context from before a loss, that tasks are paired and added
+up correctly, and that an extract keeps its events' exact times. Reading packets from bytes, and all that's printed, are
+only tested. The rest of this section gives the details.
+
+The proofs are for every input, and cover the calls that return, so none rules out a panic. They compare the
 code with the rules in the folder src/rules. A *stretch* is a thread's events from one loss to the next.
 
 Two limits apply throughout:
 - The proofs are about the events that were salvaged, and not about what the browser really did. After a loss,
-  a delay can be too short or too long without being marked incomplete, even if it's not in doubt, and a busy thread
-  can look idle. REVIEWS.md has examples.
+  a delay can be too short or too long without being marked incomplete, even if it's not in doubt.
 - It's only tested that the command line's options reach the proved code as they were given, and that the frame
   which is extracted is the one that they ask for.
 
-**Salvaging.** These start from a file's valid packets.
+**Salvaging.** The following is proved, starting from a file's valid packets.
 - Each event's time is the last reset marker's plus the offsets since, and its name is the latest one defined
   since that marker. Nothing from before a loss is used.
 - A packet is skipped just when FORMAT.md says so, and decoding resumes at the next reset marker that's
@@ -174,9 +252,9 @@ Two limits apply throughout:
 - A thread's events, its name and where its losses fall come from its own packets alone.
 - Events that follow a loss start a new stretch. Within a stretch, times never go back.
 
-Only tested: finding and parsing packets in the bytes, detecting damage, and counting the packets that a loss cost.
+Finding and parsing packets in the bytes, detecting damage, and counting the packets that a loss cost are only tested.
 
-**Tasks and frames.**
+**Tasks and frames.** The following is proved.
 - Within a stretch, each beginning is paired with its own ending if that's there, and otherwise with none. No
   duration is negative.
 - A name's total is the sum of the durations of its complete tasks that aren't inside another of them. That's
@@ -185,9 +263,9 @@ Only tested: finding and parsing packets in the bytes, detecting damage, and cou
 - Every frame that has a beginning is found, and no other. The slowest is complete, and no complete frame took
   longer.
 
-Only tested: how ties are broken.
+How ties are broken is only tested.
 
-**Extracts.** These hold with any `--loop` names and any `--min-duration`.
+**Extracts.** The following is proved, with any `--loop` names and any `--min-duration`.
 - Each event is one of the original's, on the same thread and at the same time. None is repeated or reordered.
 - Stretches are never joined or split. One follows a gap just when it followed a loss in the original.
 - No task that's kept gains, loses or changes its beginning or its ending. If anything inside a task is
@@ -202,14 +280,14 @@ Only tested: how ties are broken.
 These are proved of the chosen events. That the saved bytes hold them is checked on every run, by reading the
 bytes back before they're saved.
 
-Only tested:
-- that the report lists every link that led to the frame, and no other. `--min-duration` relies on that list to
+The following is only tested.
+- The report lists every link that led to the frame, and no other. `--min-duration` relies on that list to
   keep those links.
-- that `--delays` adds the tasks that are given time in a wait.
-- that an extract holds nothing else, so that `--loop` makes it smaller and repeated posts are left out.
-- the threads' names.
+- `--delays` adds the tasks that are given time in a wait.
+- An extract holds nothing else, so `--loop` makes it smaller and repeated posts are left out.
+- The threads keep their names.
 
-**Delays.** These hold with any `--loop` names.
+**Delays.** The following is proved, with any `--loop` names.
 - Every frame number has a delay, with all of its stages that have a beginning. Its request, its length and
   whether it's incomplete are as "Late frames" says.
 - The longest delay is complete, no complete one is longer, and the lower number wins a tie.
@@ -218,10 +296,11 @@ Only tested:
 - Time inside an incomplete task, other than a loop, is `unknown`, if the task's beginning or ending is in the
   receipt's stretch. A task with neither end there isn't seen, so its time looks idle or goes to the tasks inside it.
 
-That an extract gives its frame the same row in `delays` is checked on every run, before it's saved. Only tested:
-the order of the rows and of a wait's parts, that none is repeated and no part is empty, and `--budget`.
+That an extract gives its frame the same row in `delays` is checked on every run, before it's saved. It's only
+tested that the rows and a wait's parts are in order, that none is repeated, that no part is empty, and that `--budget`
+hides the right rows.
 
-**Warnings.** These hold with any `--loop` names.
+**Warnings.** The following is proved, with any `--loop` names.
 - Of the delays that are checked, exactly the complete ones that are in doubt are found, in rising order.
 - When a frame is found to have taken at least some time, one of its own tasks has an event that long after its
   beginning, with no loss between them.
@@ -229,15 +308,15 @@ the order of the rows and of a wait's parts, that none is repeated and no part i
   The lower number wins a tie.
 - Exactly the given names that no loop has are found.
 
-Only tested: that each command checks the right delays, considers the right stages and compares them with the chosen
-frame's time, and that what's found is printed, with its ranges.
+It's only tested that each command checks the right delays, considers the right stages and compares them with the
+chosen frame's time, and that what's found is printed, with its ranges.
 
-**Files.** Nothing is saved until the system has said that:
+**Files.** It's proved that nothing is saved until the system has said that:
 - `--out` isn't the input: neither the file that has the input's name now, nor the one that had it just before
   it was read.
 - `--out` isn't a regular file with bytes in it, if the input was a pipe or anything else but a regular file.
 
-Only tested: that this sees through links and renames, and that other outputs are still written. Another program
+It's only tested that this sees through links and renames, and that other outputs are still written. Another program
 could still move the input to `--out`, or fill that file, during the save itself.
 
 **Reports.** All that's printed is only tested, including that names can't control the terminal, and that `tasks`
