@@ -323,3 +323,28 @@ could still move the input to `--out`, or fill that file, during the save itself
 draws the same nesting at any times.
 
 The tests compare the code with slow models, and with a second writer of the format in test/large.py.
+`stet prove --thorough` checks the proofs, and `stet test --thorough --scripts` runs all the tests.
+
+## How the code fits together
+A command turns a file's bytes into a `Trace`, works out its answer from that, and then words the answer as a report.
+These paths are in src, in about the order that the data passes through them.
+
+| Path | What it does |
+|-|-|
+| main.stet | It reads the command line and the input, and runs the command. |
+| inputs.stet, streams.stet | They keep a save from overwriting the input, and choose which stream gets what. |
+| format/ | It reads and writes what FORMAT.md describes: envelopes, packets, each thread's context, and scripts. |
+| events.stet, losses.stet, traces.stet | They define a `Trace`, which holds each thread's stretches, and salvage one from a file. |
+| nesting.stet, jobs.stet, links.stet | They pair beginnings with endings, find top-level tasks and loops, and find each link's post. |
+| totals.stet, frames.stet, delays.stet | They work out what `summary`, `frames` and `delays` show. |
+| extract/ | `subjects` chooses the frame, and `extraction` cuts it out. For that, `causes` follows links back, `thinning` finds the short tasks, and `picking` picks the events. `waits` divides each wait, using `activities` and `timelines`. |
+| warnings/ | `warnings` words them. `doubts` and `lost_time` find the delays in doubt, `lower_bounds` finds how long an incomplete frame took, and `loop_names` finds the unmatched names. |
+| reports/ | Each command's report has a file here. They show times by way of milliseconds.stet. |
+| rules/ | It restates this page and FORMAT.md for the claims to use, and isn't built. Each proofs/ folder has the longer proofs of the files above it. |
+
+A module's tests are beside it. Those in commands/ and main.tests run whole commands on a simulated machine, and
+testing/ has the scripts, random traces and slow models that tests share. The scripts in test/, at the top of the
+project, run the built program on large traces and real pipes.
+
+The rules and the slow models stay separate from the code that they check, however alike they look, so that one slip
+can't change both.
