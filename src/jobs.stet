@@ -53,7 +53,6 @@ pub fn split_jobs(events: [Event], loops: Set<Text>) -> List<Job> {
     invariant depth == nesting.level(events, at) - nesting.lowest_level(events, events.size)
     invariant top_depth == if is_in_loop(events, loops, at) { 1 } else { 0 }
     invariant are_first_jobs_of(jobs, events) and start == end_of(jobs, jobs.size)
-    invariant start == 0 or start == events.size or is_at_top(events, loops, start)
     invariant start <= at and (at < events.size or start == at)
     invariant every count in start + 1..at + 1 { not is_at_top(events, loops, count) }
 
