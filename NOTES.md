@@ -33,9 +33,9 @@ These are the ones that neither SPEC.md nor README.md gives.
 - A task that has lost both its ends isn't shown and brings no warning of its own, so the work in it looks top-level.
 - A task's total includes the tasks inside it. A complete task that adds nothing to its name's total, for being inside
   another of that name, is still counted as complete.
-- Without `--delays`, each stage of a frame is ranked alone, and the earliest wins a tie. `--frame` picks the frame's
-  slowest complete stage, or else its earliest. So an extract can leave out a later stage, or warn that another stage
-  of its own frame is slower.
+- `frames` ranks each stage of a frame alone, and the earliest wins a tie. So does `extract` without `--delays`, where
+  `--frame` picks the frame's slowest complete stage, or else its earliest. Such an extract can leave out a later
+  stage, or warn that another stage of its own frame is slower.
 
 **Links and loops**
 - Whether a receipt is before a stage, inside it or before a task's end goes by the order of the thread's events,
@@ -55,8 +55,9 @@ These are the ones that neither SPEC.md nor README.md gives.
 - If a thread's first event follows no loss and is in no task that lacks a beginning, the time before it is idle.
 
 **Extracts**
-- `--min-duration` judges each task alone. A short task that stays keeps the posts and receipts directly inside it,
-  and a loop that isn't short stays even if all that was kept inside it is left out.
+- `--min-duration` only takes short tasks out of the extract that would be written without it, and judges each alone.
+  So a short task that stays keeps the posts and receipts directly inside it, and a loop that isn't short stays even
+  if all that was kept inside it is left out.
 - An extract leaves out every post of a link that was posted more than once, so that none looks like its origin.
 - An extract keeps only the losses that come before its own events, each as a declared gap with no count of packets.
   Those can cover more time in it, so it may not have the same delays in doubt as the original.

@@ -11,9 +11,9 @@ as a small trace of its own.
   they are *stages* of one frame, such as drawing it on one thread and showing it on another.
 - A *link* hands work from one task to another, often on another thread. One task *posts* the link, and the other
   *receives* it. Following links backward shows what a frame was waiting for.
-- A *loss* is a place where some of a thread's events are gone, as when a buffer overflows. Each thread writes its events
-  in *packets*, which depend on earlier packets for names and times. So after a loss, nothing more of that thread can be
-  read until a *reset marker*, where the thread starts afresh.
+- A *loss* is a place where some of a thread's events are gone, as when a buffer overflows. Each thread writes its
+  events in *packets*, which depend on earlier packets for names and times. So after a loss, nothing more of that thread
+  can be read until a *reset marker*, where the thread starts afresh.
 - A task is *incomplete* if its beginning or its ending isn't in the trace. It has no duration, and adds nothing to
   any total.
 
@@ -232,8 +232,8 @@ longest is named, with the lower frame number winning a tie, and only if it's lo
 
 ## What's proved, and what's tested
 In short, it's proved that no name or time is decoded with context from before a loss, that tasks are paired and added
-up correctly, and that an extract keeps its events' exact times. Reading packets from bytes, and all that's printed, are
-only tested. The rest of this section gives the details.
+up correctly, and that the events chosen for an extract keep their exact times. Reading packets from bytes, and all
+that's printed, are only tested. The rest of this section gives the details.
 
 The proofs are for every input, and cover the calls that return, so none rules out a panic. They compare the
 code with the rules in the folder src/rules. A *stretch* is a thread's events from one loss to the next.
